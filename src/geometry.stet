@@ -1,0 +1,114 @@
+// Exact geometry on the integer grid, with x growing to the east and y to the north.
+import big
+
+// Eighteen digits keep every dot and cross product inside an i128.
+const max_coordinate = 999_999_999_999_999_999
+
+pub type Coordinate = Int where -max_coordinate <= it <= max_coordinate
+pub data Point { x: Coordinate, y: Coordinate }
+
+// One straight piece of a street's line.
+pub data Segment { from: Point, to: Point } where from != to
+
+// The dot product of the vectors from `origin` to `a` and to `b`.
+fn dot(origin: Point, a: Point, b: Point) -> i128 {
+  i128(a.x - origin.x) * (b.x - origin.x) + i128(a.y - origin.y) * (b.y - origin.y)
+}
+
+// Their cross product, which is positive if `b` is counterclockwise from `a`.
+fn cross(origin: Point, a: Point, b: Point) -> i128 {
+  i128(a.x - origin.x) * (b.y - origin.y) - i128(a.y - origin.y) * (b.x - origin.x)
+}
+
+pub fn Point.squared_distance(self, other: Point) -> i128 { dot(self, other, other) }
+
+pub fn Segment.squared_length(self) -> i128 {
+  claim result > 0
+
+  @from.squared_distance(@to)
+}
+
+// The segment's nearest place to `point`, which is this many `squared_length`ths of the way along.
+pub fn Segment.foot(self, point: Point) -> i128 {
+  claim 0 <= result <= @squared_length()
+
+  dot(@from, @to, point).clamp(0, @squared_length())
+}
+
+// The square of a distance, as the fraction `scaled / scale`.
+pub data Distance { scaled: big.Integer, scale: big.Integer }
+
+pub fn Segment.distance(self, point: Point) -> Distance {
+  claim result.scaled.value() == scaled_distance(self, point)
+  claim result.scale.value() == @squared_length()
+
+  across = big.Integer.from_i128(cross(@from, @to, point))
+  beyond = big.Integer.from_i128(dot(@from, @to, point) - @foot(point))
+  Distance {
+    scaled: across.mul(across).add(beyond.mul(beyond)),
+    scale: big.Integer.from_i128(@squared_length()),
+  }
+}
+
+// Returns -1, 0 or 1, as this distance is less than, equal to or greater than `other`.
+pub fn Distance.compare(self, other: Distance) -> Int {
+  @scaled.mul(other.scale).compare(other.scaled.mul(@scale))
+}
+
+// The squared distance from `point` to the segment, times the segment's squared length.
+pub spec fn scaled_distance(segment: Segment, point: Point) -> Int {
+  across = cross(segment.from, segment.to, point)
+  beyond = dot(segment.from, segment.to, point) - segment.foot(point)
+  across * across + beyond * beyond
+}
+
+// The squared distance from `point` to the place `step / steps` of the way along, times steps².
+// This is Pythagoras alone, so the two lemmas below check the formulas above against it.
+pub spec fn gap(segment: Segment, point: Point, step: Int, steps: Int) -> Int {
+  east = steps * (point.x - segment.from.x) - step * (segment.to.x - segment.from.x)
+  north = steps * (point.y - segment.from.y) - step * (segment.to.y - segment.from.y)
+  east * east + north * north
+}
+
+// The distance to a segment is the distance to its foot.
+pub proof fn distance_is_to_foot(segment: Segment, point: Point) {
+  claim gap(segment, point, segment.foot(point), segment.squared_length())
+    == scaled_distance(segment, point) * segment.squared_length()
+
+  length = segment.squared_length()
+  gap_splits(segment, point, segment.foot(point), length)
+  at_foot = gap(segment, point, segment.foot(point), length)
+  prove at_foot * length == scaled_distance(segment, point) * length * length
+  scaling_keeps_order(at_foot, scaled_distance(segment, point) * length, length)
+}
+
+// No place on a segment, whatever fraction of the way along, is nearer than that.
+pub proof fn no_place_is_nearer(segment: Segment, point: Point, step: Int, steps: Int) {
+  require 0 <= step <= steps
+
+  claim scaled_distance(segment, point) * steps * steps
+    <= gap(segment, point, step, steps) * segment.squared_length()
+
+  along = dot(segment.from, segment.to, point)
+  gap_splits(segment, point, step, steps)
+  clamping_is_nearest(along, segment.squared_length(), segment.foot(point), step, steps)
+}
+
+// A gap has one part across the segment and another along it.
+proof fn gap_splits(segment: Segment, point: Point, step: Int, steps: Int) {
+  spec across = steps * cross(segment.from, segment.to, point)
+  spec along = steps * dot(segment.from, segment.to, point) - step * segment.squared_length()
+  claim gap(segment, point, step, steps) * segment.squared_length()
+    == across * across + along * along
+}
+
+proof fn clamping_is_nearest(along: Int, length: Int, foot: Int, step: Int, steps: Int) {
+  require 0 <= step <= steps, length > 0, foot == max(0, min(along, length))
+
+  spec least = steps * (along - foot)
+  spec other = steps * along - step * length
+  claim least * least <= other * other
+
+  if along < 0 { product_grows(-least, -least, -other, -other) }
+  if along > length { product_grows(least, least, other, other) }
+}
