@@ -16,7 +16,7 @@ fn dot(origin: Point, a: Point, b: Point) -> i128 {
 }
 
 // Their cross product, which is positive if `b` is counterclockwise from `a`.
-fn cross(origin: Point, a: Point, b: Point) -> i128 {
+pub fn cross(origin: Point, a: Point, b: Point) -> i128 {
   i128(a.x - origin.x) * (b.y - origin.y) - i128(a.y - origin.y) * (b.x - origin.x)
 }
 
