@@ -35,6 +35,17 @@ pub fn Segment.foot(self, point: Point) -> i128 {
   dot(@from, @to, point).clamp(0, @squared_length())
 }
 
+// The squared distance from `point` to the upright box around the segment.
+pub fn Segment.squared_distance_to_box(self, point: Point) -> i128 {
+  east = i128(distance_to_span(point.x, @from.x, @to.x))
+  north = i128(distance_to_span(point.y, @from.y, @to.y))
+  east * east + north * north
+}
+
+fn distance_to_span(value: Coordinate, a: Coordinate, b: Coordinate) -> Int {
+  max(0, max(min(a, b) - value, value - max(a, b)))
+}
+
 // The square of a distance, as the fraction `scaled / scale`.
 pub data Distance { scaled: big.Integer, scale: big.Integer }
 
@@ -92,6 +103,44 @@ pub proof fn no_place_is_nearer(segment: Segment, point: Point, step: Int, steps
   along = dot(segment.from, segment.to, point)
   gap_splits(segment, point, step, steps)
   clamping_is_nearest(along, segment.squared_length(), segment.foot(point), step, steps)
+}
+
+// A segment is at least as far away as the box around it.
+pub proof fn box_is_no_farther(segment: Segment, point: Point) {
+  claim segment.squared_distance_to_box(point) * segment.squared_length()
+    <= scaled_distance(segment, point)
+
+  length = segment.squared_length()
+  foot = segment.foot(point)
+  distance_is_to_foot(segment, point)
+  span_is_no_farther(point.x, segment.from.x, segment.to.x, foot, length)
+  span_is_no_farther(point.y, segment.from.y, segment.to.y, foot, length)
+  prove segment.squared_distance_to_box(point) * length * length
+    <= gap(segment, point, foot, length)
+  scaling_keeps_order(
+    segment.squared_distance_to_box(point) * length,
+    scaled_distance(segment, point),
+    length,
+  )
+}
+
+proof fn span_is_no_farther(
+  value: Coordinate,
+  a: Coordinate,
+  b: Coordinate,
+  step: Int,
+  steps: Int,
+) {
+  require 0 <= step <= steps
+
+  spec least = steps * distance_to_span(value, a, b)
+  spec offset = steps * (value - a) - step * (b - a)
+  claim least * least <= offset * offset
+
+  scaling_keeps_order(step, steps, max(b - a, a - b))
+  scaling_keeps_order(0, step, max(b - a, a - b))
+  product_grows(least, least, offset, offset)
+  product_grows(least, least, -offset, -offset)
 }
 
 // A gap has one part across the segment and another along it.

@@ -1,0 +1,104 @@
+// Finds the segments of a street that are nearest to a house.
+import ./geometry { Point, Segment, scaled_distance }
+
+// Whether `a` is at least as near to the house as `b`.
+pub spec fn is_as_near(a: Segment, b: Segment, house: Point) -> Bool {
+  opaque
+  scaled_distance(a, house) * b.squared_length() <= scaled_distance(b, house) * a.squared_length()
+}
+
+// The positions of the nearest segments, with every tie.
+pub fn nearest_segments(segments: [Segment], house: Point) -> List<Size> {
+  require segments.size > 0
+
+  claim result.size > 0
+  claim every at in result { at < segments.size }
+  claim every at in 0..segments.size {
+    result.has(at) == every other in segments { is_as_near(segments[at], other, house) }
+  }
+
+  // Exact distances are slow, so start from a good guess, and skip what's plainly farther.
+  guess = segments.find_min_by(segment => segment.from.squared_distance(house))
+    else panic("there is a segment")
+  reach = segments[guess].from.squared_distance(house)
+
+  var best = guess, least = segments[guess].distance(house), nearest = List<Size>()
+  for at, segment in segments {
+    invariant best < segments.size
+    invariant least.scaled.value() == scaled_distance(segments[best], house)
+    invariant least.scale.value() == segments[best].squared_length()
+    invariant is_as_near(segments[best], segments[guess], house)
+    invariant every done in 0..at { is_as_near(segments[best], segments[done], house) }
+    invariant every kept in nearest { kept < at }
+    invariant every done in 0..at {
+      nearest.has(done) == is_as_near(segments[done], segments[best], house)
+    }
+
+    invariant best >= at or nearest.has(best)
+
+    if segment.squared_distance_to_box(house) > reach {
+      proof outside_reach_is_farther(segment, segments[guess], house)
+      continue
+    }
+
+    distance = segment.distance(house)
+    comparison = distance.compare(least)
+    prove (comparison <= 0) == is_as_near(segment, segments[best], house)
+    prove (comparison >= 0) == is_as_near(segments[best], segment, house)
+    if comparison < 0 {
+      nearest.clear()
+      best = at
+      least = distance
+    }
+
+    if comparison <= 0 { nearest.push(at) }
+  }
+
+  nearest
+}
+
+proof fn nearness_is_transitive(a: Segment, b: Segment, c: Segment, house: Point) {
+  about is_as_near(a, b, house), is_as_near(b, c, house)
+  claim if is_as_near(a, b, house) and is_as_near(b, c, house) { is_as_near(a, c, house) }
+
+  fractions_are_ordered(
+    scaled_distance(a, house),
+    a.squared_length(),
+    scaled_distance(b, house),
+    b.squared_length(),
+    scaled_distance(c, house),
+    c.squared_length(),
+  )
+}
+
+proof fn fractions_are_ordered(a: Int, over_a: Int, b: Int, over_b: Int, c: Int, over_c: Int) {
+  require over_a > 0, over_b > 0, over_c > 0
+  claim if a * over_b <= b * over_a and b * over_c <= c * over_b { a * over_c <= c * over_a }
+
+  scaling_keeps_order(a * over_b, b * over_a, over_c)
+  scaling_keeps_order(b * over_c, c * over_b, over_a)
+  scaling_keeps_order(a * over_c, c * over_a, over_b)
+}
+
+// A segment whose box is farther than another's first point is farther than that segment.
+proof fn outside_reach_is_farther(far: Segment, near: Segment, house: Point) {
+  require far.squared_distance_to_box(house) > near.from.squared_distance(house)
+  claim is_as_near(near, far, house) and not is_as_near(far, near, house)
+
+  geometry.no_place_is_nearer(near, house, 0, 1)
+  geometry.box_is_no_farther(far, house)
+  reach = near.from.squared_distance(house)
+  prove scaled_distance(near, house) <= reach * near.squared_length()
+  scaling_keeps_order(reach, far.squared_distance_to_box(house), far.squared_length())
+  prove scaled_distance(far, house) > reach * far.squared_length()
+  scaling_keeps_order(
+    scaled_distance(near, house),
+    reach * near.squared_length(),
+    far.squared_length(),
+  )
+  scaling_keeps_order(
+    scaled_distance(far, house),
+    reach * far.squared_length(),
+    near.squared_length(),
+  )
+}
