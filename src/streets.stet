@@ -1,0 +1,49 @@
+// Street records: blocks, each with a line and a range of house numbers for each side.
+import ./geometry { Point, Segment }
+import ./sides { Side }
+
+pub type HouseNumber = Int where it >= 0
+
+// `from` is the number at the start of the block's line, and may be the higher one.
+pub data Range { from: HouseNumber, to: HouseNumber }
+
+// A range whose ends are both odd or both even has only such numbers. Any other has both kinds.
+pub fn Range.has(self, number: HouseNumber) -> Bool {
+  claim if result { @from <= number <= @to or @to <= number <= @from }
+  claim if number == @from or number == @to { result }
+  claim if result and @from % 2 == @to % 2 { (number - @from) % 2 == 0 }
+
+  is_mixed = @from % 2 != @to % 2
+  min(@from, @to) <= number <= max(@from, @to) and (is_mixed or number % 2 == @from % 2)
+}
+
+pub type Line = List<Segment> where it.size > 0
+
+// Joins the points, skipping any that repeats the one before. It takes two different points.
+pub fn line_through(points: [Point]) -> Line? {
+  var segments = List<Segment>()
+  for at in 1..points.size {
+    if points[at - 1] != points[at] {
+      segments.push(Segment { from: points[at - 1], to: points[at] })
+    }
+  }
+
+  if segments.is_empty() { none } else { segments }
+}
+
+// A side with no range has no houses.
+pub data Block { id: Text, left: Range?, right: Range?, line: Line }
+
+pub fn Block.range(self, side: Side) -> Range? {
+  if side == :left { @left } else { @right }
+}
+
+pub fn Block.has_on(self, side: Side, number: HouseNumber) -> Bool {
+  @range(side) is some(range) and range.has(number)
+}
+
+pub fn Block.has(self, number: HouseNumber) -> Bool {
+  @has_on(:left, number) or @has_on(:right, number)
+}
+
+pub data Street { name: Text, blocks: List<Block> } where blocks.size > 0
