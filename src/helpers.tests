@@ -1,6 +1,7 @@
 // Shorthand for writing streets in tests.
 import ./geometry { Coordinate, Point }
-import ./streets { Block, Range, Street }
+import ./streets { Block, HouseNumber, Range, Street }
+import ./verdicts { House }
 
 // A grid this small is full of ties, touches and sharp bends.
 pub type Small = Int where -5 <= it <= 5
@@ -25,4 +26,8 @@ pub fn block(hundreds: Int, corners: [Point]) -> Block {
 
 pub fn street(lines: [List<(Coordinate, Coordinate)>]) -> Street {
   Street { name: "Oak", blocks: List.filled_by(lines.size, at => block(at, points(lines[at]))) }
+}
+
+pub fn houses(rows: [(HouseNumber, Coordinate, Coordinate)]) -> List<House> {
+  rows.map(((number, x, y)) => House { number, point: Point { x, y } })
 }

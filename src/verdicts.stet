@@ -1,0 +1,116 @@
+// Compares where each house stands with where its number says that it should.
+import ./geometry { Point }
+import ./order { Stop }
+import ./placing { Placement }
+import ./sides { Side }
+import ./streets { HouseNumber, Street }
+
+pub data House { number: HouseNumber, point: Point }
+
+pub type Verdict =
+  | correct
+  | wrong_side                 // Its block has its number, but on the other side.
+  | wrong_block                // Only another block has its number.
+  | out_of_range               // No block has its number.
+  | out_of_order(HouseNumber)  // It stands on the wrong side of that number, along the street.
+  | ambiguous
+  | no_side  // It's in its block, but on the line or straight past a dead end.
+
+pub fn Verdict.is_error(self) -> Bool {
+  match self {
+    :wrong_side | :wrong_block | :out_of_range | :out_of_order(_) => true
+    :correct | :ambiguous | :no_side => false
+  }
+}
+
+pub data Finding { placement: Placement, verdict: Verdict }
+
+// Whether the range of the very block and side where a house stands has its number.
+pub spec fn is_at_home(street: Street, placement: Placement, number: HouseNumber) -> Bool {
+  placement is :sure(spot)
+    and spot.block < street.blocks.size
+    and spot.side is some(side)
+    and street.blocks[spot.block].has_on(side, number)
+}
+
+// Returns a finding for each house, in the same order.
+pub fn check(street: Street, houses: [House]) -> List<Finding> {
+  claim result.size == houses.size
+  claim every at, finding in result {
+    (finding.verdict is :correct | :out_of_order(_))
+      == is_at_home(street, finding.placement, houses[at].number)
+  }
+
+  // An ambiguous house is never passed, and never held against its street.
+  claim every finding in result {
+    if finding.placement is :ambiguous(_) {
+      finding.verdict == :ambiguous and not finding.verdict.is_error()
+    }
+  }
+
+  placements = placing.place(street, houses.map(house => house.point))
+  clashes = order_clashes(street, houses, placements)
+  List.filled_by(houses.size, at => Finding {
+    placement: placements[at],
+    verdict: judge(street, placements[at], houses[at].number, clashes.get(at)),
+  })
+}
+
+// `clash` is a number that the house is out of order with, if there is one.
+fn judge(
+  street: Street,
+  placement: Placement,
+  number: HouseNumber,
+  clash: HouseNumber?,
+) -> Verdict {
+  claim (result == :out_of_range)
+    == (placement is :sure(_) and every block in street.blocks { not block.has(number) })
+  claim if result == :wrong_side {
+    placement is :sure(at)
+      and at.side is some(side)
+      and street.blocks[at.block].has_on(side.opposite(), number)
+  }
+
+  claim if result == :wrong_block {
+    placement is :sure(at) and not street.blocks[at.block].has(number)
+  }
+
+  :sure(spot) = placement else return :ambiguous
+  block = street.blocks[spot.block]
+  if not block.has(number) {
+    return if street.blocks.any(other => other.has(number)) { :wrong_block } else { :out_of_range }
+  }
+
+  side = spot.side else return :no_side
+  if not block.has_on(side, number) { return :wrong_side }
+  if clash is some(other) { :out_of_order(other) } else { :correct }
+}
+
+// Maps the index of each house that's out of order to a number that it clashes with. Only houses on
+// their own block and side are compared, so that a misplaced one doesn't get its neighbors blamed.
+fn order_clashes(
+  street: Street,
+  houses: [House],
+  placements: [Placement],
+) -> Map<Int, HouseNumber> {
+  var rows = Map<(Size, Side), List<(Int, Stop)>>()
+  for at, house in houses {
+    :sure(spot) = placements[at] else continue
+    side = spot.side else continue
+    range = street.blocks[spot.block].range(side) else continue
+    if not range.has(house.number) { continue }
+
+    rank = if range.from <= range.to { house.number } else { -house.number }
+    rows.get_or_insert((spot.block, side), []).push((at, Stop { rank, station: spot.station }))
+  }
+
+  var clashes = Map<Int, HouseNumber>()
+  for _, row in rows {
+    blamed = order.misplaced(row.map(((_, stop)) => stop))
+    for (at, stop) in row {
+      if blamed.get(stop) is some(other) { clashes[at] = other.rank.abs() }
+    }
+  }
+
+  clashes
+}

@@ -1,0 +1,45 @@
+import ./geometry { Coordinate }
+import ./helpers
+import ./streets { Range }
+
+fn two_blocks() -> Street { helpers.street([[(0, 0), (100, 0)], [(100, 0), (200, 0)]]) }
+
+fn verdicts(street: Street, rows: [(HouseNumber, Coordinate, Coordinate)]) -> List<Verdict> {
+  check(street, helpers.houses(rows)).map(finding => finding.verdict)
+}
+
+test "each way to be misplaced" {
+  oak = two_blocks()
+  expect verdicts(oak, [(1, 10, 5), (2, 10, -5), (3, 20, -5)]) == [:correct, :correct, :wrong_side]
+  expect verdicts(oak, [(101, 10, 5), (101, 10, -5), (101, 10, 0)]).all(it => it == :wrong_block)
+  expect verdicts(oak, [(100, 10, 5), (1, 10, 0)]) == [:out_of_range, :no_side]
+  expect verdicts(oak, [(99, 100, 5), (999, 100, -5)]) == [:ambiguous, :ambiguous]
+}
+
+test "order is checked along each side by itself" {
+  rows: List<(HouseNumber, Coordinate, Coordinate)> = [
+    (1, 50, 5),
+    (3, 40, 5),
+    (2, 10, -5),
+    (4, 20, -5),
+  ]
+  expect verdicts(two_blocks(), rows) == [:out_of_order(3), :out_of_order(1), :correct, :correct]
+}
+
+test "a falling range wants falling numbers" {
+  var oak = two_blocks()
+  oak.blocks[0].left = Range { from: 99, to: 1 }
+  expect verdicts(oak, [(3, 10, 5), (1, 20, 5)]) == [:correct, :correct]
+  expect verdicts(oak, [(1, 10, 5), (3, 20, 5)]) == [:out_of_order(3), :out_of_order(1)]
+}
+
+test "a house from elsewhere doesn't put its neighbors out of order" {
+  expect verdicts(two_blocks(), [(98, 10, 5), (199, 15, 5), (1, 20, 5)])
+    == [:wrong_side, :wrong_block, :correct]
+}
+
+test "order follows the line round a hairpin, and houses off one corner may be in any order" {
+  oak = helpers.street([[(0, 0), (100, 0), (0, 10)]])
+  found = verdicts(oak, [(2, 50, -5), (6, 105, -8), (4, 105, 8), (8, 80, 9), (10, 20, 15)])
+  expect found.all(it => it == :correct)
+}
