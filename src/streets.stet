@@ -47,3 +47,32 @@ pub fn Block.has(self, number: HouseNumber) -> Bool {
 }
 
 pub data Street { name: Text, blocks: List<Block> } where blocks.size > 0
+
+// The street with the lines of some blocks, given by index, drawn the other way. The ranges stay.
+pub fn Street.with_reversed(self, chosen: Set<Int>) -> Street {
+  claim result.blocks.size == @blocks.size
+  claim every at, block in @blocks {
+    result.blocks[at] == if chosen.has(at) { block.reversed() } else { block }
+  }
+
+  Street {
+    name: @name,
+    blocks: List.filled_by(@blocks.size, at => if chosen.has(at) {
+      @blocks[at].reversed()
+    } else {
+      @blocks[at]
+    }),
+  }
+}
+
+fn Block.reversed(self) -> Block {
+  claim result.left == @left and result.right == @right and result.line.size == @line.size
+  claim every at, segment in result.line {
+    segment.from == @line[@line.size - 1 - at].to and segment.to == @line[@line.size - 1 - at].from
+  }
+
+  Block {
+    ..self,
+    line: @line.reversed().map(segment => Segment { from: segment.to, to: segment.from }),
+  }
+}
