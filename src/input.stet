@@ -1,0 +1,151 @@
+// Reads the two CSV files. A row that can't be read stops the run, since checking part of a street
+// would blame the wrong houses.
+import csv
+import unicode
+import ./geometry { Coordinate, Point }
+import ./streets { Block, HouseNumber, Line, Range, Street }
+import ./verdicts { House }
+
+pub data BadInput { line: Int, message: Text }
+
+// `label` is the number as it was written, such as 12A, and `id` is empty if there is none.
+pub data Address { line: Int, id: Text, label: Text, street: Text, house: House }
+
+// Names match whatever their case and spacing.
+pub fn street_key(name: Str) -> Text { unicode.name_key(name).words().list().join(" ") }
+
+const street_columns: List<Text> = [
+  "street", "block", "left_from", "left_to", "right_from", "right_to", "line",
+]
+
+const address_columns: List<Text> = ["number", "street", "x", "y"]
+
+// Returns the streets by their keys.
+pub fn read_streets(text: Str) -> Map<Text, Street> {
+  var by_key = Map<Text, Street>(), seen = Set<(Text, Text)>()
+  each_row(text, street_columns, row => {
+    name = required(row, "street")
+    key = street_key(name)
+    block = Block {
+      id: required(row, "block"),
+      left: read_range(row, "left_from", "left_to"),
+      right: read_range(row, "right_from", "right_to"),
+      line: read_line(row),
+    }
+
+    if not seen.add((key, block.id)) { fail bad(row, "{name} already has a block {block.id}") }
+
+    if edit by_key.get(key) is some(street) {
+      street.blocks.push(block)
+    } else {
+      by_key[key] = Street { name, blocks: [block] }
+    }
+  })
+
+  by_key
+}
+
+pub fn read_addresses(text: Str) -> List<Address> {
+  var addresses = List<Address>()
+  each_row(text, address_columns, row => {
+    label = required(row, "number")
+    number = parse_label(label) else fail bad(
+      row,
+      "number: expected a house number such as 12, 12A or 12 1/2, but found \"{label}\"",
+    )
+    point = Point {
+      x: read_coordinate(row, "x", required(row, "x")),
+      y: read_coordinate(row, "y", required(row, "y")),
+    }
+
+    addresses.push(Address {
+      line: row.line,
+      id: cell(row, "id"),
+      label,
+      street: required(row, "street"),
+      house: House { number, point },
+    })
+  })
+
+  addresses
+}
+
+fn each_row(text: Str, columns: [Text], handle: fn(csv.Reader) fails BadInput) {
+  {
+    var reader = csv.named_reader(text, ',')
+    reader.rename_columns(name => name.trim().lower_ascii())
+    for column in columns {
+      if not reader.names.has(column) { fail bad(reader, "the header has no column \"{column}\"") }
+    }
+
+    // Spreadsheets leave rows of empty cells at the end.
+    while reader.next() {
+      if reader.row.any(value => not value.is_blank()) { handle(reader) }
+    }
+  } catch csv.ParseError(e) {
+    fail BadInput { line: e.line, message: "{e.kind.message()}" }
+  }
+}
+
+fn bad(row: csv.Reader, message: Str) -> BadInput { BadInput { line: row.line, message } }
+
+// A column that the file doesn't have is empty.
+fn cell(row: csv.Reader, column: Str) -> Text { unicode.trim(row.get(column) else "") }
+
+fn required(row: csv.Reader, column: Str) -> Text {
+  value = cell(row, column)
+  if value.is_empty() { fail bad(row, "{column}: the cell is empty") }
+  value
+}
+
+fn parse_number(digits: Str) -> HouseNumber? {
+  if not digits.bytes.all(byte => byte.is_digit()) { return none }
+  HouseNumber.of(try digits.to_int())
+}
+
+fn parse_label(label: Str) -> HouseNumber? {
+  if label.strip_suffix(" 1/2") is some(whole) { return parse_number(whole) }
+  has_letter = label.bytes.last() is some(last) and last.is_letter()
+  parse_number(if has_letter { label[..label.size - 1].trim_end() } else { label })
+}
+
+// Dispatch records mark a side with no houses by two empty cells, or by two zeros.
+fn read_range(row: csv.Reader, from_column: Str, to_column: Str) -> Range? {
+  if cell(row, from_column).is_empty() and cell(row, to_column).is_empty() { return none }
+
+  range = Range { from: read_range_end(row, from_column), to: read_range_end(row, to_column) }
+  if range.from == 0 and range.to == 0 { none } else { range }
+}
+
+fn read_range_end(row: csv.Reader, column: Str) -> HouseNumber {
+  value = required(row, column)
+  parse_number(value) else fail bad(row, "{column}: expected a house number, but found \"{value}\"")
+}
+
+fn read_coordinate(row: csv.Reader, column: Str, value: Str) -> Coordinate {
+  if value.to_int() is some(number) and Coordinate.of(number) is some(coordinate) {
+    return coordinate
+  }
+
+  fail bad(row, "{column}: expected a whole number of up to 18 digits, but found \"{value}\"")
+}
+
+// Reads "0 0, 10 5", by itself or as WKT, which is "LINESTRING (0 0, 10 5)".
+fn read_line(row: csv.Reader) -> Line {
+  value = required(row, "line")
+  var points = List<Point>()
+  for pair in (inside_linestring(value) else value[..]).split(',') {
+    words = pair.words().list()
+    [x, y] =
+      words else fail bad(row, "line: expected a point as \"x y\", but found \"{pair.trim()}\"")
+    points.push(Point { x: read_coordinate(row, "line", x), y: read_coordinate(row, "line", y) })
+  }
+
+  streets.line_through(points) else fail bad(row, "line: expected at least two different points")
+}
+
+fn inside_linestring(value: Str) -> Str? {
+  (keyword, rest) = value.cut('(')
+  if not keyword.trim().equals_no_case_ascii("linestring") { return none }
+  (try rest).strip_suffix(")")
+}

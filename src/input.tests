@@ -1,0 +1,70 @@
+const street_header = "street,block,left_from,left_to,right_from,right_to,line\n"
+
+fn street_problem(rows: Str) -> Text {
+  _ = read_streets("{street_header}{rows}") catch e { return "{e.line}: {e.message}" }
+  "none"
+}
+
+fn address_problem(text: Str) -> Text {
+  _ = read_addresses(text) catch e { return "{e.line}: {e.message}" }
+  "none"
+}
+
+test "blocks are grouped by name, whatever its case and spacing" {
+  rows = `Oak St,a,1,99,,,"0 0, 5 0"` + "\n" + ` OAK  st ,b,0,0,98,0,"LineString(5 0,9 -2, 9 9)"`
+  read = read_streets("{street_header}{rows}\n,,,,,,\n")
+  expect read.keys() == ["oak st"]
+
+  oak = read.get("oak st") else panic("it's the only key")
+  expect oak.name == "Oak St"
+  expect oak.blocks[0].left == Range { from: 1, to: 99 } and oak.blocks[0].right is none
+  expect oak.blocks[1].left is none and oak.blocks[1].right == Range { from: 98, to: 0 }
+  expect oak.blocks[1].line.map(segment => (segment.to.x, segment.to.y)) == [(9, -2), (9, 9)]
+}
+
+test "columns may be in any order, with others among them" {
+  house = House { number: 12, point: Point { x: 3, y: -4 } }
+  expect read_addresses("\u{feff}Y, X ,owner,Street,Number\r\n-4, 3,Ann,Oak,12A\r\n")
+    == [Address { line: 2, id: "", label: "12A", street: "Oak", house }]
+}
+
+test "house numbers" {
+  expect parse_label(each("12", "012", "12A", "12 b", "12 1/2")) == 12
+}
+
+test "what isn't a house number" {
+  expect parse_label(
+    each("A", "-12", "+12", "12.5", "12-14", "1e3", "1 2", "12é", "9999999999999999999")
+  ) is none
+}
+
+test "a bad street is refused with its line" {
+  expect street_problem(`Oak,a,1,,,,"0 0, 1 1"`) == "2: left_to: the cell is empty"
+  expect street_problem(`Oak,a,,,-2,8,"0 0, 1 1"`)
+    == `2: right_from: expected a house number, but found "-2"`
+  expect street_problem(`Oak,a,,,,,"1 1, 1 1"`) == "2: line: expected at least two different points"
+  expect street_problem(`Oak,a,,,,,"0 0 7, 1 1 7"`)
+    == `2: line: expected a point as "x y", but found "0 0 7"`
+  expect street_problem("Oak,a,,,,,\"0 0, 1 1\"\noak,a,,,,,\"1 1, 2 2\"")
+    == "3: oak already has a block a"
+  expect street_problem("Oak,a,,,,,0 0, 1 1").starts_with("2: ")
+}
+
+test "a bad address is refused with its line" {
+  expect address_problem("") == `1: the header has no column "number"`
+  expect address_problem("number,street,x\n") == `1: the header has no column "y"`
+  expect address_problem("number,street,x,y\n1,,0,0") == "2: street: the cell is empty"
+
+  value = each("1.5", "1000000000000000000", "-1000000000000000000")
+  expect address_problem("number,street,x,y\n1,Oak,0,0\n\n3,Oak,0,{value}")
+    == "4: y: expected a whole number of up to 18 digits, but found \"{value}\""
+}
+
+test "damaged files are read or refused, without a panic" (position: u8, byte: u8) {
+  var text = copy "{street_header}Oak,a,1,9,2,8,\"LINESTRING (0 0, 5 -1)\"\n".bytes
+  text[Int(position) % text.size] = byte
+  _ = read_streets(text.utf8_lossy()) catch e {
+    expect e.line >= 1
+    return
+  }
+}
