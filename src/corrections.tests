@@ -1,0 +1,48 @@
+import ./helpers { Dot }
+import ./verdicts { House }
+
+type Name = oak | elm | nowhere
+type Number = Int where 0 <= it <= 7
+data Row { name: Name, is_upper_block: Bool, number: Number, at: Dot }
+
+fn county(is_backward: Bool) -> Map<Text, Street> {
+  var oak = helpers.street([[(-5, -3), (4, 0), (-2, 1)], [(-2, 1), (-2, 5)]])
+  var elm = helpers.street([[(0, 0), (-5, 0)], [(0, 0), (3, 0), (3, 4)]])
+  if is_backward {
+    oak.blocks.reverse()
+    elm.blocks.reverse()
+  }
+
+  Map.of_pairs([("oak", oak), ("elm", elm)])
+}
+
+fn addresses(rows: [Row]) -> List<Address> {
+  List.filled_by(rows.size, line => {
+    row = rows[line]
+    house = House { number: row.number + 100 * Int(row.is_upper_block), point: row.at.point() }
+    Address { line, id: "", label: "{house.number}", street: row.name.name, house }
+  })
+}
+
+fn verdicts_by_line(corrections: Corrections) -> List<(Int, Text)> {
+  known = corrections.streets.flat_map(
+    checked => checked.entries.map(
+      entry => (entry.address.line, "{entry.as_drawn} {entry.finding.verdict}")
+    )
+  )
+  (known + corrections.unknown.map(address => (address.line, "unknown"))).sorted()
+}
+
+test "every address is accounted for once" (rows: List<Row>) {
+  corrections = compile(county(false), addresses(rows))
+  expect verdicts_by_line(corrections).map(pair => pair.0)
+    == List.filled_by(rows.size, at => Int(at))
+  expect Outcome.all.sum(outcome => corrections.count(outcome)) == rows.size
+  expect corrections.unknown.size == rows.count(row => row.name == :nowhere)
+}
+
+test "the order of the rows changes no verdict" (rows: [Row; 40]) {
+  forward = compile(county(false), addresses(rows))
+  backward = compile(county(true), addresses(rows).reversed())
+  expect verdicts_by_line(forward) == verdicts_by_line(backward)
+}
