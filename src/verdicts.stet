@@ -12,7 +12,7 @@ pub type Verdict =
   | wrong_side                 // Its block has its number, but on the other side.
   | wrong_block                // Only another block has its number.
   | out_of_range               // No block has its number.
-  | out_of_order(HouseNumber)  // It stands on the wrong side of that number, along the street.
+  | out_of_order(HouseNumber)  // It and that number stand in the wrong order.
   | ambiguous
   | no_side  // It's in its block, but on the line or straight past a dead end.
 

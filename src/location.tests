@@ -1,0 +1,15 @@
+import ./geometry { Point }
+import ./helpers
+
+fn spot(line: List<(Coordinate, Coordinate)>, x: Coordinate, y: Coordinate) -> Spot {
+  :sure(found) =
+    placing.place(helpers.street([line]), [Point { x, y }])[0] else panic("there's one segment")
+  found
+}
+
+test "a place is rounded only for show" {
+  expect for_people(spot([(0, 0), (100, 0)], 40, 7)) == "(40, 0)"
+  expect for_people(spot([(0, 0), (-2, 2)], 0, 1)) == "(-0.5, 0.5)"
+  expect for_people(spot([(0, 0), (3, -2)], 1, 0)) == "about (0.69, -0.46)"
+  expect for_people(spot([(0, 0), (-1, 1000)], 0, 1)) == "about (0, 1)"
+}

@@ -1,0 +1,140 @@
+// The correction list, as text for a person to read.
+import printf
+import ./corrections { Checked, Corrections, Entry }
+import ./input { Address }
+import ./location
+import ./placing { Placement, Spot }
+import ./sides { Side }
+import ./streets { HouseNumber, Street }
+import ./verdicts { Verdict }
+
+pub fn text(list: Corrections) -> Text {
+  var lines = List<Text>()
+  for checked in list.streets {
+    lines.append(section(checked.street.name, street_lines(checked)))
+  }
+
+  lines.append(
+    section(
+      "On no known street",
+      list.unknown.map(address => "{name(address)}: there is no street \"{address.street}\"."),
+    )
+  )
+  lines.push(summary(list))
+
+  // Names come from the input, and mustn't be able to break a line or control a terminal.
+  lines.map(line => "{printf.replace_control_chars(line)}\n").join("")
+}
+
+fn section(title: Str, lines: [Text]) -> List<Text> {
+  if lines.is_empty() { return [] }
+
+  var all: List<Text> = [title]
+  for line in lines { all.push("  {line}") }
+  all.push("")
+  all
+}
+
+fn street_lines(checked: Checked) -> List<Text> {
+  listed = checked.entries
+    .filter(entry => entry.outcome() is :error | :undecided)
+    .map(entry => entry_line(checked.street, entry))
+  if checked.reversed.is_empty() { return listed }
+
+  before = checked.entries.count(entry => entry.as_drawn.is_error())
+  after = checked.entries.count(entry => entry.finding.verdict.is_error())
+  explained = checked.entries.filter(entry => entry.outcome() == :explained)
+  blocks = if checked.reversed.size == 1 { "line of block" } else { "lines of blocks" }
+  var lines: List<Text> = [
+    "Reverse the {blocks} {checked.reversed.join(", ")}. The street's errors fall from {before} to {after}.",
+    "That explains {explained.map(entry => entry.address.label).join(", ")}.",
+  ]
+
+  if not listed.is_empty() {
+    lines.push("Once it's reversed, with left and right as they are then:")
+  }
+
+  lines + listed
+}
+
+fn entry_line(street: Street, entry: Entry) -> Text {
+  verdict = entry.finding.verdict
+  places = distinct_spots(entry.finding.placement)
+    .map(spot => "{position(street, spot.block, spot.side)} at {location.for_people(spot)}")
+  var line = "{name(entry.address)}: {title(verdict)}. It stands {places.join(" or ")}."
+
+  if verdict is :out_of_order(other) { line += " It and {other} stand in the wrong order." }
+  if verdict is :wrong_side | :wrong_block | :out_of_range | :ambiguous {
+    homes = homes_of(street, entry.address.house.number)
+    line += if homes.is_empty() {
+      " No range has its number."
+    } else {
+      " Its number belongs {homes.join(" or ")}."
+    }
+  }
+
+  if verdict.is_error() and not entry.as_drawn.is_error() {
+    line += " The backward line was hiding this."
+  }
+
+  line
+}
+
+fn name(address: Address) -> Text {
+  if address.id.is_empty() {
+    "{address.label} (line {address.line})"
+  } else {
+    "{address.label} ({address.id}, line {address.line})"
+  }
+}
+
+table title(verdict: Verdict) -> Str {
+  :correct         => "correct"
+  :wrong_side      => "wrong side"
+  :wrong_block     => "wrong block"
+  :out_of_range    => "out of range"
+  :out_of_order(_) => "out of order"
+  :ambiguous       => "ambiguous"
+  :no_side         => "no side"
+}
+
+// Both segments of a corner give a spot, which is only worth showing once.
+fn distinct_spots(placement: Placement) -> List<Spot> {
+  match placement {
+    :sure(spot) => [spot]
+    :ambiguous(spots) => {
+      var distinct = copy spots
+      distinct.dedup_by(spot => (spot.block, spot.side, spot.station))
+      distinct
+    }
+  }
+}
+
+fn position(street: Street, block: Size, side: Side?) -> Text {
+  relation = if side is some(known) { "{known.name} of" } else { "in line with" }
+  "{relation} block {street.blocks[block].id}"
+}
+
+// Every side whose range has the number. There are several only if ranges overlap.
+fn homes_of(street: Street, number: HouseNumber) -> List<Text> {
+  var homes = List<Text>()
+  for at, block in street.blocks {
+    for side in Side.all {
+      if block.has_on(side, number) { homes.push(position(street, at, side)) }
+    }
+  }
+
+  homes
+}
+
+fn summary(list: Corrections) -> Text {
+  total = corrections.Outcome.all.sum(outcome => list.count(outcome))
+  counts = [
+    "{list.count(:correct).with_commas()} correct",
+    "{list.count(:explained).with_commas()} explained by a reversal",
+    "{list.count(:error).with_commas()} to correct",
+    "{list.count(:undecided).with_commas()} undecided",
+  ]
+
+  "{total.with_noun("address", "addresses")}: {counts.join(", ")}."
+}
