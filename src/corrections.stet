@@ -13,7 +13,11 @@ pub data Checked { street: Street, reversed: List<Text>, entries: List<Entry> }
 // The streets are in order of name. `unknown` has the addresses whose street has no record.
 pub data Corrections { streets: List<Checked>, unknown: List<Address> }
 
-pub fn compile(streets: Map<Text, Street>, addresses: [Address]) -> Corrections {
+pub fn compile(
+  streets: Map<Text, Street>,
+  addresses: [Address],
+  may_reverse: Bool = true,
+) -> Corrections {
   var by_street = Map<Text, List<Address>>()
   for address in addresses {
     by_street.get_or_insert(input.street_key(address.street), []).push(address)
@@ -24,7 +28,7 @@ pub fn compile(streets: Map<Text, Street>, addresses: [Address]) -> Corrections 
     edit group = by_street.get(key) else panic("it's one of the keys")
     group.sort_by(address => (address.house.number, address.label[..]))
     if streets.get(key) is some(street) {
-      corrections.streets.push(check_street(street, group))
+      corrections.streets.push(check_street(street, group, may_reverse))
     } else {
       corrections.unknown.extend(group)
     }
@@ -33,8 +37,14 @@ pub fn compile(streets: Map<Text, Street>, addresses: [Address]) -> Corrections 
   corrections
 }
 
-fn check_street(street: Street, addresses: [Address]) -> Checked {
-  review = reversal.review(street, addresses.map(address => address.house))
+fn check_street(street: Street, addresses: [Address], may_reverse: Bool) -> Checked {
+  houses = addresses.map(address => address.house)
+  review = if may_reverse {
+    reversal.review(street, houses)
+  } else {
+    reversal.Review { as_drawn: verdicts.check(street, houses), reversal: none }
+  }
+
   findings = if review.reversal is some(found) { found.findings } else { review.as_drawn }
   blocks = if review.reversal is some(found) { found.blocks.keys() } else { List<Int>() }
   Checked {

@@ -1,4 +1,4 @@
-// wrongside STREETS ADDRESSES
+// wrongside [OPTIONS] STREETS ADDRESSES
 //
 // Reads the two files, and prints the correction list. Only this module uses ports.
 import cli
@@ -13,6 +13,8 @@ import ./report
 data Options {
   streets: cli.File,    // CSV of street, block, left_from, left_to, right_from, right_to, line
   addresses: cli.File,  // CSV of number, street, x, y, and optionally id
+  all: Bool,            // list the correct addresses too
+  as_drawn: Bool,       // judge the lines as they are, and suggest no reversals
 }
 
 Options is cli.Cli { streets as "STREETS", addresses as "ADDRESSES" }
@@ -29,8 +31,8 @@ fn load<T: Owned>(file: cli.File, parse: fn(Str) -> T fails input.BadInput) -> T
 fn run(options: Options) -> u8 {
   streets = load(options.streets, input.read_streets)
   addresses = load(options.addresses, input.read_addresses)
-  list = corrections.compile(streets, addresses)
-  io.with_stdout(print => print(report.text(list))) catch e {
+  list = corrections.compile(streets, addresses, may_reverse: not options.as_drawn)
+  io.with_stdout(print => print(report.text(list, options.all))) catch e {
     fail Failure { exit_code: 3, message: "the output is incomplete: {e.text()}" }
   }
 

@@ -42,6 +42,23 @@ test "the sample" with scenarios {
   })
 }
 
+test "--all lists correct houses, with their sides after any reversal" with scenarios {
+  with_tool(() => {
+    lines = run_command("--all streets addresses").stdout.lines().map(line => "{line}")
+    expect lines.count(line => line.contains(" (line ")) == 19
+    expect lines.has("  50 (line 18): correct. It stands right of block H1 at (400, 0).")
+    expect lines.has("  1 (line 11): correct. It stands left of block E1 at (0, 110).")
+  })
+}
+
+test "--as-drawn lists what a reversal would have explained" with scenarios {
+  with_tool(() => {
+    output = run_command("--as-drawn streets addresses").stdout
+    expect output.starts_with("Elm Avenue\n  1 (line 11): wrong side. It stands right of block E1")
+    expect output.ends_with("8 correct, 0 explained by a reversal, 10 to correct, 1 undecided.\n")
+  })
+}
+
 test "correct addresses, or none, exit with 0" with scenarios {
   with_tool(() => {
     write_file("one", "number,street,x,y\n101,oak street,10,8\n")

@@ -8,10 +8,11 @@ import ./sides { Side }
 import ./streets { HouseNumber, Street }
 import ./verdicts { Verdict }
 
-pub fn text(list: Corrections) -> Text {
+// With `lists_all`, correct houses get a line too.
+pub fn text(list: Corrections, lists_all: Bool) -> Text {
   var lines = List<Text>()
   for checked in list.streets {
-    lines.append(section(checked.street.name, street_lines(checked)))
+    lines.append(section(checked.street.name, street_lines(checked, lists_all)))
   }
 
   lines.append(
@@ -35,9 +36,9 @@ fn section(title: Str, lines: [Text]) -> List<Text> {
   all
 }
 
-fn street_lines(checked: Checked) -> List<Text> {
+fn street_lines(checked: Checked, lists_all: Bool) -> List<Text> {
   listed = checked.entries
-    .filter(entry => entry.outcome() is :error | :undecided)
+    .filter(entry => lists_all or entry.finding.verdict != :correct)
     .map(entry => entry_line(checked.street, entry))
   if checked.reversed.is_empty() { return listed }
 
