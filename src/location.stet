@@ -24,6 +24,20 @@ pub fn for_people(spot: Spot) -> Text {
   if is_x_exact and is_y_exact { "({x}, {y})" } else { "about ({x}, {y})" }
 }
 
+// In lowest terms, as in "(9/13 -6/13)". The parentheses stop a spreadsheet from converting it.
+pub fn exact(spot: Spot) -> Text { "({x_of(spot).reduced()} {y_of(spot).reduced()})" }
+
+fn Fraction.reduced(self) -> Text {
+  common = @numerator.magnitude.gcd(@denominator.magnitude).to_integer()
+  above = @numerator.div_rem_floor(common) else panic("a segment has a length")
+  below = @denominator.div_rem_floor(common) else panic("a segment has a length")
+  if below.quotient.to_int() == 1 {
+    "{above.quotient}"
+  } else {
+    "{above.quotient}/{below.quotient}"
+  }
+}
+
 // Also says whether nothing was lost.
 fn Fraction.rounded(self) -> (Text, Bool) {
   scaled = @numerator.mul_int(100)

@@ -13,3 +13,8 @@ test "a place is rounded only for show" {
   expect for_people(spot([(0, 0), (3, -2)], 1, 0)) == "about (0.69, -0.46)"
   expect for_people(spot([(0, 0), (-1, 1000)], 0, 1)) == "about (0, 1)"
 }
+
+test "an exact place is in lowest terms" {
+  expect exact(spot([(0, 0), (100, 0)], -40, 7)) == "(0 0)"
+  expect exact(spot([(0, 0), (3, -2)], 1, 0)) == "(9/13 -6/13)"
+}

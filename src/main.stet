@@ -7,12 +7,14 @@ import system
 import ./corrections
 import ./input
 import ./report
+import ./sheet
 
 // Finds houses that are on the wrong side of their street, out of order or on the wrong block.
 // Exits with 0 if every address is correct, 1 if not, 2 for bad input and 3 if output was lost.
 data Options {
   streets: cli.File,    // CSV of street, block, left_from, left_to, right_from, right_to, line
   addresses: cli.File,  // CSV of number, street, x, y, and optionally id
+  csv: Bool,            // write the list as CSV
   all: Bool,            // list the correct addresses too
   as_drawn: Bool,       // judge the lines as they are, and suggest no reversals
 }
@@ -32,7 +34,8 @@ fn run(options: Options) -> u8 {
   streets = load(options.streets, input.read_streets)
   addresses = load(options.addresses, input.read_addresses)
   list = corrections.compile(streets, addresses, may_reverse: not options.as_drawn)
-  io.with_stdout(print => print(report.text(list, options.all))) catch e {
+  output = if options.csv { sheet.text(list, options.all) } else { report.text(list, options.all) }
+  io.with_stdout(print => print(output)) catch e {
     fail Failure { exit_code: 3, message: "the output is incomplete: {e.text()}" }
   }
 

@@ -1,4 +1,5 @@
 // These tests run the real main on a simulated machine.
+import csv
 import server/scenarios { CommandResult, run_command, start_command, write_file }
 
 const sample_streets: Str = embed "../sample/streets.csv"
@@ -56,6 +57,42 @@ test "--as-drawn lists what a reversal would have explained" with scenarios {
     output = run_command("--as-drawn streets addresses").stdout
     expect output.starts_with("Elm Avenue\n  1 (line 11): wrong side. It stands right of block E1")
     expect output.ends_with("8 correct, 0 explained by a reversal, 10 to correct, 1 undecided.\n")
+  })
+}
+
+const sample_sheet = """
+  street,number,id,line,finding,as_drawn,block,side,nearest,belongs,out_of_order_with
+  Elm Avenue,,,,reverse line,,E1,,,,
+  Elm Avenue,1,,11,correct,wrong side,E1,left,(0 110),E1 left,
+  Elm Avenue,2,,14,correct,wrong side,E1,right,(0 110),E1 right,
+  Elm Avenue,3,,12,correct,wrong side,E1,left,(0 150),E1 left,
+  Elm Avenue,4,,15,correct,wrong side,E1,right,(0 150),E1 right,
+  Elm Avenue,5,,13,correct,wrong side,E1,left,(0 190),E1 left,
+  Elm Avenue,6,,16,wrong side,correct,E1,left,(0 200),E1 right,
+  Hairpin Road,71,,19,wrong side,wrong side,H1,right,(4525/13 135/13),H1 left,
+  Oak Street,104,,7,wrong side,wrong side,O1,left,(40 0),O1 right,
+  Oak Street,151,,5,out of order,out of order,O1,left,(20 0),O1 left,105
+  Oak Street,198,,8,ambiguous,ambiguous,O1,right,(100 0),O1 right,
+  Oak Street,198,,8,ambiguous,ambiguous,O2,right,(100 0),O1 right,
+  Oak Street,203,,9,wrong block,wrong block,O1,left,(80 0),O2 left,
+  Ash Lane,7,,20,unknown street,unknown street,,,,,
+
+  """
+
+test "the sample as CSV" with scenarios {
+  with_tool(() => {
+    // Cells are compared, since the writer quotes a whole row if it has a parenthesis or a sign.
+    ran = run_command("--csv streets addresses")
+    expect ran.exit_code == 1 and ran.stderr == ""
+    expect csv.rows(ran.stdout, ',') == csv.rows(sample_sheet, ',')
+    expect run_command("--csv --all streets addresses").stdout.lines().size == 22
+  })
+}
+
+test "a name can't run as a formula" with scenarios {
+  with_tool(() => {
+    write_file("odd", "number,street,x,y\n1,=cmd(),0,0\n")
+    expect run_command("--csv streets odd").stdout.contains("'=cmd()")
   })
 }
 

@@ -14,6 +14,18 @@ pub data Spot { block: Size, side: Side?, station: Station, segment: Segment, fo
 
 pub type Placement = sure(Spot) | ambiguous(List<Spot>)
 
+// Both segments of a corner give a spot, which is only worth showing once.
+pub fn Placement.distinct_spots(self) -> List<Spot> {
+  match self {
+    :sure(spot) => [spot]
+    :ambiguous(spots) => {
+      var distinct = copy spots
+      distinct.dedup_by(spot => (spot.block, spot.side, spot.station))
+      distinct
+    }
+  }
+}
+
 // All of a street's segments in one list, with the block that each is in and its index there.
 type Layout { segments: List<Segment>, origins: List<(Size, Size)> }
 

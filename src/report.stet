@@ -3,10 +3,9 @@ import printf
 import ./corrections { Checked, Corrections, Entry }
 import ./input { Address }
 import ./location
-import ./placing { Placement, Spot }
 import ./sides { Side }
-import ./streets { HouseNumber, Street }
-import ./verdicts { Verdict }
+import ./streets { Street }
+import ./verdicts
 
 // With `lists_all`, correct houses get a line too.
 pub fn text(list: Corrections, lists_all: Bool) -> Text {
@@ -60,13 +59,14 @@ fn street_lines(checked: Checked, lists_all: Bool) -> List<Text> {
 
 fn entry_line(street: Street, entry: Entry) -> Text {
   verdict = entry.finding.verdict
-  places = distinct_spots(entry.finding.placement)
+  places = entry.finding.placement.distinct_spots()
     .map(spot => "{position(street, spot.block, spot.side)} at {location.for_people(spot)}")
-  var line = "{name(entry.address)}: {title(verdict)}. It stands {places.join(" or ")}."
+  var line = "{name(entry.address)}: {verdicts.title(verdict)}. It stands {places.join(" or ")}."
 
   if verdict is :out_of_order(other) { line += " It and {other} stand in the wrong order." }
   if verdict is :wrong_side | :wrong_block | :out_of_range | :ambiguous {
-    homes = homes_of(street, entry.address.house.number)
+    homes = street.homes_of(entry.address.house.number)
+      .map(((block, side)) => position(street, block, side))
     line += if homes.is_empty() {
       " No range has its number."
     } else {
@@ -89,43 +89,9 @@ fn name(address: Address) -> Text {
   }
 }
 
-table title(verdict: Verdict) -> Str {
-  :correct         => "correct"
-  :wrong_side      => "wrong side"
-  :wrong_block     => "wrong block"
-  :out_of_range    => "out of range"
-  :out_of_order(_) => "out of order"
-  :ambiguous       => "ambiguous"
-  :no_side         => "no side"
-}
-
-// Both segments of a corner give a spot, which is only worth showing once.
-fn distinct_spots(placement: Placement) -> List<Spot> {
-  match placement {
-    :sure(spot) => [spot]
-    :ambiguous(spots) => {
-      var distinct = copy spots
-      distinct.dedup_by(spot => (spot.block, spot.side, spot.station))
-      distinct
-    }
-  }
-}
-
 fn position(street: Street, block: Size, side: Side?) -> Text {
   relation = if side is some(known) { "{known.name} of" } else { "in line with" }
   "{relation} block {street.blocks[block].id}"
-}
-
-// Every side whose range has the number. There are several only if ranges overlap.
-fn homes_of(street: Street, number: HouseNumber) -> List<Text> {
-  var homes = List<Text>()
-  for at, block in street.blocks {
-    for side in Side.all {
-      if block.has_on(side, number) { homes.push(position(street, at, side)) }
-    }
-  }
-
-  homes
 }
 
 fn summary(list: Corrections) -> Text {

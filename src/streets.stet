@@ -48,6 +48,18 @@ pub fn Block.has(self, number: HouseNumber) -> Bool {
 
 pub data Street { name: Text, blocks: List<Block> } where blocks.size > 0
 
+// Each block index and side whose range has the number. There are several only if ranges overlap.
+pub fn Street.homes_of(self, number: HouseNumber) -> List<(Size, Side)> {
+  var homes = List<(Size, Side)>()
+  for at, block in @blocks {
+    for side in Side.all {
+      if block.has_on(side, number) { homes.push((at, side)) }
+    }
+  }
+
+  homes
+}
+
 // The street with the lines of some blocks, given by index, drawn the other way. The ranges stay.
 pub fn Street.with_reversed(self, chosen: Set<Int>) -> Street {
   claim result.blocks.size == @blocks.size

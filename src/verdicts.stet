@@ -23,6 +23,16 @@ pub fn Verdict.is_error(self) -> Bool {
   }
 }
 
+pub table title(verdict: Verdict) -> Str {
+  :correct         => "correct"
+  :wrong_side      => "wrong side"
+  :wrong_block     => "wrong block"
+  :out_of_range    => "out of range"
+  :out_of_order(_) => "out of order"
+  :ambiguous       => "ambiguous"
+  :no_side         => "no side"
+}
+
 pub data Finding { placement: Placement, verdict: Verdict }
 
 // Whether the range of the very block and side where a house stands has its number.
