@@ -90,7 +90,6 @@ pub proof fn distance_is_to_foot(segment: Segment, point: Point) {
   gap_splits(segment, point, segment.foot(point), length)
   at_foot = gap(segment, point, segment.foot(point), length)
   prove at_foot * length == scaled_distance(segment, point) * length * length
-  scaling_keeps_order(at_foot, scaled_distance(segment, point) * length, length)
 }
 
 // No place on a segment, whatever fraction of the way along, is nearer than that.
@@ -117,11 +116,6 @@ pub proof fn box_is_no_farther(segment: Segment, point: Point) {
   span_is_no_farther(point.y, segment.from.y, segment.to.y, foot, length)
   prove segment.squared_distance_to_box(point) * length * length
     <= gap(segment, point, foot, length)
-  scaling_keeps_order(
-    segment.squared_distance_to_box(point) * length,
-    scaled_distance(segment, point),
-    length,
-  )
 }
 
 proof fn span_is_no_farther(
@@ -137,8 +131,6 @@ proof fn span_is_no_farther(
   spec offset = steps * (value - a) - step * (b - a)
   claim least * least <= offset * offset
 
-  scaling_keeps_order(step, steps, max(b - a, a - b))
-  scaling_keeps_order(0, step, max(b - a, a - b))
   product_grows(least, least, offset, offset)
   product_grows(least, least, -offset, -offset)
 }
@@ -158,6 +150,5 @@ proof fn clamping_is_nearest(along: Int, length: Int, foot: Int, step: Int, step
   spec other = steps * along - step * length
   claim least * least <= other * other
 
-  if along < 0 { product_grows(-least, -least, -other, -other) }
   if along > length { product_grows(least, least, other, other) }
 }

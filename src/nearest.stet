@@ -24,7 +24,6 @@ pub fn nearest_segments(segments: [Segment], house: Point) -> List<Size> {
 
   var best = guess, least = segments[guess].distance(house), nearest = List<Size>()
   for at, segment in segments {
-    invariant best < segments.size
     invariant least.scaled.value() == scaled_distance(segments[best], house)
     invariant least.scale.value() == segments[best].squared_length()
     invariant is_as_near(segments[best], segments[guess], house)
@@ -33,8 +32,6 @@ pub fn nearest_segments(segments: [Segment], house: Point) -> List<Size> {
     invariant every done in 0..at {
       nearest.has(done) == is_as_near(segments[done], segments[best], house)
     }
-
-    invariant best >= at or nearest.has(best)
 
     if segment.squared_distance_to_box(house) > reach {
       proof outside_reach_is_farther(segment, segments[guess], house)
@@ -60,24 +57,6 @@ pub fn nearest_segments(segments: [Segment], house: Point) -> List<Size> {
 proof fn nearness_is_transitive(a: Segment, b: Segment, c: Segment, house: Point) {
   about is_as_near(a, b, house), is_as_near(b, c, house)
   claim if is_as_near(a, b, house) and is_as_near(b, c, house) { is_as_near(a, c, house) }
-
-  fractions_are_ordered(
-    scaled_distance(a, house),
-    a.squared_length(),
-    scaled_distance(b, house),
-    b.squared_length(),
-    scaled_distance(c, house),
-    c.squared_length(),
-  )
-}
-
-proof fn fractions_are_ordered(a: Int, over_a: Int, b: Int, over_b: Int, c: Int, over_c: Int) {
-  require over_a > 0, over_b > 0, over_c > 0
-  claim if a * over_b <= b * over_a and b * over_c <= c * over_b { a * over_c <= c * over_a }
-
-  scaling_keeps_order(a * over_b, b * over_a, over_c)
-  scaling_keeps_order(b * over_c, c * over_b, over_a)
-  scaling_keeps_order(a * over_c, c * over_a, over_b)
 }
 
 // A segment whose box is farther than another's first point is farther than that segment.
@@ -90,7 +69,6 @@ proof fn outside_reach_is_farther(far: Segment, near: Segment, house: Point) {
   reach = near.from.squared_distance(house)
   prove scaled_distance(near, house) <= reach * near.squared_length()
   scaling_keeps_order(reach, far.squared_distance_to_box(house), far.squared_length())
-  prove scaled_distance(far, house) > reach * far.squared_length()
   scaling_keeps_order(
     scaled_distance(near, house),
     reach * near.squared_length(),

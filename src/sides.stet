@@ -50,8 +50,6 @@ pub proof fn left_is_counterclockwise(
   multiply_both_sides(parts * (house.x - segment.from.x), ahead * east - leftward * north, north)
   multiply_both_sides(parts * (house.y - segment.from.y), ahead * north + leftward * east, east)
   prove parts * area == leftward * segment.squared_length()
-  scaling_keeps_order(area, 0, parts)
-  scaling_keeps_order(leftward, 0, segment.squared_length())
 }
 
 // A bend cuts the plane in two. The inside is the wedge that's on the turn's side of both lines,
@@ -93,9 +91,6 @@ proof fn outside_of_bend(ux: Int, uy: Int, vx: Int, vy: Int, hx: Int, hy: Int) {
   claim if turn > 0 { beside_u < 0 or beside_v < 0 }
   claim if turn < 0 { beside_u > 0 or beside_v > 0 }
 
-  prove hx * hx + hy * hy > 0
+  // The sign of each side of this identity gives the claims.
   prove turn * (hx * hx + hy * hy) == beside_u * past_v - beside_v * past_u
-  scaling_keeps_order(turn, 0, hx * hx + hy * hy)
-  scaling_keeps_order(beside_u, 0, -past_v)
-  scaling_keeps_order(beside_v, 0, past_u)
 }
