@@ -21,3 +21,21 @@
    side whose range has it is never sent to another side or block.
 6. The houses that pass are in order along their side of the block.
 7. Every address is accounted for once, and the order of the rows changes no verdict.
+
+## Other rules
+- Street names match whatever their case and spacing. "St" and "Street" are different, and two
+  streets with one name are treated as one.
+- A house number may end in one letter or " 1/2". Only its digits count, so 12A and 12B may stand in
+  either order. Any other form, such as 12-14, is bad input.
+- The first bad row stops the run, with its file and line, and no list is printed. A block id that's
+  repeated within a street is bad input. Blank rows are skipped.
+- Order is compared within one side of one block, among the houses whose numbers belong there.
+  Houses with the same nearest place may be in any order, and points with the same number and place
+  count as one.
+- Past a dead end, the side is that of the last segment's line. Where three or more segments meet,
+  one with others on both sides of it does the same.
+- Ranges may overlap. A house is at home on any side whose range has its number.
+- A reversal takes in every block that has fewer errors when reversed, and no other.
+- A house is never too far from its street to be matched to it.
+- The list is in order of street name and then house number, with unknown streets last.
+- In CSV, a cell that a spreadsheet would run as a formula gets a ' before it.
