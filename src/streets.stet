@@ -12,6 +12,9 @@ pub fn Range.has(self, number: HouseNumber) -> Bool {
   claim if result { @from <= number <= @to or @to <= number <= @from }
   claim if number == @from or number == @to { result }
   claim if result and @from % 2 == @to % 2 { (number - @from) % 2 == 0 }
+  claim if @from <= number <= @to or @to <= number <= @from {
+    result == ((@to - @from) % 2 != 0 or (number - @from) % 2 == 0)
+  }
 
   is_mixed = @from % 2 != @to % 2
   min(@from, @to) <= number <= max(@from, @to) and (is_mixed or number % 2 == @from % 2)
@@ -39,10 +42,15 @@ pub fn Block.range(self, side: Side) -> Range? {
 }
 
 pub fn Block.has_on(self, side: Side, number: HouseNumber) -> Bool {
+  claim if side == :left { result == (@left is some(range) and range.has(number)) }
+  claim if side == :right { result == (@right is some(range) and range.has(number)) }
+
   @range(side) is some(range) and range.has(number)
 }
 
 pub fn Block.has(self, number: HouseNumber) -> Bool {
+  claim result == any side: Side { @has_on(side, number) }
+
   @has_on(:left, number) or @has_on(:right, number)
 }
 
@@ -50,6 +58,12 @@ pub data Street { name: Text, blocks: List<Block> } where blocks.size > 0
 
 // Each block index and side whose range has the number. There are several only if ranges overlap.
 pub fn Street.homes_of(self, number: HouseNumber) -> List<(Size, Side)> {
+  claim every at: Size {
+    every side: Side {
+      result.has((at, side)) == (at < @blocks.size and @blocks[at].has_on(side, number))
+    }
+  }
+
   var homes = List<(Size, Side)>()
   for at, block in @blocks {
     for side in Side.all {
@@ -78,7 +92,8 @@ pub fn Street.with_reversed(self, chosen: Set<Int>) -> Street {
 }
 
 fn Block.reversed(self) -> Block {
-  claim result.left == @left and result.right == @right and result.line.size == @line.size
+  claim result.id == @id and result.left == @left and result.right == @right
+  claim result.line.size == @line.size
   claim every at, segment in result.line {
     segment.from == @line[@line.size - 1 - at].to and segment.to == @line[@line.size - 1 - at].from
   }

@@ -17,6 +17,8 @@ pub type Verdict =
   | no_side  // It's in its block, but on the line or straight past a dead end.
 
 pub fn Verdict.is_error(self) -> Bool {
+  claim result == (self is not :correct | :ambiguous | :no_side)
+
   match self {
     :wrong_side | :wrong_block | :out_of_range | :out_of_order(_) => true
     :correct | :ambiguous | :no_side => false
@@ -43,12 +45,37 @@ pub spec fn is_at_home(street: Street, placement: Placement, number: HouseNumber
     and street.blocks[spot.block].has_on(side, number)
 }
 
+// What each verdict says about the ranges. Only one can be true of a house, apart from its order.
+pub spec fn has_grounds(
+  street: Street,
+  placement: Placement,
+  number: HouseNumber,
+  verdict: Verdict,
+) -> Bool {
+  :sure(spot) = placement else return verdict == :ambiguous
+  block = street.blocks.get(spot.block) else return false
+  match verdict {
+    :correct | :out_of_order(_) => is_at_home(street, placement, number)
+    :wrong_side => spot.side is some(side)
+      and not block.has_on(side, number)
+      and block.has_on(side.opposite(), number)
+    :wrong_block => not block.has(number) and any other in street.blocks { other.has(number) }
+    :out_of_range => every other in street.blocks { not other.has(number) }
+    :no_side => spot.side is none and block.has(number)
+    :ambiguous => false
+  }
+}
+
 // Returns a finding for each house, in the same order.
 pub fn check(street: Street, houses: [House]) -> List<Finding> {
   claim result.size == houses.size
   claim every at, finding in result {
     (finding.verdict is :correct | :out_of_order(_))
       == is_at_home(street, finding.placement, houses[at].number)
+  }
+
+  claim every at, finding in result {
+    has_grounds(street, finding.placement, houses[at].number, finding.verdict)
   }
 
   // An ambiguous house is never passed, and never held against its street.
@@ -73,17 +100,7 @@ fn judge(
   number: HouseNumber,
   clash: HouseNumber?,
 ) -> Verdict {
-  claim (result == :out_of_range)
-    == (placement is :sure(_) and every block in street.blocks { not block.has(number) })
-  claim if result == :wrong_side {
-    placement is :sure(at)
-      and at.side is some(side)
-      and street.blocks[at.block].has_on(side.opposite(), number)
-  }
-
-  claim if result == :wrong_block {
-    placement is :sure(at) and not street.blocks[at.block].has(number)
-  }
+  claim has_grounds(street, placement, number, result)
 
   :sure(spot) = placement else return :ambiguous
   block = street.blocks[spot.block]
