@@ -10,6 +10,11 @@ pub data Point { x: Coordinate, y: Coordinate }
 // One straight piece of a street's line.
 pub data Segment { from: Point, to: Point } where from != to
 
+// Whether these are its two ends, in either order.
+pub spec fn Segment.joins(self, a: Point, b: Point) -> Bool {
+  (@from == a and @to == b) or (@from == b and @to == a)
+}
+
 // The dot product of the vectors from `origin` to `a` and to `b`.
 fn dot(origin: Point, a: Point, b: Point) -> i128 {
   i128(a.x - origin.x) * (b.x - origin.x) + i128(a.y - origin.y) * (b.y - origin.y)
@@ -33,6 +38,12 @@ pub fn Segment.foot(self, point: Point) -> i128 {
   claim 0 <= result <= @squared_length()
 
   dot(@from, @to, point).clamp(0, @squared_length())
+}
+
+// The end of the segment that's its nearest place to `point`, if that isn't between them.
+pub spec fn Segment.nearest_end(self, point: Point) -> Point? {
+  foot = @foot(point)
+  if foot == 0 { @from } else if foot == @squared_length() { @to } else { none }
 }
 
 // The squared distance from `point` to the upright box around the segment.
@@ -104,6 +115,21 @@ pub proof fn no_place_is_nearer(segment: Segment, point: Point, step: Int, steps
   clamping_is_nearest(along, segment.squared_length(), segment.foot(point), step, steps)
 }
 
+// An end is farther away than its segment, unless it's the nearest place.
+pub proof fn end_is_no_nearer(segment: Segment, point: Point, end: Point) {
+  require end == segment.from or end == segment.to
+
+  spec to_end = end.squared_distance(point) * segment.squared_length()
+  claim scaled_distance(segment, point) <= to_end
+  claim (scaled_distance(segment, point) == to_end) == (segment.nearest_end(point) == end)
+
+  (along, length) = (dot(segment.from, segment.to, point), segment.squared_length())
+  step = if end == segment.from { 0 } else { 1 }
+  gap_splits(segment, point, step, 1)
+  prove gap(segment, point, step, 1) == end.squared_distance(point)
+  only_clamping_is_nearest(along, length, segment.foot(point), step * length)
+}
+
 // A segment is at least as far away as the box around it.
 pub proof fn box_is_no_farther(segment: Segment, point: Point) {
   claim segment.squared_distance_to_box(point) * segment.squared_length()
@@ -151,4 +177,12 @@ proof fn clamping_is_nearest(along: Int, length: Int, foot: Int, step: Int, step
   claim least * least <= other * other
 
   if along > length { product_grows(least, least, other, other) }
+}
+
+proof fn only_clamping_is_nearest(along: Int, length: Int, foot: Int, other: Int) {
+  require 0 <= other <= length, foot == max(0, min(along, length))
+
+  claim if other != foot {
+    (along - foot) * (along - foot) < (along - other) * (along - other)
+  }
 }

@@ -13,6 +13,10 @@ pub fn nearest_segments(segments: [Segment], house: Point) -> List<Size> {
 
   claim result.size > 0
   claim every at in result { at < segments.size }
+  claim every later in 0..result.size {
+    every earlier in 0..later { result[earlier] < result[later] }
+  }
+
   claim every at in 0..segments.size {
     result.has(at) == every other in segments { is_as_near(segments[at], other, house) }
   }
@@ -29,6 +33,10 @@ pub fn nearest_segments(segments: [Segment], house: Point) -> List<Size> {
     invariant is_as_near(segments[best], segments[guess], house)
     invariant every done in 0..at { is_as_near(segments[best], segments[done], house) }
     invariant every kept in nearest { kept < at }
+    invariant every later in 0..nearest.size {
+      every earlier in 0..later { nearest[earlier] < nearest[later] }
+    }
+
     invariant every done in 0..at {
       nearest.has(done) == is_as_near(segments[done], segments[best], house)
     }
@@ -78,5 +86,23 @@ proof fn outside_reach_is_farther(far: Segment, near: Segment, house: Point) {
     scaled_distance(far, house),
     reach * far.squared_length(),
     near.squared_length(),
+  )
+}
+
+// If a segment's nearest place is a corner, any other segment that ends there is at least as near.
+// It's nearer, unless that corner is its nearest place too.
+pub proof fn corner_is_shared(segment: Segment, other: Segment, house: Point, corner: Point) {
+  require segment.nearest_end(house) == corner, other.from == corner or other.to == corner
+
+  claim is_as_near(other, segment, house)
+  claim if is_as_near(segment, other, house) { other.nearest_end(house) == corner }
+
+  geometry.end_is_no_nearer(segment, house, corner)
+  geometry.end_is_no_nearer(other, house, corner)
+  reach = corner.squared_distance(house)
+  scaling_keeps_order(
+    scaled_distance(other, house),
+    reach * other.squared_length(),
+    segment.squared_length(),
   )
 }

@@ -1,5 +1,7 @@
 // Places houses on their street by geometry alone. House numbers play no part, so they can't settle
 // a tie in their own favor.
+part proofs/placing
+
 import ./geometry { Point, Segment }
 import ./nearest { is_as_near }
 import ./sides { Side }
@@ -26,8 +28,99 @@ pub fn Placement.distinct_spots(self) -> List<Spot> {
   }
 }
 
+// Whether no segment of any block is nearer to the house.
+pub spec fn is_nearest(street: Street, segment: Segment, house: Point) -> Bool {
+  every block in street.blocks {
+    every other in block.line { is_as_near(segment, other, house) }
+  }
+}
+
+// Whether some segment of the street joins `corner` to `arm`, in either direction.
+pub spec fn has_arm(street: Street, corner: Point, arm: Point) -> Bool {
+  any block in street.blocks {
+    any other in block.line { other.joins(corner, arm) }
+  }
+}
+
+// Whether the segment's nearest place is a corner from which the street leaves toward `turn`.
+spec fn bends(street: Street, segment: Segment, house: Point, turn: Side) -> Bool {
+  segment.nearest_end(house) is some(corner) and any arm: Point {
+    has_arm(street, corner, arm) and sides.side_of_line(segment, arm) == turn
+  }
+}
+
+// The house's side of one segment, with the whole street in view.
+pub spec fn side_at(street: Street, segment: Segment, house: Point) -> Side? {
+  opaque
+  if house == segment.from or house == segment.to { return none }
+
+  match (bends(street, segment, house, :left), bends(street, segment, house, :right)) {
+    (true, false) => :right
+    (false, true) => :left
+    else => sides.side_of_line(segment, house)
+  }
+}
+
+// The house's spot on one segment of one block.
+pub spec fn spot_at(street: Street, block: Size, index: Size, house: Point) -> Spot {
+  require block < street.blocks.size and index < street.blocks[block].line.size
+
+  segment = street.blocks[block].line[index]
+  foot = segment.foot(house)
+  station: Station = if foot < segment.squared_length() { (index, foot) } else { (index + 1, 0) }
+  Spot { block, side: side_at(street, segment, house), station, segment, foot }
+}
+
+// Whether this is the house's spot on a segment that's as near as any on its street.
+pub spec fn is_nearest_spot(street: Street, house: Point, spot: Spot) -> Bool {
+  opaque
+  any block in 0..street.blocks.size {
+    any index, segment in street.blocks[block].line {
+      is_nearest(street, segment, house) and spot == spot_at(street, block, index, house)
+    }
+  }
+}
+
+// Whether these are the house's nearest spots, and all of them.
+pub spec fn are_nearest_spots(street: Street, house: Point, spots: [Spot]) -> Bool {
+  spots.size > 0 and every spot: Spot { spots.has(spot) == is_nearest_spot(street, house, spot) }
+}
+
+// A sure house is at a nearest spot, and no other would give it another block or side. An ambiguous
+// one has all of its nearest spots.
+pub spec fn is_placed(street: Street, house: Point, placement: Placement) -> Bool {
+  opaque
+  match placement {
+    :sure(spot) => is_nearest_spot(street, house, spot) and every other: Spot {
+      if is_nearest_spot(street, house, other) {
+        other.block == spot.block and other.side == spot.side
+      }
+    }
+    :ambiguous(spots) => are_nearest_spots(street, house, spots)
+  }
+}
+
 // All of a street's segments in one list, with the block that each is in and its index there.
 type Layout { segments: List<Segment>, origins: List<(Size, Size)> }
+
+// Whether the layout has the street's segments in order, up to but not including the one at `end`.
+spec fn is_laid_out(street: Street, layout: Layout, end: (Int, Int)) -> Bool {
+  layout.segments.size == layout.origins.size
+    and (every at, origin in layout.origins {
+      origin < end
+        and origin.0 < street.blocks.size
+        and origin.1 < street.blocks[origin.0].line.size
+        and street.blocks[origin.0].line[origin.1] == layout.segments[at]
+    })
+    and (every later in 0..layout.origins.size {
+      every earlier in 0..later { layout.origins[earlier] < layout.origins[later] }
+    })
+    and every block in 0..street.blocks.size {
+      every index in 0..street.blocks[block].line.size {
+        if (block, index) < end { layout.origins.has((block, index)) }
+      }
+    }
+}
 
 // A house's spot, in a form that sorts along each side of each block.
 data Mark { key: (Int, Int, Station), house: Point }
@@ -35,9 +128,10 @@ data Mark { key: (Int, Int, Station), house: Point }
 // Returns a placement for each house, in the same order.
 pub fn place(street: Street, houses: [Point]) -> List<Placement> {
   claim result.size == houses.size
+  claim every at, placement in result { is_placed(street, houses[at], placement) }
 
   layout = lay_out(street)
-  spots = houses.map(house => nearest_spots(layout, house))
+  spots = houses.map(house => nearest_spots(street, layout, house))
 
   var marks = List<Mark>()
   for at, house in houses {
@@ -52,9 +146,15 @@ pub fn place(street: Street, houses: [Point]) -> List<Placement> {
 }
 
 fn lay_out(street: Street) -> Layout {
+  claim is_laid_out(street, result, (street.blocks.size, 0))
+
   var layout = Layout { segments: [], origins: [] }
   for block_index, block in street.blocks {
+    invariant is_laid_out(street, layout, (block_index, 0))
+
     for index, segment in block.line {
+      invariant is_laid_out(street, layout, (block_index, index))
+
       layout.segments.push(segment)
       layout.origins.push((block_index, index))
     }
@@ -64,14 +164,42 @@ fn lay_out(street: Street) -> Layout {
 }
 
 // Returns a spot on each of the nearest segments, in the order of the layout.
-fn nearest_spots(layout: Layout, house: Point) -> List<Spot> {
+fn nearest_spots(street: Street, layout: Layout, house: Point) -> List<Spot> {
+  proved require is_laid_out(street, layout, (street.blocks.size, 0))
+  claim are_nearest_spots(street, house, result)
+
   positions = nearest.nearest_segments(layout.segments, house)
   tied = positions.map(at => layout.segments[at])
-  positions.map(at => spot_on(layout.segments[at], layout.origins[at], house, tied))
+  prove every at, segment in layout.segments {
+    positions.has(at) == is_nearest(street, segment, house)
+  } by {
+    nearest_in_layout(street, layout, segment, house)
+  }
+
+  prove are_tied(street, house, tied) by {
+    ties_are_complete(street, layout, house, positions, tied)
+  }
+
+  spots = positions.map(at => spot_on(street, layout.origins[at], house, tied))
+  proof spots_are_complete(street, layout, house, positions, spots)
+  spots
 }
 
-fn spot_on(segment: Segment, origin: (Size, Size), house: Point, tied: [Segment]) -> Spot {
+// Whether these are the street's nearest segments, and all of them.
+spec fn are_tied(street: Street, house: Point, tied: [Segment]) -> Bool {
+  opaque
+  every segment: Segment {
+    tied.has(segment) == (street.has_segment(segment) and is_nearest(street, segment, house))
+  }
+}
+
+fn spot_on(street: Street, origin: (Size, Size), house: Point, tied: [Segment]) -> Spot {
+  claim if are_tied(street, house, tied) and is_nearest(street, result.segment, house) {
+    result == spot_at(street, origin.0, origin.1, house)
+  }
+
   (block, index) = origin
+  segment = street.blocks[block].line[index]
   foot = segment.foot(house)
   is_at_end = foot == segment.squared_length()
   arms = if foot == 0 {
@@ -82,6 +210,8 @@ fn spot_on(segment: Segment, origin: (Size, Size), house: Point, tied: [Segment]
     List<Point>()
   }
 
+  proof ties_give_the_side(street, segment, house, tied, arms)
+
   station: Station = if is_at_end { (index + 1, 0) } else { (index, foot) }
   Spot { block, side: sides.side_of_street(segment, house, arms), station, segment, foot }
 }
@@ -89,6 +219,10 @@ fn spot_on(segment: Segment, origin: (Size, Size), house: Point, tied: [Segment]
 // The far ends of the segments that meet at a corner, in whichever block. If a corner is nearest to
 // a house, they are all among the tied segments.
 fn arms_at(corner: Point, tied: [Segment]) -> List<Point> {
+  claim every arm: Point {
+    result.has(arm) == any other in tied { other.joins(corner, arm) }
+  }
+
   tied.filter_map(segment => {
     if segment.from == corner {
       segment.to

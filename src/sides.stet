@@ -8,7 +8,7 @@ pub fn Side.opposite(self) -> Side {
 }
 
 // Which side of the segment's line `point` is on. It has none if it's on that line.
-fn side_of_line(segment: Segment, point: Point) -> Side? {
+pub fn side_of_line(segment: Segment, point: Point) -> Side? {
   area = geometry.cross(segment.from, segment.to, point)
   if area > 0 { :left } else if area < 0 { :right } else { none }
 }

@@ -56,6 +56,10 @@ pub fn Block.has(self, number: HouseNumber) -> Bool {
 
 pub data Street { name: Text, blocks: List<Block> } where blocks.size > 0
 
+pub spec fn Street.has_segment(self, segment: Segment) -> Bool {
+  any block in @blocks { block.line.has(segment) }
+}
+
 // Each block index and side whose range has the number. There are several only if ranges overlap.
 pub fn Street.homes_of(self, number: HouseNumber) -> List<(Size, Side)> {
   claim every at: Size {
