@@ -100,6 +100,30 @@ pub spec fn is_placed(street: Street, house: Point, placement: Placement) -> Boo
   }
 }
 
+// Whether two of the house's nearest spots would give it a different block, side or neighbors.
+pub spec fn has_conflict(street: Street, houses: [Point], house: Point) -> Bool {
+  opaque
+  any a: Spot {
+    any b: Spot {
+      is_nearest_spot(street, house, a)
+        and is_nearest_spot(street, house, b)
+        and (a.block != b.block or a.side != b.side or are_parted(street, houses, house, a, b))
+    }
+  }
+}
+
+// Whether a house that stands elsewhere has a nearest spot on the same side, from `a` up to `b`.
+spec fn are_parted(street: Street, houses: [Point], house: Point, a: Spot, b: Spot) -> Bool {
+  a.station < b.station and any other in houses {
+    other != house and any spot: Spot {
+      is_nearest_spot(street, other, spot)
+        and spot.block == a.block
+        and spot.side == a.side
+        and a.station <= spot.station <= b.station
+    }
+  }
+}
+
 // All of a street's segments in one list, with the block that each is in and its index there.
 type Layout { segments: List<Segment>, origins: List<(Size, Size)> }
 
@@ -129,20 +153,54 @@ data Mark { key: (Int, Int, Station), house: Point }
 pub fn place(street: Street, houses: [Point]) -> List<Placement> {
   claim result.size == houses.size
   claim every at, placement in result { is_placed(street, houses[at], placement) }
+  claim every at, placement in result {
+    (placement is :ambiguous(_)) == has_conflict(street, houses, houses[at])
+  }
 
   layout = lay_out(street)
   spots = houses.map(house => nearest_spots(street, layout, house))
-
-  var marks = List<Mark>()
-  for at, house in houses {
-    for spot in spots[at] { marks.push(Mark { key: spot.key(), house }) }
-  }
-
-  marks.sort_by(mark => mark.key)
-  List.filled_by(
+  marks = marks_of(houses, spots)
+  placements = List.filled_by(
     houses.size,
     at => settle(spots[at], has_neighbor_between(spots[at], houses[at], marks)),
   )
+
+  prove every at, house in houses {
+    has_conflict(street, houses, house)
+      == (not agree(spots[at]) or has_mark_between(spots[at], house, marks))
+  } by {
+    marks_show_conflicts(street, houses, spots, marks, at)
+  }
+
+  placements
+}
+
+// `spots` has a list for each house.
+fn marks_of(houses: [Point], spots: [List<Spot>]) -> List<Mark> {
+  require spots.size == houses.size
+
+  claim are_sorted(result)
+  claim every mark: Mark {
+    result.has(mark) == is_mark(houses, spots, houses.size, mark)
+  }
+
+  var marks = List<Mark>()
+  for at, house in houses {
+    invariant every mark: Mark { marks.has(mark) == is_mark(houses, spots, at, mark) }
+
+    for done, spot in spots[at] {
+      invariant every mark: Mark {
+        marks.has(mark)
+          == (is_mark(houses, spots, at, mark)
+            or (mark.house == house and any n in 0..done { spots[at][n].key() == mark.key }))
+      }
+
+      marks.push(Mark { key: spot.key(), house })
+    }
+  }
+
+  marks.sort_by(mark => mark.key)
+  marks
 }
 
 fn lay_out(street: Street) -> Layout {
@@ -167,6 +225,7 @@ fn lay_out(street: Street) -> Layout {
 fn nearest_spots(street: Street, layout: Layout, house: Point) -> List<Spot> {
   proved require is_laid_out(street, layout, (street.blocks.size, 0))
   claim are_nearest_spots(street, house, result)
+  claim follow_the_line(result)
 
   positions = nearest.nearest_segments(layout.segments, house)
   tied = positions.map(at => layout.segments[at])
@@ -182,6 +241,7 @@ fn nearest_spots(street: Street, layout: Layout, house: Point) -> List<Spot> {
 
   spots = positions.map(at => spot_on(street, layout.origins[at], house, tied))
   proof spots_are_complete(street, layout, house, positions, spots)
+  proof spots_follow_the_line(street, layout, house, positions, spots)
   spots
 }
 
@@ -241,6 +301,8 @@ fn Spot.key(self) -> (Int, Int, Station) {
 // Inside a bend, two places on one side can be equally near. They only give the house a different
 // turn in the order if another stands at or between them. Points stacked on it don't count.
 fn has_neighbor_between(spots: [Spot], house: Point, marks: [Mark]) -> Bool {
+  claim if are_sorted(marks) { result == has_mark_between(spots, house, marks) }
+
   (first, last) = (spots[0].key(), spots[spots.size - 1].key())
   if first >= last { return false }
 
@@ -249,14 +311,16 @@ fn has_neighbor_between(spots: [Spot], house: Point, marks: [Mark]) -> Bool {
   marks[start..end].any(mark => mark.house != house)
 }
 
+spec fn agree(spots: [Spot]) -> Bool {
+  every a in spots {
+    every b in spots { a.block == b.block and a.side == b.side }
+  }
+}
+
 fn settle(spots: [Spot], has_neighbor_between: Bool) -> Placement {
   require spots.size > 0
 
-  spec agree = every a in spots {
-    every b in spots { a.block == b.block and a.side == b.side }
-  }
-
-  claim (result is :sure(_)) == (agree and not has_neighbor_between)
+  claim (result is :sure(_)) == (agree(spots) and not has_neighbor_between)
   claim if result is :sure(spot) { spots.has(spot) }
   claim if result is :ambiguous(all) { all == spots }
 

@@ -159,3 +159,108 @@ proof fn arms_give_the_side(street: Street, segment: Segment, house: Point, arms
   prove bends(street, segment, house, :right)
     == arms.any(arm => sides.side_of_line(segment, arm) == :right)
 }
+
+spec fn follow_the_line(spots: [Spot]) -> Bool {
+  every later in 0..spots.size {
+    every earlier in 0..later {
+      if spots[earlier].block == spots[later].block {
+        spots[earlier].station <= spots[later].station
+      }
+    }
+  }
+}
+
+proof fn spots_follow_the_line(
+  street: Street,
+  layout: Layout,
+  house: Point,
+  positions: [Size],
+  spots: [Spot],
+) {
+  require is_laid_out(street, layout, (street.blocks.size, 0))
+  require every at in positions { at < layout.segments.size }
+  require every later in 0..positions.size {
+    every earlier in 0..later { positions[earlier] < positions[later] }
+  }
+
+  require spots.size == positions.size
+  require every n, at in positions {
+    spots[n] == spot_at(street, layout.origins[at].0, layout.origins[at].1, house)
+  }
+
+  claim follow_the_line(spots)
+}
+
+spec fn are_sorted(marks: [Mark]) -> Bool {
+  every later in 0..marks.size {
+    every earlier in 0..later { marks[earlier].key <= marks[later].key }
+  }
+}
+
+// Whether this marks a spot of one of the first `count` houses.
+spec fn is_mark(houses: [Point], spots: [List<Spot>], count: Int, mark: Mark) -> Bool {
+  require count <= houses.size == spots.size
+
+  any at in 0..count {
+    houses[at] == mark.house and any spot in spots[at] { spot.key() == mark.key }
+  }
+}
+
+spec fn has_mark_between(spots: [Spot], house: Point, marks: [Mark]) -> Bool {
+  spots.first() is some(first)
+    and spots.last() is some(last)
+    and first.key() < last.key()
+    and any mark in marks {
+      mark.house != house and first.key() <= mark.key <= last.key()
+    }
+}
+
+// Spots that agree are in order, so a neighbor between any two is between the first and the last.
+proof fn marks_show_conflicts(
+  street: Street,
+  houses: [Point],
+  spots: [List<Spot>],
+  marks: [Mark],
+  at: Int,
+) {
+  require 0 <= at < houses.size == spots.size
+  require every n, house in houses { are_nearest_spots(street, house, spots[n]) }
+  require follow_the_line(spots[at])
+  require every mark: Mark { marks.has(mark) == is_mark(houses, spots, houses.size, mark) }
+
+  claim has_conflict(street, houses, houses[at])
+    == (not agree(spots[at]) or has_mark_between(spots[at], houses[at], marks))
+
+  (house, own) = (houses[at], spots[at])
+  if agree(own) {
+    (first, last) = (own[0], own[own.size - 1])
+    prove every spot in own { first.station <= spot.station <= last.station }
+    marks_show_neighbors(street, houses, spots, marks, house, first, last)
+    prove has_mark_between(own, house, marks) == are_parted(street, houses, house, first, last)
+    prove if has_conflict(street, houses, house) { are_parted(street, houses, house, first, last) }
+    prove is_nearest_spot(street, house, first) and is_nearest_spot(street, house, last)
+  }
+}
+
+proof fn marks_show_neighbors(
+  street: Street,
+  houses: [Point],
+  spots: [List<Spot>],
+  marks: [Mark],
+  house: Point,
+  a: Spot,
+  b: Spot,
+) {
+  require houses.size == spots.size
+  require every n, other in houses { are_nearest_spots(street, other, spots[n]) }
+  require every mark: Mark { marks.has(mark) == is_mark(houses, spots, houses.size, mark) }
+  require a.block == b.block and a.side == b.side
+
+  claim are_parted(street, houses, house, a, b)
+    == (a.key() < b.key()
+      and any mark in marks { mark.house != house and a.key() <= mark.key <= b.key() })
+
+  prove every n, other in houses {
+    every spot in spots[n] { marks.has(Mark { key: spot.key(), house: other }) }
+  }
+}
