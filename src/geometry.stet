@@ -130,6 +130,16 @@ pub proof fn end_is_no_nearer(segment: Segment, point: Point, end: Point) {
   only_clamping_is_nearest(along, length, segment.foot(point), step * length)
 }
 
+pub proof fn reversing_keeps_nearest_end(segment: Segment, other: Segment, point: Point) {
+  require other.joins(segment.from, segment.to)
+
+  claim other.nearest_end(point) == segment.nearest_end(point)
+
+  prove dot(segment.to, segment.from, point)
+    == segment.squared_length() - dot(segment.from, segment.to, point)
+  prove other.squared_length() == segment.squared_length()
+}
+
 // A segment is at least as far away as the box around it.
 pub proof fn box_is_no_farther(segment: Segment, point: Point) {
   claim segment.squared_distance_to_box(point) * segment.squared_length()

@@ -106,3 +106,49 @@ pub proof fn corner_is_shared(segment: Segment, other: Segment, house: Point, co
     segment.squared_length(),
   )
 }
+
+// The foot of a segment that's as near as another is as near as any place on that one.
+pub proof fn places_follow_segments(
+  near: Segment,
+  other: Segment,
+  house: Point,
+  step: Int,
+  steps: Int,
+) {
+  require is_as_near(near, other, house), 0 <= step <= steps, steps > 0
+
+  spec length = near.squared_length()
+  spec to_foot = geometry.gap(near, house, near.foot(house), length) * steps * steps
+  spec to_place = geometry.gap(other, house, step, steps) * length * length
+  claim to_foot <= to_place
+  claim if to_foot == to_place { is_as_near(other, near, house) }
+
+  geometry.distance_is_to_foot(near, house)
+  geometry.no_place_is_nearer(other, house, step, steps)
+  fractions_keep_order(
+    scaled_distance(near, house),
+    length,
+    scaled_distance(other, house),
+    other.squared_length(),
+    geometry.gap(other, house, step, steps),
+    steps * steps,
+  )
+  multiply_both_sides(
+    geometry.gap(near, house, near.foot(house), length),
+    scaled_distance(near, house) * length,
+    steps * steps,
+  )
+  scaling_keeps_order(
+    scaled_distance(near, house) * steps * steps,
+    geometry.gap(other, house, step, steps) * length,
+    length,
+  )
+}
+
+// If a/b <= c/d <= e/f then a/b <= e/f, and if those two are equal then all three are.
+proof fn fractions_keep_order(a: Int, b: Int, c: Int, d: Int, e: Int, f: Int) {
+  require b > 0, d > 0, f > 0, a * d <= c * b, c * f <= e * d
+
+  claim a * f <= e * b
+  claim if a * f == e * b { a * d == c * b }
+}

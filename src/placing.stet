@@ -1,6 +1,6 @@
 // Places houses on their street by geometry alone. House numbers play no part, so they can't settle
 // a tie in their own favor.
-part proofs/placing
+part placing_rules, proofs/placing
 
 import ./geometry { Point, Segment }
 import ./nearest { is_as_near }

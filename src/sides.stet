@@ -4,6 +4,8 @@ import ./geometry { Point, Segment }
 pub type Side = left | right
 
 pub fn Side.opposite(self) -> Side {
+  claim result != self
+
   if self == :left { :right } else { :left }
 }
 
@@ -53,16 +55,21 @@ pub proof fn left_is_counterclockwise(
 }
 
 // A bend cuts the plane in two. The inside is the wedge that's on the turn's side of both lines,
-// and the outside is all the rest. However sharp the bend, both of its segments put a house that's
-// nearest to its corner in the part where it really is.
+// and the outside is all the rest.
+pub spec fn side_of_bend(before: Segment, after: Segment, house: Point, turn: Side) -> Side {
+  is_inside =
+    side_of_line(before, house) != turn.opposite() and side_of_line(after, house) != turn.opposite()
+  if is_inside { turn } else { turn.opposite() }
+}
+
+// However sharp the bend, both of its segments put a house that's nearest to its corner in the part
+// where it really is.
 pub proof fn sides_hold_at_any_bend(before: Segment, after: Segment, house: Point, turn: Side) {
   require before.to == after.from, house != before.to
   require side_of_line(before, after.to) == turn
   require before.foot(house) == before.squared_length(), after.foot(house) == 0
 
-  spec is_inside =
-    side_of_line(before, house) != turn.opposite() and side_of_line(after, house) != turn.opposite()
-  spec side = if is_inside { turn } else { turn.opposite() }
+  spec side = side_of_bend(before, after, house, turn)
   claim side_of_street(before, house, [before.from, after.to]) == side
   claim side_of_street(after, house, [before.from, after.to]) == side
 
@@ -76,6 +83,23 @@ pub proof fn sides_hold_at_any_bend(before: Segment, after: Segment, house: Poin
     house.x - after.from.x,
     house.y - after.from.y,
   )
+}
+
+// Drawing a segment the other way swaps its sides.
+pub proof fn reversing_swaps_sides(
+  segment: Segment,
+  backward: Segment,
+  house: Point,
+  arms: [Point],
+) {
+  require backward.from == segment.to, backward.to == segment.from
+
+  claim side_of_street(backward, house, arms) == side_of_street(segment, house, arms)?.opposite()
+
+  prove every point: Point {
+    geometry.cross(backward.from, backward.to, point)
+      == -geometry.cross(segment.from, segment.to, point)
+  }
 }
 
 // If h is ahead of u and behind v, then it's outside the wedge that turning from u to v makes.

@@ -264,3 +264,38 @@ proof fn marks_show_neighbors(
     every spot in spots[n] { marks.has(Mark { key: spot.key(), house: other }) }
   }
 }
+
+proof fn arms_give_no_turn(street: Street, segment: Segment, house: Point) {
+  require not bends(street, segment, house, :left), not bends(street, segment, house, :right)
+
+  claim side_at(street, segment, house) == sides.side_of_street(segment, house, [])
+}
+
+// A nearest corner is the nearest place on each of its arms, whichever way that's drawn.
+proof fn arm_ends_at_the_corner(
+  street: Street,
+  segment: Segment,
+  house: Point,
+  other: Segment,
+  arm: Point,
+) {
+  require is_nearest(street, segment, house)
+  require segment.nearest_end(house) is some(corner)
+    and has_arm(street, corner, arm)
+    and other.joins(corner, arm)
+
+  claim other.nearest_end(house) == segment.nearest_end(house)
+
+  if segment.nearest_end(house) is some(corner) {
+    prove every drawn: Segment {
+      if street.has_segment(drawn) and drawn.joins(corner, arm) {
+        other.nearest_end(house) == corner
+      }
+    } by {
+      nearest.corner_is_shared(segment, drawn, house, corner)
+      geometry.reversing_keeps_nearest_end(drawn, other, house)
+    }
+
+    prove any drawn: Segment { street.has_segment(drawn) and drawn.joins(corner, arm) }
+  }
+}
