@@ -1,6 +1,8 @@
 // Compares where each house stands with where its number says that it should.
+part proofs/verdicts
+
 import ./geometry { Point }
-import ./order { Stop }
+import ./order { Stop, are_out_of_order }
 import ./placing { Placement }
 import ./sides { Side }
 import ./streets { HouseNumber, Street }
@@ -66,6 +68,33 @@ pub spec fn has_grounds(
   }
 }
 
+// Whether two houses are at home on one side of one block, and the first stands before the second
+// although the range runs the other way.
+pub spec fn is_wrongly_before(
+  street: Street,
+  first: (Placement, HouseNumber),
+  second: (Placement, HouseNumber),
+) -> Bool {
+  opaque
+  (:sure(a), :sure(b)) = (first.0, second.0) else return false
+  is_at_home(street, first.0, first.1)
+    and is_at_home(street, second.0, second.1)
+    and a.block == b.block
+    and a.side == b.side
+    and a.station < b.station
+    and street.blocks.get(a.block) is some(block)
+    and (if a.side == :left { block.left } else { block.right }) is some(range)
+    and if range.from <= range.to { first.1 > second.1 } else { first.1 < second.1 }
+}
+
+pub spec fn are_swapped(
+  street: Street,
+  a: (Placement, HouseNumber),
+  b: (Placement, HouseNumber),
+) -> Bool {
+  is_wrongly_before(street, a, b) or is_wrongly_before(street, b, a)
+}
+
 // Returns a finding for each house, in the same order.
 pub fn check(street: Street, houses: [House]) -> List<Finding> {
   claim result.size == houses.size
@@ -82,6 +111,36 @@ pub fn check(street: Street, houses: [House]) -> List<Finding> {
   claim every finding in result {
     if finding.placement is :ambiguous(_) {
       finding.verdict == :ambiguous and not finding.verdict.is_error()
+    }
+  }
+
+  // Each finding has the place of its own house.
+  claim every at, finding in result {
+    placing.is_placed(street, houses[at].point, finding.placement)
+      and (finding.verdict == :ambiguous)
+        == placing.has_conflict(street, houses.map(house => house.point), houses[at].point)
+  }
+
+  // The houses that pass are in order.
+  claim every i, a in result {
+    every j, b in result {
+      if a.verdict == :correct and b.verdict == :correct {
+        not is_wrongly_before(
+          street,
+          (a.placement, houses[i].number),
+          (b.placement, houses[j].number),
+        )
+      }
+    }
+  }
+
+  // One that's called out of order really is, with a house that has the number that's given.
+  claim every i, a in result {
+    if a.verdict is :out_of_order(number) {
+      any j, b in result {
+        houses[j].number == number
+          and are_swapped(street, (a.placement, houses[i].number), (b.placement, houses[j].number))
+      }
     }
   }
 
@@ -113,31 +172,96 @@ fn judge(
   if clash is some(other) { :out_of_order(other) } else { :correct }
 }
 
-// Maps the index of each house that's out of order to a number that it clashes with. Only houses on
-// their own block and side are compared, so that a misplaced one doesn't get its neighbors blamed.
+// Maps the index of each house that's out of order to a number that it clashes with.
 fn order_clashes(
   street: Street,
   houses: [House],
   placements: [Placement],
 ) -> Map<Int, HouseNumber> {
-  var rows = Map<(Size, Side), List<(Int, Stop)>>()
-  for at, house in houses {
-    :sure(spot) = placements[at] else continue
-    side = spot.side else continue
-    range = street.blocks[spot.block].range(side) else continue
-    if not range.has(house.number) { continue }
+  require placements.size == houses.size
+  proved require every placement in placements { has_a_block(street, placement) }
 
-    rank = if range.from <= range.to { house.number } else { -house.number }
-    rows.get_or_insert((spot.block, side), []).push((at, Stop { rank, station: spot.station }))
-  }
-
-  var clashes = Map<Int, HouseNumber>()
-  for _, row in rows {
-    blamed = order.misplaced(row.map(((_, stop)) => stop))
-    for (at, stop) in row {
-      if blamed.get(stop) is some(other) { clashes[at] = other.rank.abs() }
+  claim every i in 0..houses.size {
+    every j in 0..houses.size {
+      if are_swapped(street, (placements[i], houses[i].number), (placements[j], houses[j].number)) {
+        result.has(i) or result.has(j)
+      }
     }
   }
 
+  claim every at, number in result { has_clash(street, houses, placements, at, number) }
+
+  rows = rows_of(street, houses, placements)
+  var clashes = Map<Int, HouseNumber>()
+  for key, row in rows {
+    invariant every at, number in clashes { has_clash(street, houses, placements, at, number) }
+    invariant every done, members in rows { _rest.has(done) or is_blamed(members, clashes) }
+
+    blamed = order.misplaced(row.map(((_, stop)) => stop))
+    spec earlier = clashes
+    for done, (at, stop) in row {
+      invariant every own, number in clashes { has_clash(street, houses, placements, own, number) }
+      invariant every own: Int {
+        if earlier.has(own) { clashes.has(own) }
+      }
+
+      invariant every n in 0..done {
+        if blamed.has(row[n].1) { clashes.has(row[n].0) }
+      }
+
+      if blamed.get(stop) is some(other) {
+        proof blame_has_a_clash(street, houses, placements, rows, key, at, stop, other)
+        clashes[at] = other.rank.abs()
+      }
+    }
+
+    prove is_blamed(row, clashes)
+  }
+
+  prove every i in 0..houses.size {
+    every j in 0..houses.size {
+      if are_swapped(street, (placements[i], houses[i].number), (placements[j], houses[j].number)) {
+        clashes.has(i) or clashes.has(j)
+      }
+    }
+  } by {
+    stops_show_swaps(street, placements[i], houses[i].number, placements[j], houses[j].number)
+  }
+
   clashes
+}
+
+// For each side of each block, the index and the stop of each house there.
+type Rows = Map<(Size, Side), List<(Int, Stop)>>
+
+fn rows_of(street: Street, houses: [House], placements: [Placement]) -> Rows {
+  require placements.size == houses.size
+  proved require every placement in placements { has_a_block(street, placement) }
+
+  claim are_rows(street, houses, placements, result, houses.size)
+
+  var rows = Rows()
+  for at, house in houses {
+    invariant are_rows(street, houses, placements, rows, at)
+
+    (key, stop) = stop_of(street, placements[at], house.number) else continue
+    rows.get_or_insert(key, []).push((at, stop))
+  }
+
+  rows
+}
+
+// A house's block and side, and its stop there. Only houses on their own block and side have one,
+// so that a misplaced one doesn't get its neighbors blamed.
+fn stop_of(street: Street, placement: Placement, number: HouseNumber) -> ((Size, Side), Stop)? {
+  proved require has_a_block(street, placement)
+  claim never panics
+
+  :sure(spot) = placement else return none
+  side = try spot.side
+  range = try street.blocks[spot.block].range(side)
+  if not range.has(number) { return none }
+
+  rank = if range.from <= range.to { number } else { -number }
+  ((spot.block, side), Stop { rank, station: spot.station })
 }
