@@ -10,6 +10,33 @@ pub data Entry { address: Address, finding: Finding, as_drawn: Verdict }
 // `reversed` has the ids of the blocks to reverse. The entries are in order of house number.
 pub data Checked { street: Street, reversed: List<Text>, entries: List<Entry> }
 
+// Whether each entry has its own house's verdict on the street as it's drawn, and its own finding
+// on the street that's left by reversing the blocks that are named.
+pub spec fn Checked.is_true(self) -> Bool {
+  opaque
+  houses = @entries.map(entry => entry.address.house)
+  verdicts.check(@street, houses) returns _
+    and verdicts.check(@street, houses).map(finding => finding.verdict)
+      == @entries.map(entry => entry.as_drawn)
+    and any mended: Street {
+      mended.is_redrawn(@street, @reversed)
+        and verdicts.check(mended, houses) returns _
+        and verdicts.check(mended, houses) == @entries.map(entry => entry.finding)
+    }
+}
+
+// Whether any reversal names real blocks, each once, and leaves at least two fewer errors.
+pub spec fn Checked.is_worthwhile(self) -> Bool {
+  opaque
+  before = @entries.count(entry => entry.as_drawn.is_error())
+  after = @entries.count(entry => entry.finding.verdict.is_error())
+  @reversed.all_distinct(id => id)
+    and (every id in @reversed {
+      any block in @street.blocks { block.id == id }
+    })
+    and (@reversed.size == 0 or after + 2 <= before)
+}
+
 // The streets are in order of name. `unknown` has the addresses whose street has no record.
 pub data Corrections { streets: List<Checked>, unknown: List<Address> }
 
@@ -38,6 +65,10 @@ pub fn compile(
 }
 
 fn check_street(street: Street, addresses: [Address], may_reverse: Bool) -> Checked {
+  claim result.street == street and result.entries.map(entry => entry.address) == addresses
+  claim may_reverse or result.reversed.is_empty()
+  claim if street.has_distinct_ids() { result.is_true() and result.is_worthwhile() }
+
   houses = addresses.map(address => address.house)
   review = if may_reverse {
     reversal.review(street, houses)
@@ -46,16 +77,35 @@ fn check_street(street: Street, addresses: [Address], may_reverse: Bool) -> Chec
   }
 
   findings = if review.reversal is some(found) { found.findings } else { review.as_drawn }
-  blocks = if review.reversal is some(found) { found.blocks.keys() } else { List<Int>() }
-  Checked {
+  reversed = if review.reversal is some(found) { street.ids_of(found.blocks) } else { List<Text>() }
+  checked = Checked {
     street,
-    reversed: blocks.map(at => street.blocks[at].id),
+    reversed,
     entries: List.filled_by(addresses.size, at => Entry {
       address: addresses[at],
       finding: findings[at],
       as_drawn: review.as_drawn[at].verdict,
     }),
   }
+
+  spec mended = if review.reversal is some(found) {
+    street.with_reversed(found.blocks)
+  } else {
+    street
+  }
+
+  prove checked.entries.map(entry => entry.address.house) == houses
+  prove checked.entries.map(entry => entry.finding) == findings
+  prove checked.entries.map(entry => entry.as_drawn)
+    == review.as_drawn.map(finding => finding.verdict)
+  prove if street.has_distinct_ids() { mended.is_redrawn(street, checked.reversed) }
+  prove verdicts.check(mended, houses) returns _ and verdicts.check(mended, houses) == findings
+  prove checked.entries.count(entry => entry.as_drawn.is_error())
+    == reversal.error_count(review.as_drawn)
+  prove checked.entries.count(entry => entry.finding.verdict.is_error())
+    == reversal.error_count(findings)
+
+  checked
 }
 
 pub type Outcome = correct | explained | error | undecided

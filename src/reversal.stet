@@ -24,6 +24,10 @@ pub fn review(street: Street, houses: [House]) -> Review {
       and error_count(reversal.findings) + 2 <= error_count(result.as_drawn)
   }
 
+  claim if result.reversal is some(reversal) {
+    reversal.blocks.size > 0 and every at in reversal.blocks { 0 <= at < street.blocks.size }
+  }
+
   as_drawn = verdicts.check(street, houses)
   if error_count(as_drawn) < least_gain { return Review { as_drawn, reversal: none } }
 
@@ -38,6 +42,8 @@ pub fn review(street: Street, houses: [House]) -> Review {
 // The blocks that have fewer errors when reversed. A block's direction only affects the houses that
 // stand on it, so one trial with every block reversed settles each of them.
 fn better_reversed(street: Street, houses: [House], as_drawn: [Finding]) -> Set<Int> {
+  claim every at in result { 0 <= at < street.blocks.size }
+
   indexes = List.filled_by(street.blocks.size, at => Int(at))
   before = errors_by_block(street, as_drawn)
   after = errors_by_block(street, verdicts.check(street.with_reversed(Set.of(indexes)), houses))

@@ -60,6 +60,16 @@ pub spec fn Street.has_segment(self, segment: Segment) -> Bool {
   any block in @blocks { block.line.has(segment) }
 }
 
+// Whether an id is enough to name a block.
+pub spec fn Street.has_distinct_ids(self) -> Bool { @blocks.all_distinct(block => block.id) }
+
+// Whether this is `drawn` with the lines of just the named blocks drawn the other way.
+pub spec fn Street.is_redrawn(self, drawn: Street, ids: [Text]) -> Bool {
+  @name == drawn.name and @blocks.size == drawn.blocks.size and every at, block in drawn.blocks {
+    if ids.has(block.id) { @blocks[at].is_reverse_of(block) } else { @blocks[at] == block }
+  }
+}
+
 // Each block index and side whose range has the number. There are several only if ranges overlap.
 pub fn Street.homes_of(self, number: HouseNumber) -> List<(Size, Side)> {
   claim every at: Size {
@@ -78,11 +88,28 @@ pub fn Street.homes_of(self, number: HouseNumber) -> List<(Size, Side)> {
   homes
 }
 
+// The ids of some blocks, given by index.
+pub fn Street.ids_of(self, chosen: Set<Int>) -> List<Text> {
+  claim every id in result {
+    any block in @blocks { block.id == id }
+  }
+
+  claim if @has_distinct_ids() {
+    result.all_distinct(id => id)
+      and every at, block in @blocks { result.has(block.id) == chosen.has(at) }
+  }
+
+  indexes = chosen.keys()
+  prove indexes.all_distinct(at => at)
+  prove every at: Int { indexes.has(at) == chosen.has(at) }
+  indexes.map(at => @blocks[at].id)
+}
+
 // The street with the lines of some blocks, given by index, drawn the other way. The ranges stay.
 pub fn Street.with_reversed(self, chosen: Set<Int>) -> Street {
-  claim result.blocks.size == @blocks.size
+  claim result.name == @name and result.blocks.size == @blocks.size
   claim every at, block in @blocks {
-    result.blocks[at] == if chosen.has(at) { block.reversed() } else { block }
+    if chosen.has(at) { result.blocks[at].is_reverse_of(block) } else { result.blocks[at] == block }
   }
 
   Street {
@@ -95,12 +122,19 @@ pub fn Street.with_reversed(self, chosen: Set<Int>) -> Street {
   }
 }
 
+spec fn Block.is_reverse_of(self, drawn: Block) -> Bool {
+  @id == drawn.id
+    and @left == drawn.left
+    and @right == drawn.right
+    and @line.size == drawn.line.size
+    and every at, segment in @line {
+      segment.from == drawn.line[@line.size - 1 - at].to
+        and segment.to == drawn.line[@line.size - 1 - at].from
+    }
+}
+
 fn Block.reversed(self) -> Block {
-  claim result.id == @id and result.left == @left and result.right == @right
-  claim result.line.size == @line.size
-  claim every at, segment in result.line {
-    segment.from == @line[@line.size - 1 - at].to and segment.to == @line[@line.size - 1 - at].from
-  }
+  claim result.is_reverse_of(self)
 
   Block {
     ..self,
