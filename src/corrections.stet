@@ -40,28 +40,97 @@ pub spec fn Checked.is_worthwhile(self) -> Bool {
 // The streets are in order of name. `unknown` has the addresses whose street has no record.
 pub data Corrections { streets: List<Checked>, unknown: List<Address> }
 
+pub spec fn Corrections.times_listed(self, address: Address) -> Int {
+  @streets.sum(checked => checked.entries.count(entry => entry.address == address))
+    + @unknown.count(other => other == address)
+}
+
 pub fn compile(
   streets: Map<Text, Street>,
   addresses: [Address],
   may_reverse: Bool = true,
 ) -> Corrections {
-  var by_street = Map<Text, List<Address>>()
-  for address in addresses {
-    by_street.get_or_insert(input.street_key(address.street), []).push(address)
+  proved require every _, street in streets { street.has_distinct_ids() }
+
+  // No address is lost, repeated or made up.
+  claim every address: Address {
+    result.times_listed(address) == addresses.count(other => other == address)
   }
 
+  // Each is checked against the street that it names, along with every other that names it.
+  claim every address in result.unknown { not streets.has(address.key()) }
+  claim every checked in result.streets {
+    any key, street in streets {
+      checked.street == street
+        and has_just(checked.entries.map(entry => entry.address), addresses, key)
+    }
+  }
+
+  claim every checked in result.streets {
+    checked.is_true() and checked.is_worthwhile() and (may_reverse or checked.reversed.is_empty())
+  }
+
+  var by_street = addresses.group_by(address => address.key())
+  spec groups = by_street
+  keys = by_street.keys().sorted()
+  prove keys.all_distinct(key => key)
+  prove every key in keys { groups.has(key) }
+  prove every address in addresses { keys.has(address.key()) }
+
   var corrections = Corrections { streets: [], unknown: [] }
-  for key in by_street.keys().sorted() {
+  for done, key in keys {
+    invariant every later in done..keys.size {
+      by_street.get(keys[later]) == groups.get(keys[later])
+    }
+
+    invariant every address: Address {
+      corrections.times_listed(address)
+        == if addresses.has(address) and keys[..done].has(address.key()) {
+          addresses.count(other => other == address)
+        } else {
+          0
+        }
+    }
+
+    invariant every address in corrections.unknown { not streets.has(address.key()) }
+    invariant every checked in corrections.streets {
+      any own, street in streets {
+        checked.street == street
+          and has_just(checked.entries.map(entry => entry.address), addresses, own)
+      }
+    }
+
+    invariant every checked in corrections.streets {
+      checked.is_true() and checked.is_worthwhile() and (may_reverse or checked.reversed.is_empty())
+    }
+
     edit group = by_street.get(key) else panic("it's one of the keys")
+    prove has_just(group, addresses, key)
     group.sort_by(address => (address.house.number, address.label[..]))
+    prove has_just(group, addresses, key)
+    spec before = corrections
     if streets.get(key) is some(street) {
       corrections.streets.push(check_street(street, group, may_reverse))
     } else {
       corrections.unknown.extend(group)
     }
+
+    prove every address: Address {
+      corrections.times_listed(address)
+        == before.times_listed(address) + group.count(other => other == address)
+    }
   }
 
   corrections
+}
+
+// Whether the group has the addresses that name the street with this key, each as often as it's
+// given.
+pub spec fn has_just(group: [Address], addresses: [Address], key: Text) -> Bool {
+  (every address in group { addresses.has(address) }) and every address in addresses {
+    group.count(other => other == address)
+      == if address.key() == key { addresses.count(other => other == address) } else { 0 }
+  }
 }
 
 fn check_street(street: Street, addresses: [Address], may_reverse: Bool) -> Checked {

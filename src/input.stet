@@ -14,6 +14,8 @@ pub data Address { line: Int, id: Text, label: Text, street: Text, house: House 
 // Names match whatever their case and spacing.
 pub fn street_key(name: Str) -> Text { unicode.name_key(name).words().list().join(" ") }
 
+pub fn Address.key(self) -> Text { street_key(@street) }
+
 const street_columns: List<Text> = [
   "street", "block", "left_from", "left_to", "right_from", "right_to", "line",
 ]
@@ -22,8 +24,16 @@ const address_columns: List<Text> = ["number", "street", "x", "y"]
 
 // Returns the streets by their keys.
 pub fn read_streets(text: Str) -> Map<Text, Street> {
+  claim if succeeds {
+    every _, street in result { street.has_distinct_ids() }
+  }
+
   var by_key = Map<Text, Street>(), seen = Set<(Text, Text)>()
   each_row(text, street_columns, row => {
+    invariant every known, street in by_key {
+      street.has_distinct_ids() and every earlier in street.blocks { seen.has((known, earlier.id)) }
+    }
+
     name = required(row, "street")
     key = street_key(name)
     block = Block {
