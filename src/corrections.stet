@@ -180,6 +180,10 @@ fn check_street(street: Street, addresses: [Address], may_reverse: Bool) -> Chec
 pub type Outcome = correct | explained | error | undecided
 
 pub fn Entry.outcome(self) -> Outcome {
+  claim (result == :error) == @finding.verdict.is_error()
+  claim (result == :undecided) == (@finding.verdict is :ambiguous | :no_side)
+  claim (result == :explained) == (@finding.verdict == :correct and @as_drawn.is_error())
+
   if @finding.verdict.is_error() { return :error }
   if @finding.verdict != :correct { return :undecided }
   if @as_drawn.is_error() { :explained } else { :correct }
@@ -190,6 +194,19 @@ pub fn Corrections.count(self, outcome: Outcome) -> Int {
   if outcome == :error { known + @unknown.size } else { known }
 }
 
+// Each address that's listed has just one outcome in the summary.
+pub proof fn counts_add_up(list: Corrections) {
+  claim list.count(:correct) + list.count(:explained) + list.count(:error) + list.count(:undecided)
+    == list.streets.sum(checked => checked.entries.size) + list.unknown.size
+}
+
 pub fn Corrections.is_clean(self) -> Bool {
+  claim result
+    == (@unknown.is_empty() and every checked in @streets {
+      every entry in checked.entries {
+        entry.finding.verdict == :correct and not entry.as_drawn.is_error()
+      }
+    })
+
   Outcome.all.all(outcome => outcome == :correct or @count(outcome) == 0)
 }

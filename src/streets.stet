@@ -22,8 +22,22 @@ pub fn Range.has(self, number: HouseNumber) -> Bool {
 
 pub type Line = List<Segment> where it.size > 0
 
+// Each of the first `count` points that differs from the one before it, with that one.
+spec fn steps(points: [Point], count: Int) -> [(Point, Point)] {
+  require count <= points.size
+
+  if count < 2 { return [] }
+  (from, to) = (points[count - 2], points[count - 1])
+  if from == to { steps(points, count - 1) } else { steps(points, count - 1) + [(from, to)] }
+}
+
 // Joins the points, skipping any that repeats the one before. It takes two different points.
 pub fn line_through(points: [Point]) -> Line? {
+  claim (result is none) == every point in points { point == points[0] }
+  claim if result is some(line) {
+    line.map(segment => (segment.from, segment.to)) == steps(points, points.size)
+  }
+
   var segments = List<Segment>()
   for at in 1..points.size {
     if points[at - 1] != points[at] {
