@@ -54,6 +54,8 @@ test "a bad address is refused with its line" {
   expect address_problem("") == `1: the header has no column "number"`
   expect address_problem("number,street,x\n") == `1: the header has no column "y"`
   expect address_problem("number,street,x,y\n1,,0,0") == "2: street: the cell is empty"
+  expect address_problem("number,street,x,y\n12-14,Oak,0,0")
+    == `2: number: expected a house number such as 12, 12A or 12 1/2, but found "12-14"`
 
   value = each("1.5", "1000000000000000000", "-1000000000000000000")
   expect address_problem("number,street,x,y\n1,Oak,0,0\n\n3,Oak,0,{value}")

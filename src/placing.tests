@@ -39,6 +39,21 @@ test "a line that doubles back on itself has no one side" {
     == ["0 left or 0 right", "0 left"]
 }
 
+test "past a fork, the outer arms give their outer sides, and the middle one its line's" {
+  fork = street([[(-10, 5), (0, 0)], [(-10, 0), (0, 0)], [(-10, -5), (0, 0)]])
+  expect placed(fork, [(5, 4), (5, 0), (5, -4)]) == [
+    "0 left or 1 left or 2 right",
+    "0 left or 1 none or 2 right",
+    "0 left or 1 right or 2 right",
+  ]
+}
+
+test "a house abreast of the seam of a loop is ambiguous once it has a neighbor" {
+  ring = street([[(0, 0), (10, 0), (10, 10), (0, 0)]])
+  expect placed(ring, [(-2, -1), (5, 1)]) == ["0 right", "0 left"]
+  expect placed(ring, [(-2, -1), (5, -1)]) == ["0 right or 0 right", "0 right"]
+}
+
 test "a tie inside a bend only matters if a neighbor stands between its places" {
   oak = street([[(0, 0), (100, 0), (100, 100)]])
   expect placed(oak, [(80, 20), (80, 20), (50, 5), (90, -5)])

@@ -31,6 +31,16 @@ sed 's/100 0, 0 0/0 0, 100 0/' streets.csv > mended.csv
 expect_exit 0 "$PROGRAM" mended.csv addresses.csv
 expect_text out '3 addresses: 3 correct'
 
+# A house that's only undecided isn't correct.
+printf 'number,street,x,y\n1,Oak,10,0\n' > on_line.csv
+expect_exit 1 "$PROGRAM" mended.csv on_line.csv
+expect_text out '0 to correct, 1 undecided'
+
+if [ -c /dev/full ]; then
+  expect_exit 3 sh -c '"$PROGRAM" mended.csv addresses.csv > /dev/full'
+  expect_text err 'the output is incomplete'
+fi
+
 expect_exit 2 "$PROGRAM" missing addresses.csv
 expect_text err 'no such file or folder'
 
