@@ -134,10 +134,6 @@ pub proof fn reversing_keeps_nearest_end(segment: Segment, other: Segment, point
   require other.joins(segment.from, segment.to)
 
   claim other.nearest_end(point) == segment.nearest_end(point)
-
-  prove dot(segment.to, segment.from, point)
-    == segment.squared_length() - dot(segment.from, segment.to, point)
-  prove other.squared_length() == segment.squared_length()
 }
 
 // A segment is at least as far away as the box around it.

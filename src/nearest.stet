@@ -33,10 +33,6 @@ pub fn nearest_segments(segments: [Segment], house: Point) -> List<Size> {
     invariant is_as_near(segments[best], segments[guess], house)
     invariant every done in 0..at { is_as_near(segments[best], segments[done], house) }
     invariant every kept in nearest { kept < at }
-    invariant every later in 0..nearest.size {
-      every earlier in 0..later { nearest[earlier] < nearest[later] }
-    }
-
     invariant every done in 0..at {
       nearest.has(done) == is_as_near(segments[done], segments[best], house)
     }
@@ -132,16 +128,6 @@ pub proof fn places_follow_segments(
     other.squared_length(),
     geometry.gap(other, house, step, steps),
     steps * steps,
-  )
-  multiply_both_sides(
-    geometry.gap(near, house, near.foot(house), length),
-    scaled_distance(near, house) * length,
-    steps * steps,
-  )
-  scaling_keeps_order(
-    scaled_distance(near, house) * steps * steps,
-    geometry.gap(other, house, step, steps) * length,
-    length,
   )
 }
 

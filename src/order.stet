@@ -33,14 +33,6 @@ pub fn misplaced(stops: [Stop]) -> Map<Stop, Stop> {
   for at, stop in ranked {
     invariant farthest <= at
     invariant every done in 0..at { ranked[done].station <= ranked[farthest].station }
-    invariant every own, other in blamed { stops.has(other) and are_out_of_order(own, other) }
-    invariant every later in 0..at {
-      every earlier in 0..later {
-        if ranked[earlier].station > ranked[later].station {
-          is_safe[later] or blamed.has(ranked[later])
-        }
-      }
-    }
 
     if stop.station >= ranked[farthest].station {
       farthest = at
@@ -53,7 +45,6 @@ pub fn misplaced(stops: [Stop]) -> Map<Stop, Stop> {
   for at, stop in reverse ranked {
     invariant earliest >= at - 1
     invariant every done in at..ranked.size { ranked[done].station >= ranked[earliest].station }
-    invariant every own, other in blamed { stops.has(other) and are_out_of_order(own, other) }
     invariant every later in 0..ranked.size {
       every earlier in 0..later {
         if ranked[earlier].station > ranked[later].station {
@@ -104,7 +95,6 @@ fn in_every_longest_run(stations: [Station]) -> List<Bool> {
   // Every longest run has one station at each depth, so it can only avoid one that has a rival.
   var rivals = List.filled(longest + 1, 0)
   for at, depth in ending {
-    invariant rivals.size == longest + 1
     invariant every count in rivals { count >= 0 }
     invariant every done in 0..at {
       if is_in_one[done] { rivals[ending[done]] >= 1 }
@@ -139,10 +129,11 @@ fn run_lengths(stations: [Station]) -> List<Int> {
   claim are_ending_lengths(stations, result)
 
   var lowest_ends = List<Station>(), lengths = List<Int>()
+
+  // The index of the station that each of the lowest ends came from.
   spec var owners = List<Int>()
   for at, station in stations {
     invariant lengths.size == at and owners.size == lowest_ends.size
-    invariant every done in 0..at { is_ending_length(stations, lengths, done) }
     invariant every done, length in lengths {
       1 <= length <= lowest_ends.size and lowest_ends[length - 1] <= stations[done]
     }

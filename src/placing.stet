@@ -186,8 +186,6 @@ fn marks_of(houses: [Point], spots: [List<Spot>]) -> List<Mark> {
 
   var marks = List<Mark>()
   for at, house in houses {
-    invariant every mark: Mark { marks.has(mark) == is_mark(houses, spots, at, mark) }
-
     for done, spot in spots[at] {
       invariant every mark: Mark {
         marks.has(mark)
@@ -208,8 +206,6 @@ fn lay_out(street: Street) -> Layout {
 
   var layout = Layout { segments: [], origins: [] }
   for block_index, block in street.blocks {
-    invariant is_laid_out(street, layout, (block_index, 0))
-
     for index, segment in block.line {
       invariant is_laid_out(street, layout, (block_index, index))
 

@@ -41,10 +41,7 @@ pub proof fn no_place_on_the_street_is_nearer(
 
   prove is_nearest(street, spot.segment, house) and spot.foot == spot.segment.foot(house)
   nearest.places_follow_segments(spot.segment, other, house, step, steps)
-  if to_spot == to_place {
-    prove is_nearest(street, other, house)
-    nearest_segment_has_a_spot(street, block, index, house)
-  }
+  if to_spot == to_place { prove is_nearest(street, other, house) }
 }
 
 // Where the street doesn't turn, a spot has the side of its segment's line. That's beside the
@@ -59,10 +56,6 @@ pub proof fn straight_stretch_gives_its_side(street: Street, house: Point, spot:
   }
 
   claim spot.side == sides.side_of_street(spot.segment, house, [])
-
-  prove spot.side == side_at(street, spot.segment, house)
-
-  arms_give_no_turn(street, spot.segment, house)
 }
 
 // Where just two arms meet at a bend, a spot on its corner has the side where the house really is.
@@ -94,13 +87,10 @@ pub proof fn bend_gives_its_side(
   prove street.has_segment(segment)
     and is_nearest(street, segment, house)
     and spot.side == side_at(street, segment, house)
-  prove has_arm(street, corner, before.from) and has_arm(street, corner, after.to)
   arm_ends_at_the_corner(street, segment, house, before, before.from)
   arm_ends_at_the_corner(street, segment, house, after, after.to)
   sides.sides_hold_at_any_bend(before, after, house, turn)
   arms_give_the_side(street, segment, house, [before.from, after.to])
-  prove has_arm(street, corner, if segment.from == corner { segment.to } else { segment.from })
-  prove segment.joins(before.from, corner) or segment.joins(corner, after.to)
   if segment != before and segment != after {
     forward = if segment.to == before.from { before } else { after }
     sides.reversing_swaps_sides(forward, segment, house, [before.from, after.to])

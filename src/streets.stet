@@ -113,10 +113,7 @@ pub fn Street.ids_of(self, chosen: Set<Int>) -> List<Text> {
       and every at, block in @blocks { result.has(block.id) == chosen.has(at) }
   }
 
-  indexes = chosen.keys()
-  prove indexes.all_distinct(at => at)
-  prove every at: Int { indexes.has(at) == chosen.has(at) }
-  indexes.map(at => @blocks[at].id)
+  chosen.keys().map(at => @blocks[at].id)
 }
 
 // The street with the lines of some blocks, given by index, drawn the other way. The ranges stay.

@@ -194,13 +194,11 @@ fn order_clashes(
   rows = rows_of(street, houses, placements)
   var clashes = Map<Int, HouseNumber>()
   for key, row in rows {
-    invariant every at, number in clashes { has_clash(street, houses, placements, at, number) }
     invariant every done, members in rows { _rest.has(done) or is_blamed(members, clashes) }
 
     blamed = order.misplaced(row.map(((_, stop)) => stop))
     spec earlier = clashes
     for done, (at, stop) in row {
-      invariant every own, number in clashes { has_clash(street, houses, placements, own, number) }
       invariant every own: Int {
         if earlier.has(own) { clashes.has(own) }
       }
@@ -214,8 +212,6 @@ fn order_clashes(
         clashes[at] = other.rank.abs()
       }
     }
-
-    prove is_blamed(row, clashes)
   }
 
   prove every i in 0..houses.size {

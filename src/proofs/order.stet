@@ -55,12 +55,9 @@ proof fn no_run_is_longer(
 
   claim ending[at] + starting[at] - 1 <= longest
 
-  prove is_starting_length(stations, starting, at)
-
   prove every later in at + 1..stations.size {
     if stations[at] <= stations[later] { ending[at] + starting[later] <= longest }
   } by {
-    prove is_ending_length(stations, ending, later)
     no_run_is_longer(stations, ending, starting, longest, later)
   }
 }
@@ -84,12 +81,9 @@ proof fn run_has_each_depth(
       and stations[other] <= stations[at]
   }
 
-  prove is_ending_length(stations, ending, at)
-
   previous = range_list(0, at)
     .first_where(earlier => stations[earlier] <= stations[at] and ending[earlier] == ending[at] - 1)
   if depth < ending[at] and previous is some(earlier) {
-    prove is_starting_length(stations, starting, earlier)
     no_run_is_longer(stations, ending, starting, longest, earlier)
     run_has_each_depth(stations, ending, starting, longest, earlier, depth)
   }
@@ -120,6 +114,5 @@ proof fn falling_pair_has_a_rival(
       and ending[rival] + starting[rival] - 1 == longest
   }
 
-  prove is_ending_length(stations, ending, shallow)
   run_has_each_depth(stations, ending, starting, longest, deep, ending[shallow])
 }

@@ -7,22 +7,12 @@ proof fn nearest_in_layout(street: Street, layout: Layout, segment: Segment, hou
 
   claim is_nearest(street, segment, house)
     == every other in layout.segments { is_as_near(segment, other, house) }
-
-  prove every other: Segment { street.has_segment(other) == layout.segments.has(other) } by {
-    layout_has_the_street(street, layout, other)
-  }
 }
 
 proof fn layout_has_the_street(street: Street, layout: Layout, segment: Segment) {
   require is_laid_out(street, layout, (street.blocks.size, 0))
 
   claim street.has_segment(segment) == layout.segments.has(segment)
-
-  prove every block in 0..street.blocks.size {
-    every index, other in street.blocks[block].line {
-      layout.origins.has((block, index)) and layout.segments.has(other)
-    }
-  }
 }
 
 // Whether these are the positions in the layout of the street's nearest segments.
@@ -113,10 +103,7 @@ proof fn arm_is_tied(
     if street.has_segment(other) and other.joins(corner, arm) { tied.has(other) }
   } by {
     nearest.corner_is_shared(segment, other, house, corner)
-    prove is_nearest(street, other, house)
   }
-
-  prove every other in tied { street.has_segment(other) }
 }
 
 proof fn ties_give_the_side(
@@ -234,11 +221,10 @@ proof fn marks_show_conflicts(
   (house, own) = (houses[at], spots[at])
   if agree(own) {
     (first, last) = (own[0], own[own.size - 1])
+
+    // So the widest gap is the only one to look in.
     prove every spot in own { first.station <= spot.station <= last.station }
     marks_show_neighbors(street, houses, spots, marks, house, first, last)
-    prove has_mark_between(own, house, marks) == are_parted(street, houses, house, first, last)
-    prove if has_conflict(street, houses, house) { are_parted(street, houses, house, first, last) }
-    prove is_nearest_spot(street, house, first) and is_nearest_spot(street, house, last)
   }
 }
 
@@ -265,12 +251,6 @@ proof fn marks_show_neighbors(
   }
 }
 
-proof fn arms_give_no_turn(street: Street, segment: Segment, house: Point) {
-  require not bends(street, segment, house, :left), not bends(street, segment, house, :right)
-
-  claim side_at(street, segment, house) == sides.side_of_street(segment, house, [])
-}
-
 // A nearest corner is the nearest place on each of its arms, whichever way that's drawn.
 proof fn arm_ends_at_the_corner(
   street: Street,
@@ -295,7 +275,5 @@ proof fn arm_ends_at_the_corner(
       nearest.corner_is_shared(segment, drawn, house, corner)
       geometry.reversing_keeps_nearest_end(drawn, other, house)
     }
-
-    prove any drawn: Segment { street.has_segment(drawn) and drawn.joins(corner, arm) }
   }
 }

@@ -73,6 +73,7 @@ proof fn stops_show_swaps(
       and are_out_of_order(first.1, second.1))
 }
 
+// A stop in the row is some house's, and its rank is that house's number, or the negative of it.
 proof fn blame_has_a_clash(
   street: Street,
   houses: [House],
@@ -91,14 +92,4 @@ proof fn blame_has_a_clash(
   require are_out_of_order(stop, other)
 
   claim has_clash(street, houses, placements, at, other.rank.abs())
-
-  if rows[key].first_where(member => member.1 == other) is some((rival, _)) {
-    stops_show_swaps(
-      street,
-      placements[at],
-      houses[at].number,
-      placements[rival],
-      houses[rival].number,
-    )
-  }
 }
