@@ -1,3 +1,4 @@
+import ./geometry { Point }
 import ./helpers { Dot }
 import ./verdicts { House }
 
@@ -45,4 +46,17 @@ test "the order of the rows changes no verdict" (rows: [Row; 40]) {
   forward = compile(county(false), addresses(rows))
   backward = compile(county(true), addresses(rows).reversed())
   expect verdicts_by_line(forward) == verdicts_by_line(backward)
+}
+
+test "houses are listed by number, and then as they're written" {
+  given = [(12, "12B"), (100, "100"), (12, "12A"), (2, "2")].map(((number, label)) => Address {
+    line: 0,
+    id: "",
+    label,
+    street: "oak",
+    house: House { number, point: Point { x: 0, y: 0 } },
+  })
+
+  expect compile(county(false), given).streets[0].entries.map(entry => entry.address.label)
+    == ["2", "12A", "12B", "100"]
 }

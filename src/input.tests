@@ -22,6 +22,11 @@ test "blocks are grouped by name, whatever its case and spacing" {
   expect oak.blocks[1].line.map(segment => (segment.to.x, segment.to.y)) == [(9, -2), (9, 9)]
 }
 
+test "case is ignored beyond ASCII too, but an abbreviation is another name" {
+  expect street_key("CAÑON  Road") == street_key("cañon road")
+  expect street_key("Oak St") != street_key("Oak Street")
+}
+
 test "columns may be in any order, with others among them" {
   house = House { number: 12, point: Point { x: 3, y: -4 } }
   expect read_addresses("\u{feff}Y, X ,owner,Street,Number\r\n-4, 3,Ann,Oak,12A\r\n")

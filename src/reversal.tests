@@ -20,6 +20,10 @@ test "a house that only looked right becomes the one error" {
 
 test "one stray house is no reason to reverse" { expect suggested([(101, 110, 5)]) is none }
 
+test "two stray houses are reason enough" {
+  expect suggested([(101, 110, 5), (102, 110, -5)]) == ([1], 0)
+}
+
 test "a reversal that breaks as many houses as it mends isn't suggested" {
   expect suggested([(101, 110, 5), (103, 120, 5), (105, 150, -5), (107, 140, -5)]) is none
 }
