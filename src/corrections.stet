@@ -12,7 +12,7 @@ pub data Checked { street: Street, reversed: List<Text>, entries: List<Entry> }
 
 // Whether each entry has its own house's verdict on the street as it's drawn, and its own finding
 // on the street that's left by reversing the blocks that are named.
-pub spec fn Checked.is_true(self) -> Bool {
+pub spec fn Checked.has_own_findings(self) -> Bool {
   opaque
   houses = @entries.map(entry => entry.address.house)
   verdicts.check(@street, houses) returns _
@@ -67,7 +67,9 @@ pub fn compile(
   }
 
   claim every checked in result.streets {
-    checked.is_true() and checked.is_worthwhile() and (may_reverse or checked.reversed.is_empty())
+    checked.has_own_findings()
+      and checked.is_worthwhile()
+      and (may_reverse or checked.reversed.is_empty())
   }
 
   var by_street = addresses.group_by(address => address.key())
@@ -101,7 +103,9 @@ pub fn compile(
     }
 
     invariant every checked in corrections.streets {
-      checked.is_true() and checked.is_worthwhile() and (may_reverse or checked.reversed.is_empty())
+      checked.has_own_findings()
+        and checked.is_worthwhile()
+        and (may_reverse or checked.reversed.is_empty())
     }
 
     edit group = by_street.get(key) else panic("it's one of the keys")
@@ -136,7 +140,7 @@ pub spec fn has_just(group: [Address], addresses: [Address], key: Text) -> Bool 
 fn check_street(street: Street, addresses: [Address], may_reverse: Bool) -> Checked {
   claim result.street == street and result.entries.map(entry => entry.address) == addresses
   claim may_reverse or result.reversed.is_empty()
-  claim if street.has_distinct_ids() { result.is_true() and result.is_worthwhile() }
+  claim if street.has_distinct_ids() { result.has_own_findings() and result.is_worthwhile() }
 
   houses = addresses.map(address => address.house)
   review = if may_reverse {
