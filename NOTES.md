@@ -33,7 +33,11 @@
   Houses with the same nearest place may be in any order, and points with the same number and place
   count as one.
 - Past a dead end, the side is that of the last segment's line. Where three or more segments meet,
-  one with others on both sides of it does the same.
+  one with others on both sides of it does the same, and one with others on just one side puts the
+  house on its other side.
+- If a house's nearest places tie without conflict, the first along the line is the one that's shown.
+- A block that ends where it starts has both of its ends at that point. So a house that's nearest
+  there is ambiguous if another stands on its side of the block.
 - Ranges may overlap. A house is at home on any side whose range has its number.
 - A reversal takes in every block that has fewer errors when reversed, and no other.
 - A house is never too far from its street to be matched to it.

@@ -53,23 +53,43 @@ The addresses file has a row for each point, and may have an `id` column:
 | no side | It's on its own block's line, or straight past a dead end. Nor is this |
 
 ## What's proved, and what's tested
+The proofs start from the streets and addresses once they've been read, and end at the list before
+it's printed. They're about runs that finish, and don't rule out a crash.
+
 Proved, for every input:
-- The search finds exactly the nearest segments among those it's given, with every tie, and no place
-  on a segment is nearer than the one that's chosen.
-- The rule for left and right is exact beside a straight segment, and at a bend of two segments,
-  however sharp.
-- If the nearest places that were found differ in block or side, the house is called ambiguous, and
-  isn't an error.
-- A house that was placed on one block and side is called correct or out of order exactly when that
-  side's range has its number.
+- **Places.** A house is put at the nearest place on its whole street. No place on any block is
+  nearer, and no segment that's just as near is overlooked.
+- **Sides.** It's given that place's side. The side is exact beside a straight stretch, and at a bend
+  of two segments, however sharp, even between blocks that are drawn against each other. At a fork
+  or a dead end, all that's proved is that it follows the rule in NOTES.md.
+- **Ties.** It's called ambiguous exactly when its nearest places differ in block, side or neighbors.
+  It then keeps all of those places, and isn't an error.
+- **Ranges.** A house that isn't ambiguous is called correct or out of order exactly when its side's
+  range has its number. Each other finding on a known street means what the table says of the ranges.
+- **Order.** The houses that are called correct are in order along their side of the block, whichever
+  way its range runs. One that's called out of order really is, with a house of the number that's
+  named.
+- **The list.** Every address is in it once, with its own finding. It's checked against the street
+  that it names, together with every other address that names it, or else that street has no record.
+  The four counts add up to the addresses that are listed.
+- **Reversals.** The findings are just those of the street that's left by reversing the blocks that
+  are named. Those blocks exist, and no two in a street share an id.
 
 Checked on every run, with a proof that the check can't be skipped: a reversal is suggested only
 after reversing the lines and checking the street again has left at least two fewer errors.
 
-Only tested: gathering a street's segments and corners for those rules, sides at forks and dead
-ends, ties between neighbors, the order check, choosing the best blocks to reverse, that every
-address is accounted for whatever the order of the rows, and all reading and printing. Places, sides,
-order and reversals are each compared with a slow model on generated streets.
+Only tested:
+- That a reversal is suggested whenever one would help, and takes the best blocks. The proofs would
+  allow never suggesting one. It's compared with every choice of blocks, on generated streets.
+- Which of two houses in the wrong order is blamed. The proofs would allow blaming a stray's
+  neighbors too. It's compared with a search of every subset.
+- That the order of the rows changes no verdict, by shuffling both files.
+- Reading the files, which spellings of a name match, the options, the order of the list, printing
+  and exit codes. test/whole_list.py follows generated files through to both outputs, and then takes
+  the advice and runs again. test/model.py compares the printed places with plain fractions.
+
+The main claims are on `place`, `check`, `review` and `compile`. src/placing_rules.stet says what a
+nearest place and its side are in plain geometry, and src/proofs/ has only supporting lemmas.
 
 A made-up county of 510,000 addresses takes about 4 seconds and 400 MB. A street's time grows with
 its houses times its segments.
