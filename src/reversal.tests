@@ -24,6 +24,16 @@ test "two stray houses are reason enough" {
   expect suggested([(101, 110, 5), (102, 110, -5)]) == ([1], 0)
 }
 
+test "one house that's listed twice is still one house" {
+  expect suggested([(101, 110, 5), (101, 110, 5)]) is none
+}
+
+test "the units of one misplaced building don't outvote its neighbors" {
+  spacing = each(0, 1)
+  neighbors: List<(HouseNumber, Coordinate, Coordinate)> = [(1, 10, 5), (2, 10, -5), (3, 20, 5)]
+  expect suggested(neighbors + List.filled_by(6, unit => (51, 50 + unit * spacing, -5))) is none
+}
+
 test "a reversal that breaks as many houses as it mends isn't suggested" {
   expect suggested([(101, 110, 5), (103, 120, 5), (105, 150, -5), (107, 140, -5)]) is none
 }
