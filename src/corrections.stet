@@ -37,6 +37,16 @@ pub spec fn Checked.is_worthwhile(self) -> Bool {
     and (@reversed.size == 0 or after + 2 <= before)
 }
 
+// Whether any reversal leaves at least two fewer houses with an error, however many addresses each
+// has. So it never rests on one building, and a building's units can't outvote its neighbors.
+pub spec fn Checked.helps_several_houses(self) -> Bool {
+  opaque
+  houses = @entries.map(entry => entry.address.house)
+  before = reversal.wrong_numbers(houses, @entries.map(entry => entry.as_drawn))
+  after = reversal.wrong_numbers(houses, @entries.map(entry => entry.finding.verdict))
+  @reversed.size == 0 or after.size() + 2 <= before.size()
+}
+
 // The streets are in order of name. `unknown` has the addresses whose street has no record.
 pub data Corrections { streets: List<Checked>, unknown: List<Address> }
 
@@ -69,6 +79,7 @@ pub fn compile(
   claim every checked in result.streets {
     checked.has_own_findings()
       and checked.is_worthwhile()
+      and checked.helps_several_houses()
       and (may_reverse or checked.reversed.is_empty())
   }
 
@@ -105,6 +116,7 @@ pub fn compile(
     invariant every checked in corrections.streets {
       checked.has_own_findings()
         and checked.is_worthwhile()
+        and checked.helps_several_houses()
         and (may_reverse or checked.reversed.is_empty())
     }
 
@@ -141,6 +153,7 @@ fn check_street(street: Street, addresses: [Address], may_reverse: Bool) -> Chec
   claim result.street == street and result.entries.map(entry => entry.address) == addresses
   claim may_reverse or result.reversed.is_empty()
   claim if street.has_distinct_ids() { result.has_own_findings() and result.is_worthwhile() }
+  claim result.helps_several_houses()
 
   houses = addresses.map(address => address.house)
   review = if may_reverse {

@@ -48,6 +48,27 @@ test "the order of the rows changes no verdict" (rows: [Row; 40]) {
   expect verdicts_by_line(forward) == verdicts_by_line(backward)
 }
 
+fn blocks_to_reverse(rows: [Row]) -> List<Text> {
+  compile(county(false), addresses(rows)).streets.flat_map(checked => checked.reversed)
+}
+
+test "more units in a house never get another block reversed" (
+  dots: [Dot; 16],
+  more_units: [Number; 16],
+) {
+  // Each house has a number of its own, on one street.
+  houses = List.filled_by(16, at => Row {
+    name: :elm,
+    is_upper_block: at >= 8,
+    number: at % 8,
+    at: dots[at],
+  })
+
+  var units = copy houses
+  for at, house in houses { units.grow_by(more_units[at], house) }
+  expect Set.of(blocks_to_reverse(houses)).has_all(Set.of(blocks_to_reverse(units)))
+}
+
 test "houses are listed by number, and then as they're written" {
   given = [(12, "12B"), (100, "100"), (12, "12A"), (2, "2")].map(((number, label)) => Address {
     line: 0,

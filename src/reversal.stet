@@ -2,8 +2,8 @@
 //
 // Nothing is inferred from symmetry: the lines really are reversed and the houses checked again, so
 // what's promised is what the next run will find.
-import ./streets { Street }
-import ./verdicts { Finding, House }
+import ./streets { HouseNumber, Street }
+import ./verdicts { Finding, House, Verdict }
 
 // One misplaced house is more likely a mistake in that house than in its street.
 const least_gain = 2
@@ -17,11 +17,25 @@ pub fn error_count(findings: [Finding]) -> Int {
   findings.count(finding => finding.verdict.is_error())
 }
 
+// The numbers of the houses that have an error. The units of one building share a number, and so
+// count as one house.
+pub spec fn wrong_numbers(houses: [House], judged: [Verdict]) -> SpecSet<HouseNumber> {
+  require judged.size == houses.size
+
+  wrong = range_list(0, houses.size).filter(at => judged[at].is_error())
+  SpecSet.of(wrong.map(at => houses[at].number))
+}
+
 pub fn review(street: Street, houses: [House]) -> Review {
   claim result.as_drawn == verdicts.check(street, houses)
   claim if result.reversal is some(reversal) {
     reversal.findings == verdicts.check(street.with_reversed(reversal.blocks), houses)
       and error_count(reversal.findings) + 2 <= error_count(result.as_drawn)
+  }
+
+  claim if result.reversal is some(reversal) {
+    wrong_numbers(houses, reversal.findings.map(finding => finding.verdict)).size() + 2
+      <= wrong_numbers(houses, result.as_drawn.map(finding => finding.verdict)).size()
   }
 
   claim if result.reversal is some(reversal) {
