@@ -6,6 +6,7 @@
   whose ranges were dealt out to its blocks from the wrong end isn't recognized as one mistake: its
   houses are listed one by one, as being on the wrong block.
 - **How many is "many"?** Taken to be two. One misplaced house is no reason to redraw a street.
+  Addresses with one number, such as the units of a building, count as one house.
 - **When do two stretches conflict?** Taken to be when they would give the house a different block,
   a different side or different neighbors. So a house exactly abreast of the joint between two
   blocks is ambiguous, even if one of them has its number.
@@ -16,7 +17,7 @@
 2. Left and right are exact, even beside a sharp bend.
 3. A house that is equally near two conflicting stretches is called ambiguous. It is never guessed
    at, and never counted as an error.
-4. A reversal is suggested only if it leaves that street with fewer errors.
+4. A reversal is suggested only if it leaves that street with fewer errors, and at fewer houses.
 5. A house on a side whose range doesn't have its number is never passed as correct, and one on a
    side whose range has it is never sent to another side or block.
 6. The houses that pass are in order along their side of the block.
@@ -39,7 +40,8 @@
 - A block that ends where it starts has both of its ends at that point. So a house that's nearest
   there is ambiguous if another stands on its side of the block.
 - Ranges may overlap. A house is at home on any side whose range has its number.
-- A reversal takes in every block that has fewer errors when reversed, and no other.
+- A reversal takes in every block that has fewer errors when reversed, and at fewer houses. It takes
+  in no other.
 - A house is never too far from its street to be matched to it.
 - The list is in order of street name and then house number, with unknown streets last.
 - In CSV, a cell that a spreadsheet would run as a formula gets a ' before it.

@@ -76,7 +76,8 @@ Proved, for every input:
   are named. Those blocks exist, and no two in a street share an id.
 
 Checked on every run, with a proof that the check can't be skipped: a reversal is suggested only
-after reversing the lines and checking the street again has left at least two fewer errors.
+after reversing the lines and checking the street again has left at least two fewer errors, and at
+least two fewer house numbers with an error.
 
 Only tested:
 - That a reversal is suggested whenever one would help, and takes the best blocks. The proofs would

@@ -22,8 +22,35 @@ pub fn error_count(findings: [Finding]) -> Int {
 pub spec fn wrong_numbers(houses: [House], judged: [Verdict]) -> SpecSet<HouseNumber> {
   require judged.size == houses.size
 
+  claim every number: HouseNumber {
+    result.has(number)
+      == any at, house in houses { house.number == number and judged[at].is_error() }
+  }
+
   wrong = range_list(0, houses.size).filter(at => judged[at].is_error())
   SpecSet.of(wrong.map(at => houses[at].number))
+}
+
+fn wrong_house_count(houses: [House], findings: [Finding]) -> Int {
+  require findings.size == houses.size
+
+  spec wrong = wrong_numbers(houses, findings.map(finding => finding.verdict))
+  claim result == wrong.size()
+
+  var numbers = Set<HouseNumber>()
+  for at, house in houses {
+    invariant every number: HouseNumber {
+      numbers.has(number) == any done in 0..at {
+        houses[done].number == number and findings[done].verdict.is_error()
+      }
+    }
+
+    if findings[at].verdict.is_error() { numbers.add(house.number) }
+  }
+
+  proof pigeonhole(numbers.keys(), number => number, wrong.keys())
+  proof pigeonhole(wrong.keys(), number => number, numbers.keys())
+  numbers.size
 }
 
 pub fn review(street: Street, houses: [House]) -> Review {
@@ -50,25 +77,36 @@ pub fn review(street: Street, houses: [House]) -> Review {
 
   findings = verdicts.check(street.with_reversed(blocks), houses)
   is_worthwhile = error_count(as_drawn) - error_count(findings) >= least_gain
+    and wrong_house_count(houses, as_drawn) - wrong_house_count(houses, findings) >= least_gain
   Review { as_drawn, reversal: if is_worthwhile { Reversal { blocks, findings } } else { none } }
 }
 
-// The blocks that have fewer errors when reversed. A block's direction only affects the houses that
-// stand on it, so one trial with every block reversed settles each of them.
+// The blocks that have fewer errors when reversed, and at fewer houses. A block's direction only
+// affects the houses that stand on it, so one trial with every block reversed settles each of them.
 fn better_reversed(street: Street, houses: [House], as_drawn: [Finding]) -> Set<Int> {
   claim every at in result { 0 <= at < street.blocks.size }
 
   indexes = List.filled_by(street.blocks.size, at => Int(at))
-  before = errors_by_block(street, as_drawn)
-  after = errors_by_block(street, verdicts.check(street.with_reversed(Set.of(indexes)), houses))
-  Set.of(indexes.filter(at => after[at] < before[at]))
+  trial = verdicts.check(street.with_reversed(Set.of(indexes)), houses)
+  before = errors_by_block(street, houses, as_drawn)
+  after = errors_by_block(street, houses, trial)
+  Set.of(indexes.filter(at => {
+    after[at].size < before[at].size and Set.of(after[at]).size < Set.of(before[at]).size
+  }))
 }
 
-fn errors_by_block(street: Street, findings: [Finding]) -> List<Int> {
-  var counts = List.filled(street.blocks.size, 0)
-  for finding in findings {
-    if finding.verdict.is_error() and finding.placement is :sure(spot) { counts[spot.block] += 1 }
+// For each block, the house number of each address there that has an error.
+fn errors_by_block(
+  street: Street,
+  houses: [House],
+  findings: [Finding],
+) -> List<List<HouseNumber>> {
+  var numbers = List.filled(street.blocks.size, List<HouseNumber>())
+  for at, finding in findings {
+    if finding.verdict.is_error() and finding.placement is :sure(spot) {
+      numbers[spot.block].push(houses[at].number)
+    }
   }
 
-  counts
+  numbers
 }

@@ -34,6 +34,21 @@ test "the units of one misplaced building don't outvote its neighbors" {
   expect suggested(neighbors + List.filled_by(6, unit => (51, 50 + unit * spacing, -5))) is none
 }
 
+test "a building on a sound block isn't taken into another block's reversal" {
+  expect suggested([(1, 10, 5), (51, 50, -5), (51, 51, -5), (101, 110, 5), (102, 110, -5)])
+    == ([1], 2)
+}
+
+test "a reversal that mends more houses but adds errors isn't suggested" {
+  backward: List<(HouseNumber, Coordinate, Coordinate)> = [
+    (101, 110, 5),
+    (102, 110, -5),
+    (103, 120, 5),
+  ]
+  expect suggested(backward + [(151, 150, -5)]) == ([1], 1)
+  expect suggested(backward + List.filled_by(6, _ => (151, 150, -5))) is none
+}
+
 test "a reversal that breaks as many houses as it mends isn't suggested" {
   expect suggested([(101, 110, 5), (103, 120, 5), (105, 150, -5), (107, 140, -5)]) is none
 }
@@ -60,21 +75,42 @@ fn homes(drawn: [Drawn]) -> List<House> {
   drawn.map(it => House { number: it.hundreds * 100 + it.number, point: it.at.point() })
 }
 
-test "the suggestion is the best of every choice of blocks" (
+// How many addresses have an error, and at how many houses, among those that stand on some blocks.
+fn tally(houses: [House], findings: [Finding], blocks: [Int]) -> (Int, Int) {
+  var numbers = List<HouseNumber>()
+  for at, finding in findings {
+    :sure(spot) = finding.placement else continue
+    if blocks.has(spot.block) and finding.verdict.is_error() { numbers.push(houses[at].number) }
+  }
+
+  (numbers.size, Set.of(numbers).size)
+}
+
+fn falls_by(gain: Int, before: (Int, Int), after: (Int, Int)) -> Bool {
+  after.0 + gain <= before.0 and after.1 + gain <= before.1
+}
+
+test "the suggestion is the best of every choice of blocks that each help" (
   lines: [[Dot; 2]; 3],
   drawn: [Drawn; 20],
 ) {
   (street, houses) = (tangle(lines), homes(drawn))
-  counts = List.filled_by(8, choice => {
-    chosen = Set.of([0, 1, 2].filter(at => ((choice >> at) & 1) == 1))
-    error_count(verdicts.check(street.with_reversed(chosen), houses))
-  })
+  as_drawn = verdicts.check(street, houses)
+  before = tally(houses, as_drawn, [0, 1, 2])
+  var fewest = before
+  for choice in 1..8 {
+    chosen = [0, 1, 2].filter(at => ((choice >> at) & 1) == 1)
+    findings = verdicts.check(street.with_reversed(Set.of(chosen)), houses)
+    if chosen.all(at => falls_by(1, tally(houses, as_drawn, [at]), tally(houses, findings, [at]))) {
+      after = tally(houses, findings, [0, 1, 2])
+      if after.0 < fewest.0 { fewest = after }
+    }
+  }
 
-  fewest = counts.min() else panic("there are eight")
   reversal = review(street, houses).reversal
-  expect (reversal is not none) == (counts[0] - fewest >= 2)
+  expect (reversal is not none) == falls_by(2, before, fewest)
   if reversal is some(found) {
-    expect error_count(found.findings) == fewest
+    expect tally(houses, found.findings, [0, 1, 2]) == fewest
     expect review(street.with_reversed(found.blocks), houses).reversal is none
   }
 }
