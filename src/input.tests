@@ -27,6 +27,21 @@ test "case is ignored beyond ASCII too, but an abbreviation is another name" {
   expect street_key("Oak St") != street_key("Oak Street")
 }
 
+test "a street isn't split by the kind of space in its name" {
+  space = each("\t", "\u{a0}", " \u{a0}", "\u{2009}", "\u{202f}", "\u{3000}")
+  rows = "Oak St,a,1,99,,,\"0 0, 5 0\"\nOak{space}St,b,101,199,,,\"5 0, 9 0\""
+  expect read_streets("{street_header}{rows}").keys() == ["oak st"]
+  expect read_addresses("number,street,x,y\n1,Oak{space}St,0,0")[0].key() == "oak st"
+}
+
+test "any kind of space will do in a header, a house number or a line" {
+  space = each("  ", "\u{a0}", "\u{3000}")
+  rows = "P1,12{space}1/2,Oak,0,0\nP2,14{space}B,Oak,0,0"
+  addresses = read_addresses("id{space},number,street,x,y\n{rows}")
+  expect addresses.map(address => "{address.id} {address.house.number}") == ["P1 12", "P2 14"]
+  expect street_problem("Oak,a,,,,,\"LINESTRING{space}(0{space}0,{space}5 0)\"") == "none"
+}
+
 test "columns may be in any order, with others among them" {
   house = House { number: 12, point: Point { x: 3, y: -4 } }
   expect read_addresses("\u{feff}Y, X ,owner,Street,Number\r\n-4, 3,Ann,Oak,12A\r\n")
