@@ -12,7 +12,7 @@ pub data BadInput { line: Int, message: Text }
 pub data Address { line: Int, id: Text, label: Text, street: Text, house: House }
 
 // Names match whatever their case and spacing.
-pub fn street_key(name: Str) -> Text { unicode.name_key(name).words().list().join(" ") }
+pub fn street_key(name: Str) -> Text { unicode.words(unicode.name_key(name)).join(" ") }
 
 pub fn Address.key(self) -> Text { street_key(@street) }
 
@@ -83,7 +83,7 @@ pub fn read_addresses(text: Str) -> List<Address> {
 fn each_row(text: Str, columns: [Text], handle: fn(csv.Reader) fails BadInput) {
   {
     var reader = csv.named_reader(text, ',')
-    reader.rename_columns(name => name.trim().lower_ascii())
+    reader.rename_columns(name => unicode.trim(name).lower_ascii())
     for column in columns {
       if not reader.names.has(column) { fail bad(reader, "the header has no column \"{column}\"") }
     }
@@ -114,9 +114,9 @@ fn parse_number(digits: Str) -> HouseNumber? {
 }
 
 fn parse_label(label: Str) -> HouseNumber? {
-  if label.strip_suffix(" 1/2") is some(whole) { return parse_number(whole) }
+  if unicode.words(label) is [whole, "1/2"] { return parse_number(whole) }
   has_letter = label.bytes.last() is some(last) and last.is_letter()
-  parse_number(if has_letter { label[..label.size - 1].trim_end() } else { label })
+  parse_number(if has_letter { unicode.trim(label[..label.size - 1]) } else { label })
 }
 
 // Dispatch records mark a side with no houses by two empty cells, or by two zeros.
@@ -145,9 +145,9 @@ fn read_line(row: csv.Reader) -> Line {
   value = required(row, "line")
   var points = List<Point>()
   for pair in (inside_linestring(value) else value[..]).split(',') {
-    words = pair.words().list()
-    [x, y] =
-      words else fail bad(row, "line: expected a point as \"x y\", but found \"{pair.trim()}\"")
+    words = unicode.words(pair)
+    [x, y] = words
+      else fail bad(row, "line: expected a point as \"x y\", but found \"{unicode.trim(pair)}\"")
     points.push(Point { x: read_coordinate(row, "line", x), y: read_coordinate(row, "line", y) })
   }
 
@@ -156,6 +156,6 @@ fn read_line(row: csv.Reader) -> Line {
 
 fn inside_linestring(value: Str) -> Str? {
   (keyword, rest) = value.cut('(')
-  if not keyword.trim().equals_no_case_ascii("linestring") { return none }
+  if not unicode.trim(keyword).equals_no_case_ascii("linestring") { return none }
   (try rest).strip_suffix(")")
 }
