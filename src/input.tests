@@ -48,6 +48,18 @@ test "columns may be in any order, with others among them" {
     == [Address { line: 2, id: "", label: "12A", street: "Oak", house }]
 }
 
+test "columns that aren't read may share a name" {
+  names = each("note,note", "Name,NAME", " , ")
+  expect address_problem("number,street,x,y,{names}\n1,Oak,0,0,a,b") == "none"
+}
+
+test "a blank row is skipped, however many cells it has" {
+  blank = each(" ", ",", ",,,,,,,,")
+  expect address_problem("number,street,x,y\n1,Oak,0,0\n{blank}\n") == "none"
+  expect address_problem("{blank}\nnumber,street,x,y\n1,Oak,0,0\n") == "none"
+  expect street_problem("{blank}\n") == "none"
+}
+
 test "house numbers" {
   expect parse_label(each("12", "012", "12A", "12 b", "12 1/2")) == 12
 }
