@@ -60,6 +60,47 @@ test "a blank row is skipped, however many cells it has" {
   expect street_problem("{blank}\n") == "none"
 }
 
+type Few = Int where 0 <= it <= 7
+
+const other_names: List<Text> = ["", " ", "note", "Note", "NOTE ", "x2", "block", "BLOCK"]
+const blank_cells: List<Text> = ["", "", " ", "\t", "\u{a0}", "\"\"", "\" \"", "  "]
+
+// A column is a position and a name. A blank row is a position, a width and what its cells hold.
+test "other columns and blank rows change nothing but the line numbers" (
+  columns: List<(Few, Few)>,
+  blanks: List<(Few, Few, Few)>,
+) {
+  var rows: List<List<Text>> = [
+    ["id", "number", "street", "x", "y"],
+    ["P1", "12A", "Oak", "3", "-4"],
+    ["", "7", "Elm", "5", "6"],
+  ]
+  plain = read_addresses(rows.map(row => row.join(",")).join("\n"))
+
+  for (position, name) in columns {
+    for at in 0..rows.size {
+      rows[at].insert(position % (rows[at].size + 1), if at == 0 { other_names[name] } else { "9" })
+    }
+  }
+
+  var lines = rows.map(row => row.join(","))
+  for (position, width, filler) in blanks {
+    lines.insert(position % (lines.size + 1), List.filled(width, blank_cells[filler]).join(","))
+  }
+
+  expect read_addresses(lines.join("\n")) == plain.map(address => Address {
+    ..address,
+    line: 1 + (lines.find(rows[address.line - 1].join(",")) else panic("no row was removed")),
+  })
+}
+
+test "a column that's read can't be there twice, and a row has to fit the header" {
+  name = each("id", "Number", " x")
+  expect address_problem("id,number,street,x,y,{name}\n") == "1: two columns have the same name"
+  expect address_problem("number,street,x,y,note\n{each("1,Oak,0,0", "1,Oak,0,0,5,a")}")
+    == "2: a row has a different number of cells than the header"
+}
+
 test "house numbers" {
   expect parse_label(each("12", "012", "12A", "12 b", "12 1/2")) == 12
 }
