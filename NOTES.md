@@ -29,7 +29,8 @@
 - A house number may end in one letter or " 1/2". Only its digits count, so 12A and 12B may stand in
   either order. Any other form, such as 12-14, is bad input.
 - The first bad row stops the run, with its file and line, and no list is printed. A block id that's
-  repeated within a street is bad input. Blank rows are skipped.
+  repeated within a street is bad input. So is a second column with the name of one that's read, and
+  a row with more or fewer cells than the header. Blank rows are skipped, whatever their width.
 - Order is compared within one side of one block, among the houses whose numbers belong there.
   Houses with the same nearest place may be in any order, and points with the same number and place
   count as one.

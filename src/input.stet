@@ -29,7 +29,7 @@ pub fn read_streets(text: Str) -> Map<Text, Street> {
   }
 
   var by_key = Map<Text, Street>(), seen = Set<(Text, Text)>()
-  each_row(text, street_columns, row => {
+  each_row(text, street_columns, [], row => {
     invariant every known, street in by_key {
       street.has_distinct_ids() and every earlier in street.blocks { seen.has((known, earlier.id)) }
     }
@@ -57,7 +57,7 @@ pub fn read_streets(text: Str) -> Map<Text, Street> {
 
 pub fn read_addresses(text: Str) -> List<Address> {
   var addresses = List<Address>()
-  each_row(text, address_columns, row => {
+  each_row(text, address_columns, ["id"], row => {
     label = required(row, "number")
     number = parse_label(label) else fail bad(
       row,
@@ -80,29 +80,64 @@ pub fn read_addresses(text: Str) -> List<Address> {
   addresses
 }
 
-fn each_row(text: Str, columns: [Text], handle: fn(csv.Reader) fails BadInput) {
-  {
-    var reader = csv.named_reader(text, ',')
-    reader.rename_columns(name => unicode.trim(name).lower_ascii())
-    for column in columns {
-      if not reader.names.has(column) { fail bad(reader, "the header has no column \"{column}\"") }
-    }
+// `positions` says which cell has each of the columns that are read.
+type Row { line: Int, cells: [Text], positions: read Map<Text, Size> }
 
-    // Spreadsheets leave rows of empty cells at the end.
-    while reader.next() {
-      if reader.row.any(value => not value.is_blank()) { handle(reader) }
+// `csv.named_reader` won't do, since it refuses a repeated name even among the columns that are
+// ignored, and a blank row that isn't as wide as the header.
+fn each_row(text: Str, needed: [Text], optional: [Text], handle: fn(Row) fails BadInput) {
+  {
+    var reader = csv.reader(text, ',')
+    header = if next_filled(edit reader) { copy reader.row } else { List<Text>() }
+    positions = find_columns(header, reader.line, needed, optional)
+    while next_filled(edit reader) {
+      if reader.row.size != header.size {
+        fail csv.ParseError { line: reader.line, kind: :wrong_cell_count }
+      }
+
+      handle(Row { line: reader.line, cells: reader.row, positions })
     }
   } catch csv.ParseError(e) {
     fail BadInput { line: e.line, message: "{e.kind.message()}" }
   }
 }
 
-fn bad(row: csv.Reader, message: Str) -> BadInput { BadInput { line: row.line, message } }
+fn find_columns(header: [Text], line: Size, needed: [Text], optional: [Text]) -> Map<Text, Size> {
+  var positions = Map<Text, Size>()
+  for at, written in header {
+    name = unicode.trim(written).lower_ascii()
+    if not needed.has(name) and not optional.has(name) { continue }
+    if positions.has(name) { fail csv.ParseError { line, kind: :duplicate_column } }
+    positions[name] = at
+  }
+
+  for name in needed {
+    if not positions.has(name) {
+      fail BadInput { line, message: "the header has no column \"{name}\"" }
+    }
+  }
+
+  positions
+}
+
+// Moves to the next row that isn't blank. Spreadsheets leave rows of empty cells at the end.
+fn next_filled(edit reader: csv.Reader) -> Bool {
+  while reader.next() {
+    if reader.row.any(value => not value.is_blank()) { return true }
+  }
+
+  false
+}
+
+fn bad(row: Row, message: Str) -> BadInput { BadInput { line: row.line, message } }
 
 // A column that the file doesn't have is empty.
-fn cell(row: csv.Reader, column: Str) -> Text { unicode.trim(row.get(column) else "") }
+fn cell(row: Row, column: Str) -> Text {
+  at = row.positions.get(column) else return ""
+  unicode.trim(row.cells[at])
+}
 
-fn required(row: csv.Reader, column: Str) -> Text {
+fn required(row: Row, column: Str) -> Text {
   value = cell(row, column)
   if value.is_empty() { fail bad(row, "{column}: the cell is empty") }
   value
@@ -120,19 +155,19 @@ fn parse_label(label: Str) -> HouseNumber? {
 }
 
 // Dispatch records mark a side with no houses by two empty cells, or by two zeros.
-fn read_range(row: csv.Reader, from_column: Str, to_column: Str) -> Range? {
+fn read_range(row: Row, from_column: Str, to_column: Str) -> Range? {
   if cell(row, from_column).is_empty() and cell(row, to_column).is_empty() { return none }
 
   range = Range { from: read_range_end(row, from_column), to: read_range_end(row, to_column) }
   if range.from == 0 and range.to == 0 { none } else { range }
 }
 
-fn read_range_end(row: csv.Reader, column: Str) -> HouseNumber {
+fn read_range_end(row: Row, column: Str) -> HouseNumber {
   value = required(row, column)
   parse_number(value) else fail bad(row, "{column}: expected a house number, but found \"{value}\"")
 }
 
-fn read_coordinate(row: csv.Reader, column: Str, value: Str) -> Coordinate {
+fn read_coordinate(row: Row, column: Str, value: Str) -> Coordinate {
   if value.to_int() is some(number) and Coordinate.of(number) is some(coordinate) {
     return coordinate
   }
@@ -141,7 +176,7 @@ fn read_coordinate(row: csv.Reader, column: Str, value: Str) -> Coordinate {
 }
 
 // Reads "0 0, 10 5", by itself or as WKT, which is "LINESTRING (0 0, 10 5)".
-fn read_line(row: csv.Reader) -> Line {
+fn read_line(row: Row) -> Line {
   value = required(row, "line")
   var points = List<Point>()
   for pair in (inside_linestring(value) else value[..]).split(',') {
