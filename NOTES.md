@@ -4,12 +4,27 @@
 - **What is a reversed street?** Taken to be one whose lines were drawn against the direction of
   its ranges, in some blocks or in all. Reversing a line swaps its sides and its order. A street
   whose ranges were dealt out to its blocks from the wrong end isn't recognized as one mistake: its
-  houses are listed one by one, as being on the wrong block.
+  houses are listed one by one, as being on the wrong block, and a middle block may be named for
+  reversal by itself. Should that count as a reversed street too?
 - **How many is "many"?** Taken to be two. One misplaced house is no reason to redraw a street.
   Addresses with one number, such as the units of a building, count as one house.
+- **Should a block's neighbors have a say in its reversal?** Taken to be no: each block is judged by
+  its own houses. So two strays, each alone on a different block, get both blocks reversed, and a
+  backward block with no houses is left as it is. Asking for two houses a block would stop the
+  first, but would miss a backward country road with one house to a block.
+- **Is each unit of a building an error?** Taken to be yes, and a reversal has to lower that count
+  too. So a backward block goes unnamed if a large building on it only looks right because the line
+  is backward. In the check of order, units count separately unless they share a nearest place, so
+  91A, 91B and 91C standing in a row before 1 and 3 get 1 and 3 listed. Counting houses alone would
+  mend both, but a reversal could then lengthen the list.
 - **When do two stretches conflict?** Taken to be when they would give the house a different block,
   a different side or different neighbors. So a house exactly abreast of the joint between two
   blocks is ambiguous, even if one of them has its number.
+- **Do blocks that nearly meet make a bend?** Taken to be no: they have to share a point. If they
+  miss by one unit at a sharp bend, each has a dead end, and a correct house past the tip can be
+  listed as on the wrong side. Joining them would need a tolerance.
+- **Can a house be too far from its street?** Taken to be no. A point that's miles off passes if its
+  nearest place has the right block, side and order. A limit would need the grid's scale.
 
 ## Rules that must always hold
 1. A house is matched to the nearest place on its own street. Nothing is rounded, and no place that
@@ -25,12 +40,14 @@
 
 ## Other rules
 - Street names match whatever their case and spacing. "St" and "Street" are different, and two
-  streets with one name are treated as one.
+  streets with one name are treated as one. Accents and zero-width characters count, and Turkish ı
+  doesn't match I.
 - A house number may end in one letter or " 1/2". Only its digits count, so 12A and 12B may stand in
   either order. Any other form, such as 12-14, is bad input.
 - The first bad row stops the run, with its file and line, and no list is printed. A block id that's
   repeated within a street is bad input. So is a second column with the name of one that's read, and
   a row with more or fewer cells than the header. Blank rows are skipped, whatever their width.
+- A file that isn't UTF-8 is refused as a whole, with no line.
 - Order is compared within one side of one block, among the houses whose numbers belong there.
   Houses with the same nearest place may be in any order, and points with the same number and place
   count as one.
@@ -43,6 +60,5 @@
 - Ranges may overlap. A house is at home on any side whose range has its number.
 - A reversal takes in every block that has fewer errors when reversed, and at fewer houses. It takes
   in no other.
-- A house is never too far from its street to be matched to it.
 - The list is in order of street name and then house number, with unknown streets last.
 - In CSV, a cell that a spreadsheet would run as a formula gets a ' before it.

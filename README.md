@@ -19,8 +19,8 @@ The list begins:
 | `--all` | Lists the correct houses too |
 | `--as-drawn` | Suggests no reversals. Otherwise, a street's findings are those that remain after its reversal |
 
-It exits with 0 if every address is correct, 1 if not, 2 for bad input and 3 if output was lost. It
-changes no file.
+It exits with 0 if every address is correct, 1 if not, 2 for bad input and 3 if output was lost. A
+closed pipe ends it with 141. It changes no file.
 
 ## Input
 Both files are UTF-8 CSV with a header. Columns may be in any order, and others are ignored.
@@ -47,7 +47,7 @@ The addresses file has a row for each point, and may have an `id` column:
 | wrong side | The nearest block has its number, but on the other side |
 | wrong block | Only another block has its number |
 | out of range | No block of its street has its number |
-| out of order | It breaks the order of its side. A stray is listed alone, and swapped neighbors both are |
+| out of order | It breaks the order of its side. A single stray point is listed alone, and swapped neighbors both are |
 | unknown street | Its street has no record |
 | ambiguous | It's equally near places that differ in block, side or neighbors. This isn't counted as an error |
 | no side | It's on its own block's line, or straight past a dead end. Nor is this |
@@ -67,8 +67,8 @@ Proved, for every input:
 - **Ranges.** A house that isn't ambiguous is called correct or out of order exactly when its side's
   range has its number. Each other finding on a known street means what the table says of the ranges.
 - **Order.** The houses that are called correct are in order along their side of the block, whichever
-  way its range runs. One that's called out of order really is, with a house of the number that's
-  named.
+  way its range runs. That goes by their nearest places, so houses past the same end or corner pass
+  in any order. One that's called out of order really is, with a house of the number that's named.
 - **The list.** Every address is in it once, with its own finding. It's checked against the street
   that it names, together with every other address that names it, or else that street has no record.
   The four counts add up to the addresses that are listed.
@@ -80,8 +80,9 @@ after reversing the lines and checking the street again has left at least two fe
 least two fewer house numbers with an error.
 
 Only tested:
-- That a reversal is suggested whenever one would help, and takes the best blocks. The proofs would
-  allow never suggesting one. It's compared with every choice of blocks, on generated streets.
+- That a reversal is suggested whenever one would help, and takes just the blocks that NOTES.md
+  says. The proofs would allow never suggesting one, or taking in a sound block along with a backward
+  one. It's compared with every choice of blocks, on generated streets.
 - Which of two houses in the wrong order is blamed. The proofs would allow blaming a stray's
   neighbors too. It's compared with a search of every subset.
 - That the order of the rows changes no verdict, by shuffling both files.
@@ -93,4 +94,5 @@ The main claims are on `place`, `check`, `review` and `compile`. src/placing_rul
 nearest place and its side are in plain geometry, and src/proofs/ has only supporting lemmas.
 
 A made-up county of 510,000 addresses takes about 4 seconds and 400 MB. A street's time grows with
-its houses times its segments.
+its houses times its segments: a backward one with 40,000 houses and 20,000 segments takes about 16
+seconds.
