@@ -94,5 +94,5 @@ The main claims are on `place`, `check`, `review` and `compile`. src/placing_rul
 nearest place and its side are in plain geometry, and src/proofs/ has only supporting lemmas.
 
 A made-up county of 510,000 addresses takes about 4 seconds and 400 MB. A street's time grows with
-its houses times its segments: a backward one with 40,000 houses and 20,000 segments takes about 16
+its houses times its segments: a backward one with 40,000 houses and 20,000 segments takes about 20
 seconds.
