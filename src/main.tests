@@ -140,3 +140,87 @@ test "a reader that goes away ends the tool with 141" with scenarios {
     expect process.wait_for_exit(1m) == 141
   })
 }
+
+// Runs the tool on the rows of a streets file and of an addresses file, given without their
+// headers.
+fn run_on(blocks: [Str], addresses: [Str], options: Str = "") -> CommandResult {
+  write_file(
+    "streets",
+    "street,block,left_from,left_to,right_from,right_to,line\n{blocks.join("\n")}\n",
+  )
+  write_file("addresses", "number,street,x,y\n{addresses.join("\n")}\n")
+  run_command("{options} streets addresses")
+}
+
+test "a misplaced building's units are listed, and its neighbors pass" with scenarios {
+  with_tool(() => {
+    ran = run_on(
+      [`Oak Street,O1,1,99,2,98,"0 0, 100 0"`],
+      [
+        "91A,Oak Street,10,8",
+        "91B,Oak Street,20,8",
+        "91C,Oak Street,30,8",
+        "1,Oak Street,40,8",
+        "3,Oak Street,50,8",
+      ],
+    )
+    stdout = """
+      Oak Street
+        91A (line 2): out of order. It stands left of block O1 at (10, 0). It and 3 stand in the wrong order.
+        91B (line 3): out of order. It stands left of block O1 at (20, 0). It and 3 stand in the wrong order.
+        91C (line 4): out of order. It stands left of block O1 at (30, 0). It and 3 stand in the wrong order.
+
+      5 addresses: 2 correct, 0 explained by a reversal, 3 to correct, 0 undecided.
+
+      """
+    expect ran == CommandResult { exit_code: 1, stdout }
+  })
+}
+
+test "a building and a neighbor that have swapped are both listed" with scenarios {
+  with_tool(() => {
+    ran = run_on(
+      [`Oak Street,O1,99,1,98,2,"0 0, 100 0"`],
+      [
+        "90,Oak Street,10,-8",
+        "40A,Oak Street,20,-8",
+        "40B,Oak Street,30,-8",
+        "60,Oak Street,40,-8",
+        "10,Oak Street,50,-8",
+      ],
+    )
+    stdout = """
+      Oak Street
+        40A (line 3): out of order. It stands right of block O1 at (20, 0). It and 60 stand in the wrong order.
+        40B (line 4): out of order. It stands right of block O1 at (30, 0). It and 60 stand in the wrong order.
+        60 (line 5): out of order. It stands right of block O1 at (40, 0). It and 40 stand in the wrong order.
+
+      5 addresses: 2 correct, 0 explained by a reversal, 3 to correct, 0 undecided.
+
+      """
+    expect ran == CommandResult { exit_code: 1, stdout }
+  })
+}
+
+test "a stray unit is listed without the neighbor that it passed" with scenarios {
+  with_tool(() => {
+    ran = run_on(
+      [`Oak Street,O1,1,99,2,98,"0 0, 100 0"`],
+      [
+        "1,Oak Street,10,8",
+        "5A,Oak Street,20,8",
+        "3,Oak Street,30,8",
+        "5B,Oak Street,40,8",
+        "7,Oak Street,50,8",
+      ],
+    )
+    stdout = """
+      Oak Street
+        5A (line 3): out of order. It stands left of block O1 at (20, 0). It and 3 stand in the wrong order.
+
+      5 addresses: 4 correct, 0 explained by a reversal, 1 to correct, 0 undecided.
+
+      """
+    expect ran == CommandResult { exit_code: 1, stdout }
+  })
+}
