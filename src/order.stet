@@ -10,12 +10,37 @@ pub spec fn are_out_of_order(a: Stop, b: Stop) -> Bool {
   (a.rank < b.rank and a.station > b.station) or (a.rank > b.rank and a.station < b.station)
 }
 
+// Whether these are some of the stops, and no two of them are out of order.
+pub spec fn is_in_order(stops: [Stop], set: [Stop]) -> Bool {
+  every a in set {
+    stops.has(a) and every b in set { not are_out_of_order(a, b) }
+  }
+}
+
+// The units of one building share a rank, and so count as one house.
+pub spec fn house_count(set: [Stop]) -> Int { SpecSet.of(set.map(stop => stop.rank)).size() }
+
+// Whether the set is in order, and no other that's in order has more houses.
+pub spec fn is_best(stops: [Stop], set: [Stop]) -> Bool {
+  is_in_order(stops, set) and every other: List<Stop> {
+    if is_in_order(stops, other) { house_count(other) <= house_count(set) }
+  }
+}
+
+// Whether the stop is out of order with a member of any best set.
+pub spec fn is_to_blame(stops: [Stop], stop: Stop) -> Bool {
+  any set: List<Stop> {
+    is_best(stops, set) and any other in set { are_out_of_order(stop, other) }
+  }
+}
+
 // Returns each stop that's to blame, with another that it's out of order with.
 //
 // A stop is to blame if some smallest set of moves that would mend the order includes it. So a
 // house that strayed far is blamed alone, and of two neighbors that swapped, both are. Equal stops,
 // such as the units of one building, count as one.
 pub fn misplaced(stops: [Stop]) -> Map<Stop, Stop> {
+  claim every stop in stops { result.has(stop) == is_to_blame(stops, stop) }
   claim every a in stops {
     every b in stops {
       if are_out_of_order(a, b) { result.has(a) or result.has(b) }

@@ -33,27 +33,50 @@ fn clash(a: Stop, b: Stop) -> Bool {
 
 type Few = Int where 0 <= it <= 5
 
-test "blame matches a search of every subset" (draws: [(Few, Few); 8], count: u8) {
-  stops = draws.first_items(Int(count) % 9)
-    .map(((rank, at)) => Stop { rank, station: (at / 2, i128(at % 2)) })
-  distinct = Set.of(stops).keys()
+fn drawn_stops(draws: [(Few, Few)]) -> List<Stop> {
+  draws.map(((rank, at)) => Stop { rank, station: (at / 2, i128(at % 2)) })
+}
 
-  var most = 0, always_kept = 0
-  for subset in 0..(1 << distinct.size) {
+test "blame matches a search of every subset" (draws: [(Few, Few); 8], count: u8) {
+  stops = drawn_stops(draws.first_items(Int(count) % 9))
+
+  var most = 0, in_best_sets = Set<Stop>()
+  for subset in 0..(1 << stops.size) {
     var kept = List<Stop>()
-    for at, stop in distinct {
+    for at, stop in stops {
       if ((subset >> at) & 1) == 1 { kept.push(stop) }
     }
 
-    if kept.size < most or kept.any(a => kept.any(b => clash(a, b))) { continue }
-    always_kept = if kept.size > most { subset } else { always_kept & subset }
-    most = kept.size
+    houses = Set.of(kept.map(stop => stop.rank)).size
+    if houses < most or kept.any(a => kept.any(b => clash(a, b))) { continue }
+    if houses > most { in_best_sets.clear() }
+    in_best_sets.extend(kept)
+    most = houses
   }
 
   found = misplaced(stops)
-  for at, stop in distinct { expect found.has(stop) == (((always_kept >> at) & 1) == 0) }
+  for stop in stops {
+    expect found.has(stop) == in_best_sets.any(other => clash(stop, other))
+  }
+
   for stop, other in found { expect stops.has(other) and clash(stop, other) }
 
   passed = stops.filter(stop => not found.has(stop))
   expect not passed.any(a => passed.any(b => clash(a, b)))
+}
+
+test "the stop that's named is the earliest of a higher rank, or else the farthest of a lower" (
+  draws: [(Few, Few); 8],
+) {
+  stops = drawn_stops(draws)
+  for stop, named in misplaced(stops) {
+    clashing = stops.filter(other => clash(stop, other))
+    higher = clashing.filter(other => other.rank > stop.rank)
+    expect named
+      == if higher.is_empty() {
+        clashing.max_by(other => (other.station, other.rank))
+      } else {
+        higher.min_by(other => (other.station, other.rank))
+      }
+  }
 }

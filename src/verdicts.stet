@@ -95,6 +95,33 @@ pub spec fn are_swapped(
   is_wrongly_before(street, a, b) or is_wrongly_before(street, b, a)
 }
 
+// The stops of the houses whose order is compared on one side of one block.
+spec fn stops_on(
+  street: Street,
+  houses: [House],
+  placements: [Placement],
+  key: (Size, Side),
+) -> [Stop] {
+  require placements.size == houses.size
+  require every placement in placements { has_a_block(street, placement) }
+
+  range_list(0, houses.size).flat_map(at => {
+    if stop_of(street, placements[at], houses[at].number) is some((own, stop)) and own == key {
+      [stop]
+    } else {
+      []
+    }
+  })
+}
+
+// Whether the house at `at` is to blame for the order of its side.
+spec fn is_to_blame(street: Street, houses: [House], placements: [Placement], at: Int) -> Bool {
+  0 <= at < houses.size == placements.size
+    and (every placement in placements { has_a_block(street, placement) })
+    and stop_of(street, placements[at], houses[at].number) is some((key, stop))
+    and order.is_to_blame(stops_on(street, houses, placements, key), stop)
+}
+
 // Returns a finding for each house, in the same order.
 pub fn check(street: Street, houses: [House]) -> List<Finding> {
   claim result.size == houses.size
@@ -132,6 +159,12 @@ pub fn check(street: Street, houses: [House]) -> List<Finding> {
         )
       }
     }
+  }
+
+  // Just those are blamed that clash with a set that's in order and has the most houses.
+  claim every at, finding in result {
+    (finding.verdict is :out_of_order(_))
+      == is_to_blame(street, houses, result.map(each => each.placement), at)
   }
 
   // One that's called out of order really is, with a house that has the number that's given.

@@ -43,3 +43,19 @@ test "order follows the line round a hairpin, and houses off one corner may be i
   found = verdicts(oak, [(2, 50, -5), (6, 105, -8), (4, 105, 8), (8, 80, 9), (10, 20, 15)])
   expect found.all(it => it == :correct)
 }
+
+type Place = Int where 0 <= it <= 7
+type Units = Int where 0 <= it <= 4
+
+test "more units beside a house change no verdict" (drawn: [(Place, Place, Units); 6]) {
+  // Each house has a stretch of the block to itself, and its units stand in a row there.
+  var houses = List<(HouseNumber, Coordinate, Coordinate)>(), units = copy houses
+  for at, (number, place, more) in drawn {
+    x = 60 * place + 10 * at + 1
+    houses.push((2 * number + 1, x, 5))
+    for unit in 1..=more { units.push((2 * number + 1, x + unit, 5)) }
+  }
+
+  oak = helpers.street([[(0, 0), (500, 0)]])
+  expect verdicts(oak, houses + units)[..houses.size] == verdicts(oak, houses)
+}
