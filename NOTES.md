@@ -14,9 +14,7 @@
   first, but would miss a backward country road with one house to a block.
 - **Is each unit of a building an error?** Taken to be yes, and a reversal has to lower that count
   too. So a backward block goes unnamed if a large building on it only looks right because the line
-  is backward. In the check of order, units count separately unless they share a nearest place, so
-  91A, 91B and 91C standing in a row before 1 and 3 get 1 and 3 listed. Counting houses alone would
-  mend both, but a reversal could then lengthen the list.
+  is backward. Counting houses alone would mend that, but a reversal could then lengthen the list.
 - **When do two stretches conflict?** Taken to be when they would give the house a different block,
   a different side or different neighbors. So a house exactly abreast of the joint between two
   blocks is ambiguous, even if one of them has its number.
@@ -35,7 +33,8 @@
 4. A reversal is suggested only if it leaves that street with fewer errors, and at fewer houses.
 5. A house on a side whose range doesn't have its number is never passed as correct, and one on a
    side whose range has it is never sent to another side or block.
-6. The houses that pass are in order along their side of the block.
+6. The houses that pass are in order along their side of the block. A building counts as one house
+   in deciding who is out of order, however many units it has.
 7. Every address is accounted for once, and the order of the rows changes no verdict.
 
 ## Other rules
@@ -49,8 +48,10 @@
   a row with more or fewer cells than the header. Blank rows are skipped, whatever their width.
 - A file that isn't UTF-8 is refused as a whole, with no line.
 - Order is compared within one side of one block, among the houses whose numbers belong there.
-  Houses with the same nearest place may be in any order, and points with the same number and place
-  count as one.
+  Houses with the same nearest place may be in any order.
+- The number that's named beside "out of order" is that of the first house along the line that should
+  come after it but stands before it. If there's none, it's that of the last that should come before
+  it but stands after it. That house may be listed too.
 - Past a dead end, the side is that of the last segment's line. Where three or more segments meet,
   one with others on both sides of it does the same, and one with others on just one side puts the
   house on its other side.

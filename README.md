@@ -47,10 +47,15 @@ The addresses file has a row for each point, and may have an `id` column:
 | wrong side | The nearest block has its number, but on the other side |
 | wrong block | Only another block has its number |
 | out of range | No block of its street has its number |
-| out of order | It breaks the order of its side. A single stray point is listed alone, and swapped neighbors both are |
+| out of order | It breaks the order of its side, by the rule below |
 | unknown street | Its street has no record |
 | ambiguous | It's equally near places that differ in block, side or neighbors. This isn't counted as an error |
 | no side | It's on its own block's line, or straight past a dead end. Nor is this |
+
+On each side of a block, take every set of addresses that is in order and has the most different
+house numbers. An address is out of order exactly when it stands in the wrong order with an address
+in any such set. So a stray is listed alone, and a building counts as one house. Nothing breaks a tie:
+when a building and one neighbor have swapped, the neighbor and all the units are listed.
 
 ## What's proved, and what's tested
 The proofs start from the streets and addresses once they've been read, and end at the list before
@@ -69,6 +74,7 @@ Proved, for every input:
 - **Order.** The houses that are called correct are in order along their side of the block, whichever
   way its range runs. That goes by their nearest places, so houses past the same end or corner pass
   in any order. One that's called out of order really is, with a house of the number that's named.
+- **Blame.** An address is called out of order exactly when the rule above says so.
 - **The list.** Every address is in it once, with its own finding. It's checked against the street
   that it names, together with every other address that names it, or else that street has no record.
   The four counts add up to the addresses that are listed.
@@ -83,8 +89,7 @@ Only tested:
 - That a reversal is suggested whenever one would help, and takes just the blocks that NOTES.md
   says. The proofs would allow never suggesting one, or taking in a sound block along with a backward
   one. It's compared with every choice of blocks, on generated streets.
-- Which of two houses in the wrong order is blamed. The proofs would allow blaming a stray's
-  neighbors too. It's compared with a search of every subset.
+- Which number is named, when a house is out of order with several.
 - That the order of the rows changes no verdict, by shuffling both files.
 - Reading the files, which spellings of a name match, the options, the order of the list, printing
   and exit codes. test/whole_list.py follows generated files through to both outputs, and then takes

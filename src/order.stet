@@ -20,25 +20,30 @@ pub spec fn is_in_order(stops: [Stop], set: [Stop]) -> Bool {
 // The units of one building share a rank, and so count as one house.
 pub spec fn house_count(set: [Stop]) -> Int { SpecSet.of(set.map(stop => stop.rank)).size() }
 
+// A choice of stops, of any size.
+pub spec data Choice { stops: List<Stop> }
+
 // Whether the set is in order, and no other that's in order has more houses.
 pub spec fn is_best(stops: [Stop], set: [Stop]) -> Bool {
-  is_in_order(stops, set) and every other: List<Stop> {
-    if is_in_order(stops, other) { house_count(other) <= house_count(set) }
+  is_in_order(stops, set) and every other: Choice {
+    if is_in_order(stops, other.stops) { house_count(other.stops) <= house_count(set) }
   }
 }
 
-// Whether the stop is out of order with a member of any best set.
+pub spec fn is_in_a_best_set(stops: [Stop], stop: Stop) -> Bool {
+  opaque
+  any set: Choice { is_best(stops, set.stops) and set.stops.has(stop) }
+}
+
 pub spec fn is_to_blame(stops: [Stop], stop: Stop) -> Bool {
-  any set: List<Stop> {
-    is_best(stops, set) and any other in set { are_out_of_order(stop, other) }
+  any other in stops {
+    is_in_a_best_set(stops, other) and are_out_of_order(stop, other)
   }
 }
 
 // Returns each stop that's to blame, with another that it's out of order with.
 //
-// A stop is to blame if some smallest set of moves that would mend the order includes it. So a
-// house that strayed far is blamed alone, and of two neighbors that swapped, both are. Equal stops,
-// such as the units of one building, count as one.
+// So a house that strayed far is blamed alone, and of two neighbors that swapped, both are.
 pub fn misplaced(stops: [Stop]) -> Map<Stop, Stop> {
   claim every stop in stops { result.has(stop) == is_to_blame(stops, stop) }
   claim every a in stops {
@@ -50,103 +55,167 @@ pub fn misplaced(stops: [Stop]) -> Map<Stop, Stop> {
   claim every stop, other in result { stops.has(other) and are_out_of_order(stop, other) }
 
   ranked = distinct_by_rank(stops)
-  is_safe = in_every_longest_run(ranked.map(stop => stop.station))
-  var blamed = Map<Stop, Stop>()
-
-  // Among the lower ranks, the farthest stop is the one most surely out of order with this one.
-  var farthest = 0
-  for at, stop in ranked {
-    invariant farthest <= at
-    invariant every done in 0..at { ranked[done].station <= ranked[farthest].station }
-
-    if stop.station >= ranked[farthest].station {
-      farthest = at
-    } else if not is_safe[at] {
-      blamed[stop] = ranked[farthest]
-    }
+  best = in_best_sets(ranked)
+  with_best = clashes(ranked, ranked.map(stop => best.has(stop)))
+  prove every at, stop in ranked { (with_best[at] is not none) == is_to_blame(ranked, stop) }
+  prove every stop in stops { is_to_blame(stops, stop) == is_to_blame(ranked, stop) } by {
+    blame_goes_by_members(stops, ranked, stop)
   }
 
-  var earliest = ranked.size - 1
-  for at, stop in reverse ranked {
-    invariant earliest >= at - 1
-    invariant every done in at..ranked.size { ranked[done].station >= ranked[earliest].station }
-    invariant every later in 0..ranked.size {
-      every earlier in 0..later {
-        if ranked[earlier].station > ranked[later].station {
-          (is_safe[later] or blamed.has(ranked[later]))
-            and (earlier < at or is_safe[earlier] or blamed.has(ranked[earlier]))
-        }
-      }
+  prove every a in stops {
+    every b in stops {
+      if are_out_of_order(a, b) { is_to_blame(ranked, a) or is_to_blame(ranked, b) }
+    }
+  } by {
+    if not is_to_blame(ranked, a) { blameless_is_in_a_best_set(ranked, a) }
+  }
+
+  // The stop that's named needn't be in a best set.
+  with_any = clashes(ranked, List.filled(ranked.size, true))
+  var blamed = Map<Stop, Stop>()
+  for at, stop in ranked {
+    invariant every done in 0..at {
+      if with_best[done] is not none { blamed.has(ranked[done]) }
     }
 
-    if stop.station <= ranked[earliest].station {
-      earliest = at
-    } else if not is_safe[at] {
-      blamed[stop] = ranked[earliest]
+    invariant every own, other in blamed {
+      is_to_blame(ranked, own) and ranked.has(other) and are_out_of_order(own, other)
     }
+
+    if with_best[at] is not none and with_any[at] is some(other) { blamed[stop] = ranked[other] }
   }
 
   blamed
 }
 
-fn distinct_by_rank(stops: [Stop]) -> List<Stop> {
-  claim every stop: Stop { result.has(stop) == stops.has(stop) }
-  claim every later in 0..result.size {
-    every earlier in 0..later {
-      (result[earlier].rank, result[earlier].station) <= (result[later].rank, result[later].station)
+// For each stop, the index of a rival that it's out of order with, if there is one.
+fn clashes(ranked: [Stop], is_rival: [Bool]) -> List<Int?> {
+  require is_rival.size == ranked.size
+  proved require are_ranked(ranked)
+
+  claim result.size == ranked.size
+  claim every at, stop in ranked {
+    if result[at] is some(other) {
+      0 <= other < ranked.size and is_rival[other] and are_out_of_order(stop, ranked[other])
+    } else {
+      every other in 0..ranked.size {
+        not (is_rival[other] and are_out_of_order(stop, ranked[other]))
+      }
     }
   }
+
+  var found = List<Int?>()
+
+  // Among the lower ranks, the farthest rival is the one most surely out of order with this stop.
+  var farthest: Int? = none
+  for at, stop in ranked {
+    invariant found.size == at
+    invariant if farthest is some(rival) { 0 <= rival < at and is_rival[rival] }
+    invariant every done in 0..at {
+      if is_rival[done] {
+        farthest is some(rival) and ranked[done].station <= ranked[rival].station
+      }
+    }
+
+    invariant every done in 0..at {
+      if found[done] is some(other) {
+        0 <= other < ranked.size
+          and is_rival[other]
+          and are_out_of_order(ranked[done], ranked[other])
+      } else {
+        every other in 0..done {
+          if is_rival[other] { ranked[other].station <= ranked[done].station }
+        }
+      }
+    }
+
+    if farthest is some(rival) and ranked[rival].station > stop.station {
+      found.push(rival)
+    } else {
+      found.push(none)
+      if is_rival[at] { farthest = at }
+    }
+  }
+
+  var earliest: Int? = none
+  for at, stop in reverse ranked {
+    invariant found.size == ranked.size
+    invariant if earliest is some(rival) { at <= rival < ranked.size and is_rival[rival] }
+    invariant every done in at..ranked.size {
+      if is_rival[done] {
+        earliest is some(rival) and ranked[done].station >= ranked[rival].station
+      }
+    }
+
+    invariant every own in 0..ranked.size {
+      if found[own] is some(other) {
+        0 <= other < ranked.size
+          and is_rival[other]
+          and are_out_of_order(ranked[own], ranked[other])
+      } else {
+        every other in 0..ranked.size {
+          if is_rival[other] and (other < own or own >= at) {
+            not are_out_of_order(ranked[own], ranked[other])
+          }
+        }
+      }
+    }
+
+    if earliest is some(rival) and ranked[rival].station < stop.station {
+      found[at] = rival
+    } else if is_rival[at] {
+      earliest = at
+    }
+  }
+
+  found
+}
+
+fn distinct_by_rank(stops: [Stop]) -> List<Stop> {
+  claim every stop: Stop { result.has(stop) == stops.has(stop) }
+  claim are_ranked(result)
 
   var ranked = stops.sorted_by(stop => (stop.rank, stop.station))
   ranked.dedup()
   ranked
 }
 
-// A run is a subsequence that never falls.
-fn in_every_longest_run(stations: [Station]) -> List<Bool> {
-  claim result.size == stations.size
-  claim every later in 0..stations.size {
-    every earlier in 0..later {
-      if result[earlier] and result[later] { stations[earlier] <= stations[later] }
-    }
-  }
+// The stops that are in at least one best set.
+//
+// A run is a subsequence that never falls. With each rank's stops lined up from the farthest back,
+// a run can take only one of them, so its length counts houses.
+fn in_best_sets(ranked: [Stop]) -> Set<Stop> {
+  proved require are_ranked(ranked)
+  claim every stop in ranked { result.has(stop) == is_in_a_best_set(ranked, stop) }
+  claim ranked.size == 0 or any stop in ranked { result.has(stop) }
 
+  prove ranked.all_distinct(stop => stop)
+  lined_up = ranked.sorted_by(stop => (stop.rank, -stop.station.0, -stop.station.1))
+  prove lined_up.all_distinct(stop => stop)
+  prove are_lined_up(lined_up)
+  stations = lined_up.map(stop => stop.station)
   ending = run_lengths(stations)
   starting = run_lengths(stations.reversed().map(((index, foot)) => (-index, -foot))).reversed()
   prove are_starting_lengths(stations, starting)
-  longest = ending.max() else return []
-  is_in_one = List.filled_by(stations.size, at => ending[at] + starting[at] - 1 == longest)
+  longest = ending.max() else return Set()
 
-  // Every longest run has one station at each depth, so it can only avoid one that has a rival.
-  var rivals = List.filled(longest + 1, 0)
-  for at, depth in ending {
-    invariant every count in rivals { count >= 0 }
-    invariant every done in 0..at {
-      if is_in_one[done] { rivals[ending[done]] >= 1 }
-    }
-
-    invariant every later in 0..at {
-      every earlier in 0..later {
-        if is_in_one[earlier] and is_in_one[later] and ending[earlier] == ending[later] {
-          rivals[ending[later]] >= 2
-        }
-      }
-    }
-
-    if is_in_one[at] { rivals[depth] += 1 }
-  }
-
-  prove every later in 0..stations.size {
-    every earlier in 0..later {
-      if is_in_one[earlier] and is_in_one[later] and stations[earlier] > stations[later] {
-        rivals[ending[earlier]] >= 2 or rivals[ending[later]] >= 2
-      }
-    }
+  prove every at, stop in lined_up {
+    is_in_a_best_set(ranked, stop) == (ending[at] + starting[at] - 1 == longest)
   } by {
-    falling_pair_has_a_rival(stations, ending, starting, longest, earlier, later)
+    longest_runs_are_best(ranked, lined_up, ending, starting, longest, at)
   }
 
-  List.filled_by(stations.size, at => is_in_one[at] and rivals[ending[at]] == 1)
+  var best = Set<Stop>()
+  for at, stop in lined_up {
+    invariant every own in best { is_in_a_best_set(ranked, own) }
+    invariant every done in 0..at {
+      if is_in_a_best_set(ranked, lined_up[done]) { best.has(lined_up[done]) }
+    }
+
+    if ending[at] + starting[at] - 1 == longest { best.add(stop) }
+  }
+
+  best
 }
 
 // The length of the longest run that ends at each station.

@@ -105,6 +105,11 @@ spec fn stops_on(
   require placements.size == houses.size
   require every placement in placements { has_a_block(street, placement) }
 
+  claim every stop: Stop {
+    result.has(stop)
+      == any at, house in houses { stop_of(street, placements[at], house.number) == (key, stop) }
+  }
+
   range_list(0, houses.size).flat_map(at => {
     if stop_of(street, placements[at], houses[at].number) is some((own, stop)) and own == key {
       [stop]
@@ -116,6 +121,7 @@ spec fn stops_on(
 
 // Whether the house at `at` is to blame for the order of its side.
 spec fn is_to_blame(street: Street, houses: [House], placements: [Placement], at: Int) -> Bool {
+  opaque
   0 <= at < houses.size == placements.size
     and (every placement in placements { has_a_block(street, placement) })
     and stop_of(street, placements[at], houses[at].number) is some((key, stop))
@@ -179,10 +185,13 @@ pub fn check(street: Street, houses: [House]) -> List<Finding> {
 
   placements = placing.place(street, houses.map(house => house.point))
   clashes = order_clashes(street, houses, placements)
-  List.filled_by(houses.size, at => Finding {
+  findings = List.filled_by(houses.size, at => Finding {
     placement: placements[at],
     verdict: judge(street, placements[at], houses[at].number, clashes.get(at)),
   })
+
+  prove findings.map(finding => finding.placement) == placements
+  findings
 }
 
 // `clash` is a number that the house is out of order with, if there is one.
@@ -223,19 +232,35 @@ fn order_clashes(
   }
 
   claim every at, number in result { has_clash(street, houses, placements, at, number) }
+  claim every at in 0..houses.size {
+    result.has(at) == is_to_blame(street, houses, placements, at)
+  }
 
   rows = rows_of(street, houses, placements)
   var clashes = Map<Int, HouseNumber>()
   for key, row in rows {
     invariant every done, members in rows { _rest.has(done) or is_blamed(members, clashes) }
+    invariant every at, _ in clashes { is_to_blame(street, houses, placements, at) }
+    invariant every done, members in rows {
+      _rest.has(done) or every member in members {
+        if is_to_blame(street, houses, placements, member.0) { clashes.has(member.0) }
+      }
+    }
 
     blamed = order.misplaced(row.map(((_, stop)) => stop))
+    prove every member in row {
+      blamed.has(member.1) == is_to_blame(street, houses, placements, member.0)
+    } by {
+      row_shows_blame(street, houses, placements, rows, key, row, member)
+    }
+
     spec earlier = clashes
     for done, (at, stop) in row {
       invariant every own: Int {
         if earlier.has(own) { clashes.has(own) }
       }
 
+      invariant every own, _ in clashes { is_to_blame(street, houses, placements, own) }
       invariant every n in 0..done {
         if blamed.has(row[n].1) { clashes.has(row[n].0) }
       }

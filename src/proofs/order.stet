@@ -1,6 +1,25 @@
 // The lemmas behind the claims in order.stet.
 part of order
 
+spec fn are_ranked(stops: [Stop]) -> Bool {
+  every later in 0..stops.size {
+    every earlier in 0..later {
+      (stops[earlier].rank, stops[earlier].station) < (stops[later].rank, stops[later].station)
+    }
+  }
+}
+
+// The same, but with each rank's stops from the farthest back.
+spec fn are_lined_up(stops: [Stop]) -> Bool {
+  every later in 0..stops.size {
+    every earlier in 0..later {
+      stops[earlier].rank < stops[later].rank
+        or (stops[earlier].rank == stops[later].rank
+          and stops[earlier].station > stops[later].station)
+    }
+  }
+}
+
 // The longest run that ends at a station is one longer than the longest that it could continue.
 spec fn is_ending_length(stations: [Station], lengths: [Int], at: Int) -> Bool {
   require 0 <= at < lengths.size <= stations.size
@@ -62,57 +81,179 @@ proof fn no_run_is_longer(
   }
 }
 
-// A longest run through a station has one before it at each lesser depth.
-proof fn run_has_each_depth(
-  stations: [Station],
+// Whether these are some of the stops, in order, with one for each house.
+spec fn is_run(stops: [Stop], run: [Stop]) -> Bool {
+  (every stop in run { stops.has(stop) }) and every later in 0..run.size {
+    every earlier in 0..later {
+      run[earlier].rank < run[later].rank and run[earlier].station <= run[later].station
+    }
+  }
+}
+
+spec fn stations_of(stops: [Stop]) -> [Station] { stops.map(stop => stop.station) }
+
+spec fn run_ending(stops: [Stop], ending: [Int], at: Int) -> [Stop] {
+  require are_lined_up(stops), are_ending_lengths(stations_of(stops), ending), 0 <= at < stops.size
+  decreases at
+
+  claim result.size == ending[at] >= 1 and result[result.size - 1] == stops[at]
+  claim is_run(stops, result)
+
+  previous = range_list(0, at).first_where(
+    earlier => stops[earlier].station <= stops[at].station and ending[earlier] == ending[at] - 1
+  )
+  if previous is some(earlier) {
+    run_ending(stops, ending, earlier) + [stops[at]]
+  } else {
+    [stops[at]]
+  }
+}
+
+spec fn run_starting(stops: [Stop], starting: [Int], at: Int) -> [Stop] {
+  require are_lined_up(stops),
+    are_starting_lengths(stations_of(stops), starting),
+    0 <= at < stops.size
+  decreases stops.size - at
+
+  claim result.size == starting[at] >= 1 and result[0] == stops[at]
+  claim is_run(stops, result)
+
+  prove is_starting_length(stations_of(stops), starting, at)
+
+  next = range_list(0, stops.size).first_where(later => {
+    later > at and stops[at].station <= stops[later].station and starting[later] == starting[at] - 1
+  })
+
+  if next is some(later) { [stops[at]] + run_starting(stops, starting, later) } else { [stops[at]] }
+}
+
+// The longest run through a stop is a set in order, with a house for each of its stops.
+spec fn run_through(stops: [Stop], ending: [Int], starting: [Int], at: Int) -> Choice {
+  opaque
+
+  require are_lined_up(stops), 0 <= at < stops.size
+  require are_ending_lengths(stations_of(stops), ending),
+    are_starting_lengths(stations_of(stops), starting)
+
+  claim is_in_order(stops, result.stops) and result.stops.has(stops[at])
+  claim house_count(result.stops) >= ending[at] + starting[at] - 1
+
+  run = run_ending(stops, ending, at) + run_starting(stops, starting, at)[1..]
+  prove is_run(stops, run)
+  proof pigeonhole(run, stop => stop.rank, SpecSet.of(run.map(stop => stop.rank)).keys())
+  Choice { stops: run }
+}
+
+// The index of a stop in the set that has the rank. It's `at` if that will do.
+spec fn member_with(stops: [Stop], set: [Stop], at: Int, rank: Int) -> Int {
+  opaque
+
+  require 0 <= at < stops.size, is_in_order(stops, set), set.has(stops[at])
+
+  claim 0 <= result < stops.size and set.has(stops[result])
+  claim if set.any(stop => stop.rank == rank) { stops[result].rank == rank }
+  claim if stops[result].rank == stops[at].rank { result == at }
+
+  if stops[at].rank == rank { return at }
+  stops.find_where(stop => stop.rank == rank and set.has(stop)) else at
+}
+
+// Each house of a set in order has a depth of its own in the longest run through any of its stops.
+proof fn no_set_has_more(stops: [Stop], ending: [Int], starting: [Int], set: [Stop], at: Int) {
+  require are_lined_up(stops), 0 <= at < stops.size, is_in_order(stops, set), set.has(stops[at])
+  require are_ending_lengths(stations_of(stops), ending),
+    are_starting_lengths(stations_of(stops), starting)
+
+  claim house_count(set) <= ending[at] + starting[at] - 1
+
+  ranks = SpecSet.of(set.map(stop => stop.rank)).keys()
+  members = ranks.map(rank => member_with(stops, set, at, rank))
+  prove every n, member in members { stops[member].rank == ranks[n] }
+  prove every a in members {
+    every b in members {
+      if a < b { ending[a] < ending[b] and starting[a] > starting[b] }
+    }
+  }
+
+  prove members.all_distinct(member => member)
+  prove every a in members {
+    (if a < at { ending[a] < ending[at] }) and (if a > at { starting[a] < starting[at] })
+  }
+
+  length = ending[at] + starting[at] - 1
+  depths =
+    members.map(member => if member <= at { ending[member] } else { length + 1 - starting[member] })
+  prove depths.all_distinct(depth => depth)
+  pigeonhole_in_range(depths, depth => depth, 1, length + 1)
+}
+
+proof fn longest_runs_are_best(
+  ranked: [Stop],
+  stops: [Stop],
   ending: [Int],
   starting: [Int],
   longest: Int,
   at: Int,
-  depth: Int,
 ) {
-  require are_run_lengths(stations, ending, starting, longest), 0 <= at < stations.size
-  require ending[at] + starting[at] - 1 == longest, 1 <= depth <= ending[at]
-  decreases at
+  require every stop: Stop { ranked.has(stop) == stops.has(stop) }
+  require are_lined_up(stops), 0 <= at < stops.size
+  require are_run_lengths(stations_of(stops), ending, starting, longest), ending.has(longest)
 
-  claim any other in 0..at + 1 {
-    ending[other] == depth
-      and depth + starting[other] - 1 == longest
-      and stations[other] <= stations[at]
+  claim is_in_a_best_set(ranked, stops[at]) == (ending[at] + starting[at] - 1 == longest)
+
+  prove every set: Choice {
+    if is_in_order(ranked, set.stops) { house_count(set.stops) <= longest }
+  } by {
+    if set.stops.size > 0 and stops.find(set.stops[0]) is some(member) {
+      no_set_has_more(stops, ending, starting, set.stops, member)
+      no_run_is_longer(stations_of(stops), ending, starting, longest, member)
+    }
   }
 
-  previous = range_list(0, at)
-    .first_where(earlier => stations[earlier] <= stations[at] and ending[earlier] == ending[at] - 1)
-  if depth < ending[at] and previous is some(earlier) {
-    no_run_is_longer(stations, ending, starting, longest, earlier)
-    run_has_each_depth(stations, ending, starting, longest, earlier, depth)
+  own = run_through(stops, ending, starting, at)
+  prove is_in_order(ranked, own.stops)
+  best = run_through(stops, ending, starting, ending.find(longest) else 0)
+  prove is_in_order(ranked, best.stops) and house_count(best.stops) >= longest
+  prove if ending[at] + starting[at] - 1 == longest { is_best(ranked, own.stops) }
+  prove every set: Choice {
+    if is_best(ranked, set.stops) and set.stops.has(stops[at]) {
+      ending[at] + starting[at] - 1 == longest
+    }
+  } by {
+    no_set_has_more(stops, ending, starting, set.stops, at)
+    no_run_is_longer(stations_of(stops), ending, starting, longest, at)
   }
 }
 
-// Two stations that fall aren't in one run. So if each is in a longest run, the deeper one's run
-// has a rival for the other.
-proof fn falling_pair_has_a_rival(
-  stations: [Station],
-  ending: [Int],
-  starting: [Int],
-  longest: Int,
-  earlier: Int,
-  later: Int,
-) {
-  require are_run_lengths(stations, ending, starting, longest), 0 <= earlier < later < stations.size
-  require ending[earlier] + starting[earlier] - 1 == longest,
-    ending[later] + starting[later] - 1 == longest
-  require stations[earlier] > stations[later]
+// A stop that isn't to blame can join a best set, and so is in one.
+proof fn blameless_is_in_a_best_set(stops: [Stop], stop: Stop) {
+  require stops.has(stop), not is_to_blame(stops, stop)
+  require any member in stops { is_in_a_best_set(stops, member) }
 
-  spec (deep, shallow) = (
-    if ending[earlier] <= ending[later] { later } else { earlier },
-    if ending[earlier] <= ending[later] { earlier } else { later },
-  )
-  claim any rival in 0..stations.size {
-    rival != shallow
-      and ending[rival] == ending[shallow]
-      and ending[rival] + starting[rival] - 1 == longest
+  claim is_in_a_best_set(stops, stop)
+
+  prove every set: Choice {
+    if is_best(stops, set.stops) { is_in_a_best_set(stops, stop) }
+  } by {
+    prove every other in set.stops { is_in_a_best_set(stops, other) }
+    wider = Choice { stops: set.stops + [stop] }
+    prove is_in_order(stops, wider.stops)
+    pigeonhole(
+      SpecSet.of(set.stops.map(each => each.rank)).keys(),
+      rank => rank,
+      SpecSet.of(wider.stops.map(each => each.rank)).keys(),
+    )
+    prove is_best(stops, wider.stops)
   }
+}
 
-  run_has_each_depth(stations, ending, starting, longest, deep, ending[shallow])
+// Neither the order of the stops nor their repeats change who is to blame.
+pub proof fn blame_goes_by_members(a: [Stop], b: [Stop], stop: Stop) {
+  require every each: Stop { a.has(each) == b.has(each) }
+
+  claim is_to_blame(a, stop) == is_to_blame(b, stop)
+
+  prove every set: Choice { is_in_order(a, set.stops) == is_in_order(b, set.stops) }
+  prove every set: Choice { is_best(a, set.stops) == is_best(b, set.stops) }
+  prove every other in a { is_in_a_best_set(a, other) == is_in_a_best_set(b, other) }
 }

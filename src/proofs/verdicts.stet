@@ -93,3 +93,43 @@ proof fn blame_has_a_clash(
 
   claim has_clash(street, houses, placements, at, other.rank.abs())
 }
+
+// A row has just the stops of its side, so it blames the same ones.
+proof fn row_shows_blame(
+  street: Street,
+  houses: [House],
+  placements: [Placement],
+  rows: Rows,
+  key: (Size, Side),
+  row: [(Int, Stop)],
+  member: (Int, Stop),
+) {
+  require every placement in placements { has_a_block(street, placement) }
+  require placements.size == houses.size and are_rows(street, houses, placements, rows, houses.size)
+  require rows.get(key) is some(own) and own == row and row.has(member)
+
+  spec stops = row.map(((_, stop)) => stop)
+  claim is_to_blame(street, houses, placements, member.0) == order.is_to_blame(stops, member.1)
+
+  order.blame_goes_by_members(stops, stops_on(street, houses, placements, key), member.1)
+}
+
+// On one side, the stops that count as one house are those with one number.
+pub proof fn ranks_show_numbers(
+  street: Street,
+  a: Placement,
+  a_number: HouseNumber,
+  b: Placement,
+  b_number: HouseNumber,
+) {
+  require has_a_block(street, a), has_a_block(street, b)
+
+  claim (stop_of(street, a, a_number) is not none) == is_at_home(street, a, a_number)
+  claim if stop_of(street, a, a_number) is some(first)
+      and stop_of(street, b, b_number) is some(second)
+      and a is :sure(here)
+      and b is :sure(there) {
+    (first.0 == second.0) == (here.block == there.block and here.side == there.side)
+      and (first.0 != second.0 or (first.1.rank == second.1.rank) == (a_number == b_number))
+  }
+}
