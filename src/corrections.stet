@@ -47,6 +47,19 @@ pub spec fn Checked.helps_several_houses(self) -> Bool {
   @reversed.size == 0 or after.size() + 2 <= before.size()
 }
 
+// Whether each block that's named is in a run of joined blocks that gains two houses by itself. So
+// strays in unrelated places never add up to a reversal.
+pub spec fn Checked.helps_each_run(self) -> Bool {
+  opaque
+  houses = @entries.map(entry => entry.address.house)
+  @reversed.size == 0
+    or (verdicts.check(@street, houses) returns _ and any named: reversal.Reversal {
+      (every at, block in @street.blocks { named.blocks.has(at) == @reversed.has(block.id) })
+        and named.findings == @entries.map(entry => entry.finding)
+        and named.helps_each_run(@street, houses, verdicts.check(@street, houses))
+    })
+}
+
 // The streets are in order of name. `unknown` has the addresses whose street has no record.
 pub data Corrections { streets: List<Checked>, unknown: List<Address> }
 
@@ -80,6 +93,7 @@ pub fn compile(
     checked.has_own_findings()
       and checked.is_worthwhile()
       and checked.helps_several_houses()
+      and checked.helps_each_run()
       and (may_reverse or checked.reversed.is_empty())
   }
 
@@ -117,6 +131,7 @@ pub fn compile(
       checked.has_own_findings()
         and checked.is_worthwhile()
         and checked.helps_several_houses()
+        and checked.helps_each_run()
         and (may_reverse or checked.reversed.is_empty())
     }
 
@@ -154,6 +169,7 @@ fn check_street(street: Street, addresses: [Address], may_reverse: Bool) -> Chec
   claim may_reverse or result.reversed.is_empty()
   claim if street.has_distinct_ids() { result.has_own_findings() and result.is_worthwhile() }
   claim result.helps_several_houses()
+  claim if street.has_distinct_ids() { result.helps_each_run() }
 
   houses = addresses.map(address => address.house)
   review = if may_reverse {

@@ -53,6 +53,48 @@ fn wrong_house_count(houses: [House], findings: [Finding]) -> Int {
   numbers.size
 }
 
+// The house number of each address that stands on one of the blocks and has an error.
+pub spec fn errors_on(blocks: [Int], houses: [House], findings: [Finding]) -> [HouseNumber] {
+  require findings.size == houses.size
+
+  wrong = range_list(0, houses.size).filter(at => {
+    findings[at].verdict.is_error()
+      and findings[at].placement is :sure(spot)
+      and blocks.has(spot.block)
+  })
+
+  wrong.map(at => houses[at].number)
+}
+
+// Whether the addresses on the run are left with two fewer errors, at two fewer houses.
+pub spec fn gains_two(
+  run: [Int],
+  houses: [House],
+  as_drawn: [Finding],
+  findings: [Finding],
+) -> Bool {
+  opaque
+  if not (houses.size == as_drawn.size == findings.size) { return false }
+
+  (before, after) = (errors_on(run, houses, as_drawn), errors_on(run, houses, findings))
+  after.size + 2 <= before.size and SpecSet.of(after).size() + 2 <= SpecSet.of(before).size()
+}
+
+// Whether each block to reverse is in a run that gains two by itself.
+pub spec fn Reversal.helps_each_run(
+  self,
+  street: Street,
+  houses: [House],
+  as_drawn: [Finding],
+) -> Bool {
+  opaque
+  every at in @blocks {
+    any run: List<Int> {
+      run.has(at) and street.is_run(@blocks, run) and gains_two(run, houses, as_drawn, @findings)
+    }
+  }
+}
+
 pub fn review(street: Street, houses: [House]) -> Review {
   claim result.as_drawn == verdicts.check(street, houses)
   claim if result.reversal is some(reversal) {
@@ -67,6 +109,10 @@ pub fn review(street: Street, houses: [House]) -> Review {
 
   claim if result.reversal is some(reversal) {
     reversal.blocks.size > 0 and every at in reversal.blocks { 0 <= at < street.blocks.size }
+  }
+
+  claim if result.reversal is some(reversal) {
+    reversal.helps_each_run(street, houses, result.as_drawn)
   }
 
   as_drawn = verdicts.check(street, houses)

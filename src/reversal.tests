@@ -1,6 +1,6 @@
 import ./geometry { Coordinate }
 import ./helpers { Dot }
-import ./streets { HouseNumber }
+import ./streets { Block, HouseNumber, Line }
 
 // The second block is drawn from east to west.
 fn half_backward() -> Street { helpers.street([[(0, 0), (100, 0)], [(200, 0), (100, 0)]]) }
@@ -57,6 +57,32 @@ test "swapped ranges aren't a reversal, which would put the houses out of order"
   expect suggested([(1, 10, -5), (3, 20, -5), (2, 10, 5), (4, 20, 5)]) is none
 }
 
+test "blocks are joined by either end, and not by the middle of a line" {
+  strays = helpers.houses([(1, 10, -5), (101, 105, 90)])
+  expect named(helpers.street([[(0, 0), (100, 0)], [(100, 0), (100, 100)]]), strays) == [0, 1]
+  expect named(helpers.street([[(0, 0), (100, 0), (200, 0)], [(100, 0), (100, 100)]]), strays)
+    .is_empty()
+
+  head_on = helpers.street([[(0, 0), (100, 0)], [(100, 100), (100, 0)]])
+  expect named(head_on, helpers.houses([(1, 10, -5), (101, 95, 90)])) == [0, 1]
+}
+
+test "a block with no houses doesn't link its neighbors" {
+  oak = helpers.street([[(0, 0), (100, 0)], [(100, 0), (200, 0)], [(200, 0), (300, 0)]])
+  expect named(oak, helpers.houses([(1, 10, -5), (201, 210, -5)])).is_empty()
+}
+
+test "one number on two joined blocks is one house, whatever another run gains" {
+  var oak = helpers.street([[(0, 0), (100, 0)], [(100, 0), (200, 0)], [(300, 0), (400, 0)]])
+  oak.blocks[1].left = oak.blocks[0].left
+  expect named(oak, helpers.houses([(1, 10, -5), (1, 110, -5), (201, 310, -5), (202, 310, 5)]))
+    == [2]
+}
+
+test "a run's gain doesn't count if its houses stay wrong elsewhere on the street" {
+  expect suggested([(101, 110, 5), (102, 110, -5), (101, 10, 5)]) is none
+}
+
 data Drawn { hundreds: Hundreds, number: Low, at: Dot }
 type Hundreds = Int where 0 <= it <= 2
 type Low = Int where 1 <= it <= 6
@@ -90,29 +116,71 @@ fn falls_by(gain: Int, before: (Int, Int), after: (Int, Int)) -> Bool {
   after.0 + gain <= before.0 and after.1 + gain <= before.1
 }
 
-test "the suggestion is the best of every choice of blocks that each help" (
+fn share_an_end(a: Line, b: Line) -> Bool {
+  [a[0].from, a[a.size - 1].to].any(end => end == b[0].from or end == b[b.size - 1].to)
+}
+
+// The blocks to reverse, the slow way: each block and each run is reversed and checked by itself.
+fn model(street: Street, houses: [House]) -> List<Int> {
+  as_drawn = verdicts.check(street, houses)
+  all = List.filled_by(street.blocks.size, at => Int(at))
+  helped = all.filter(at => {
+    findings = verdicts.check(street.with_reversed(Set.of([at])), houses)
+    falls_by(1, tally(houses, as_drawn, [at]), tally(houses, findings, [at]))
+  })
+
+  chosen = helped.filter(at => {
+    var run: List<Int> = [at]
+    for _ in helped {
+      run = helped.filter(
+        a => run.any(b => share_an_end(street.blocks[a].line, street.blocks[b].line))
+      )
+    }
+
+    findings = verdicts.check(street.with_reversed(Set.of(run)), houses)
+    falls_by(2, tally(houses, as_drawn, run), tally(houses, findings, run))
+  })
+
+  findings = verdicts.check(street.with_reversed(Set.of(chosen)), houses)
+  if falls_by(2, tally(houses, as_drawn, all), tally(houses, findings, all)) { chosen } else { [] }
+}
+
+fn named(street: Street, houses: [House]) -> List<Int> {
+  if review(street, houses).reversal is some(found) { found.blocks.keys() } else { [] }
+}
+
+fn expect_the_model(street: Street, houses: [House]) {
+  blocks = named(street, houses)
+  expect blocks == model(street, houses)
+  expect named(street.with_reversed(Set.of(blocks)), houses).is_empty()
+}
+
+test "the suggestion is the model's, on tangled streets" (
   lines: [[Dot; 2]; 3],
   drawn: [Drawn; 20],
 ) {
-  (street, houses) = (tangle(lines), homes(drawn))
-  as_drawn = verdicts.check(street, houses)
-  before = tally(houses, as_drawn, [0, 1, 2])
-  var fewest = before
-  for choice in 1..8 {
-    chosen = [0, 1, 2].filter(at => ((choice >> at) & 1) == 1)
-    findings = verdicts.check(street.with_reversed(Set.of(chosen)), houses)
-    if chosen.all(at => falls_by(1, tally(houses, as_drawn, [at]), tally(houses, findings, [at]))) {
-      after = tally(houses, findings, [0, 1, 2])
-      if after.0 < fewest.0 { fewest = after }
+  expect_the_model(tangle(lines), homes(drawn))
+}
+
+// A block that leaves one junction, passes through another and ends at a third.
+data Lane { junctions: [Low; 3], hundreds: Hundreds, houses: [(Low, Bool)?; 3] }
+
+test "the suggestion is the model's, on blocks that meet at a few junctions" (lanes: [Lane; 6]) {
+  var blocks = List<Block>(), houses = List<House>()
+  for at, lane in lanes {
+    // Its houses stand along a stretch of its own.
+    (x, [from, through, to]) = (100 * at, lane.junctions)
+    line = helpers.points([(from, 0), (through, 0), (x, 900), (x + 50, 900), (to, 0)])
+    blocks.push(helpers.block(lane.hundreds, line))
+    for place, house in lane.houses {
+      (number, is_left) = house else continue
+      houses += helpers.houses([
+        (lane.hundreds * 100 + number, x + 20 + place, if is_left { 901 } else { 899 }),
+      ])
     }
   }
 
-  reversal = review(street, houses).reversal
-  expect (reversal is not none) == falls_by(2, before, fewest)
-  if reversal is some(found) {
-    expect tally(houses, found.findings, [0, 1, 2]) == fewest
-    expect review(street.with_reversed(found.blocks), houses).reversal is none
-  }
+  expect_the_model(Street { name: "Oak", blocks }, houses)
 }
 
 test "reversing a line swaps sides, and hides no house as ambiguous" (

@@ -68,6 +68,9 @@ pub fn Block.has(self, number: HouseNumber) -> Bool {
   @has_on(:left, number) or @has_on(:right, number)
 }
 
+// The first and the last point of its line.
+pub fn Block.ends(self) -> [Point; 2] { [@line[0].from, @line[@line.size - 1].to] }
+
 pub data Street { name: Text, blocks: List<Block> } where blocks.size > 0
 
 pub spec fn Street.has_segment(self, segment: Segment) -> Bool {
@@ -82,6 +85,25 @@ pub spec fn Street.is_redrawn(self, drawn: Street, ids: [Text]) -> Bool {
   @name == drawn.name and @blocks.size == drawn.blocks.size and every at, block in drawn.blocks {
     if ids.has(block.id) { @blocks[at].is_reverse_of(block) } else { @blocks[at] == block }
   }
+}
+
+// Whether an end of one block's line is exactly an end of the other's.
+pub spec fn Street.joins(self, a: Int, b: Int) -> Bool {
+  opaque
+  (some(first), some(second)) = (@blocks.get(a), @blocks.get(b)) else return false
+  any end in first.ends() { second.ends().has(end) }
+}
+
+// Whether these are some of the chosen blocks, all linked by joins, and joined to no other of them.
+pub spec fn Street.is_run(self, chosen: Set<Int>, run: [Int]) -> Bool {
+  (every at in run {
+    chosen.has(at) and every other in chosen {
+      if @joins(at, other) { run.has(other) }
+    }
+  })
+    and every later in 1..run.size {
+      any earlier in 0..later { @joins(run[earlier], run[later]) }
+    }
 }
 
 // Each block index and side whose range has the number. There are several only if ranges overlap.
