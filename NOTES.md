@@ -8,9 +8,8 @@
   reversal by itself. Should that count as a reversed street too?
 - **How many is "many"?** Taken to be two. One misplaced house is no reason to redraw a street.
   Addresses with one number, such as the units of a building, count as one house.
-- **Should a block's neighbors have a say in its reversal?** Taken to be no: each block is judged by
-  its own houses. So two strays, each alone on a different block, get both blocks reversed, and a
-  backward block with no houses is left as it is. Asking for two houses a block would stop the
+- **Should a block's neighbors have a say in its reversal?** Only through its run. So two strays, each
+  alone on one of two joined blocks, get both blocks reversed, and a backward block with no houses is left as it is. Asking for two houses a block would stop the
   first, but would miss a backward country road with one house to a block.
 - **Is each unit of a building an error?** Taken to be yes, and a reversal has to lower that count
   too. So a backward block goes unnamed if a large building on it only looks right because the line
@@ -30,7 +29,8 @@
 2. Left and right are exact, even beside a sharp bend.
 3. A house that is equally near two conflicting stretches is called ambiguous. It is never guessed
    at, and never counted as an error.
-4. A reversal is suggested only if it leaves that street with fewer errors, and at fewer houses.
+4. A reversal is suggested only if it leaves that street with fewer errors, and at fewer houses. No
+   line is named unless its own run of joined blocks gains two houses.
 5. A house on a side whose range doesn't have its number is never passed as correct, and one on a
    side whose range has it is never sent to another side or block.
 6. The houses that pass are in order along their side of the block. A building counts as one house
@@ -59,7 +59,6 @@
 - A block that ends where it starts has both of its ends at that point. So a house that's nearest
   there is ambiguous if another stands on its side of the block.
 - Ranges may overlap. A house is at home on any side whose range has its number.
-- A reversal takes in every block that has fewer errors when reversed, and at fewer houses. It takes
-  in no other.
+- The blocks to reverse are named in the order of the streets file, whichever runs they're in.
 - The list is in order of street name and then house number, with unknown streets last.
 - In CSV, a cell that a spreadsheet would run as a formula gets a ' before it.

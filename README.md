@@ -57,6 +57,16 @@ house numbers. An address is out of order exactly when it stands in the wrong or
 in any such set. So a stray is listed alone, and a building counts as one house. Nothing breaks a tie:
 when a building and one neighbor have swapped, the neighbor and all the units are listed.
 
+## Reversals
+Take the blocks that each have fewer errors when reversed, and at fewer houses. Two of them are joined
+if an end of one line is exactly an end of the other. A run is all those that are linked by such
+joins, and may be a single block. A run is suggested if reversing it leaves at least two fewer errors,
+and at least two fewer house numbers with an error, among the addresses that stand on its blocks. The
+street as a whole must gain two of each from those runs too, or none is suggested.
+
+So strays on blocks that aren't joined get no line reversed, and a backward country road with one
+house to a block is still recognized.
+
 ## What's proved, and what's tested
 The proofs start from the streets and addresses once they've been read, and end at the list before
 it's printed. They're about runs that finish, and don't rule out a crash.
@@ -83,12 +93,13 @@ Proved, for every input:
 
 Checked on every run, with a proof that the check can't be skipped: a reversal is suggested only
 after reversing the lines and checking the street again has left at least two fewer errors, and at
-least two fewer house numbers with an error.
+least two fewer house numbers with an error. That goes for the street, and for each run of joined
+blocks among those that are named.
 
 Only tested:
-- That a reversal is suggested whenever one would help, and takes just the blocks that NOTES.md
-  says. The proofs would allow never suggesting one, or taking in a sound block along with a backward
-  one. It's compared with every choice of blocks, on generated streets.
+- That a reversal is suggested whenever the rule above calls for one, and takes just those blocks.
+  The proofs would allow never suggesting one, or taking in a sound block that's joined to a backward
+  one. It's compared with a slow model of the rule, on generated streets.
 - Which number is named, when a house is out of order with several.
 - That the order of the rows changes no verdict, by shuffling both files.
 - Reading the files, which spellings of a name match, the options, the order of the list, printing

@@ -202,6 +202,11 @@ fn check_street(street: Street, addresses: [Address], may_reverse: Bool) -> Chec
     == review.as_drawn.map(finding => finding.verdict)
   prove if street.has_distinct_ids() { mended.is_redrawn(street, checked.reversed) }
   prove verdicts.check(mended, houses) returns _ and verdicts.check(mended, houses) == findings
+  prove if street.has_distinct_ids() and review.reversal is some(found) {
+    (every at, block in street.blocks { found.blocks.has(at) == checked.reversed.has(block.id) })
+      and found.helps_each_run(street, houses, verdicts.check(street, houses))
+  }
+
   prove checked.entries.count(entry => entry.as_drawn.is_error())
     == reversal.error_count(review.as_drawn)
   prove checked.entries.count(entry => entry.finding.verdict.is_error())

@@ -2,6 +2,9 @@
 //
 // Nothing is inferred from symmetry: the lines really are reversed and the houses checked again, so
 // what's promised is what the next run will find.
+part proofs/reversal
+
+import ./joins
 import ./streets { HouseNumber, Street }
 import ./verdicts { Finding, House, Verdict }
 
@@ -57,13 +60,11 @@ fn wrong_house_count(houses: [House], findings: [Finding]) -> Int {
 pub spec fn errors_on(blocks: [Int], houses: [House], findings: [Finding]) -> [HouseNumber] {
   require findings.size == houses.size
 
-  wrong = range_list(0, houses.size).filter(at => {
-    findings[at].verdict.is_error()
-      and findings[at].placement is :sure(spot)
-      and blocks.has(spot.block)
-  })
-
-  wrong.map(at => houses[at].number)
+  last = houses.size - 1
+  if last < 0 { return [] }
+  rest = errors_on(blocks, houses[..last], findings[..last])
+  is_here = findings[last].placement is :sure(spot) and blocks.has(spot.block)
+  if is_here and findings[last].verdict.is_error() { rest + [houses[last].number] } else { rest }
 }
 
 // Whether the addresses on the run are left with two fewer errors, at two fewer houses.
@@ -118,37 +119,79 @@ pub fn review(street: Street, houses: [House]) -> Review {
   as_drawn = verdicts.check(street, houses)
   if error_count(as_drawn) < least_gain { return Review { as_drawn, reversal: none } }
 
-  blocks = better_reversed(street, houses, as_drawn)
-  if blocks.is_empty() { return Review { as_drawn, reversal: none } }
+  before = errors_by_block(street, houses, as_drawn)
+  runs = backward_runs(street, houses, before)
+  if runs.is_empty() { return Review { as_drawn, reversal: none } }
 
+  blocks = Set.of(runs.flat_map(run => run).sorted())
+  prove every at: Int {
+    blocks.has(at) == any run in runs { run.has(at) }
+  }
+
+  prove blocks.has(runs[0][0])
   findings = verdicts.check(street.with_reversed(blocks), houses)
+
+  // The runs were chosen by a trial, so each has to show its gain again in what will be listed.
+  after = errors_by_block(street, houses, findings)
   is_worthwhile = error_count(as_drawn) - error_count(findings) >= least_gain
     and wrong_house_count(houses, as_drawn) - wrong_house_count(houses, findings) >= least_gain
+    and runs.all(run => gain(run, before, after) >= least_gain)
+  proof runs_stay_runs(street, runs, blocks)
+  prove every run in runs {
+    if is_worthwhile { gains_two(run, houses, as_drawn, findings) }
+  } by {
+    gain_shows_in_findings(run, houses, as_drawn, findings, before, after)
+  }
+
   Review { as_drawn, reversal: if is_worthwhile { Reversal { blocks, findings } } else { none } }
 }
 
-// The blocks that have fewer errors when reversed, and at fewer houses. A block's direction only
-// affects the houses that stand on it, so one trial with every block reversed settles each of them.
-fn better_reversed(street: Street, houses: [House], as_drawn: [Finding]) -> Set<Int> {
-  claim every at in result { 0 <= at < street.blocks.size }
+// The runs that gain enough when reversed, among the blocks that each gain something. A block's
+// direction only affects the houses that stand on it, so one trial with every block reversed
+// settles each of them.
+fn backward_runs(street: Street, houses: [House], before: ErrorsByBlock) -> List<List<Int>> {
+  claim every run in result {
+    run.size > 0 and run.all_distinct(at => at) and run.all(at => 0 <= at < street.blocks.size)
+  }
+
+  claim any chosen: Set<Int> {
+    every run in result { street.is_run(chosen, run) }
+  }
 
   indexes = List.filled_by(street.blocks.size, at => Int(at))
   trial = verdicts.check(street.with_reversed(Set.of(indexes)), houses)
-  before = errors_by_block(street, houses, as_drawn)
   after = errors_by_block(street, houses, trial)
-  Set.of(indexes.filter(at => {
-    after[at].size < before[at].size and Set.of(after[at]).size < Set.of(before[at]).size
-  }))
+  helped = Set.of(indexes.filter(at => gain([at], before, after) > 0))
+  joins.runs_of(street, helped).filter(run => gain(run, before, after) >= least_gain)
+}
+
+// How many fewer errors some blocks have, or how many fewer houses with one, whichever is less.
+fn gain(blocks: [Int], before: ErrorsByBlock, after: ErrorsByBlock) -> Int {
+  require blocks.all(at => 0 <= at < before.size and at < after.size)
+  claim result == fall(blocks.flat_map(at => before[at]), blocks.flat_map(at => after[at]))
+
+  (was, now) = (blocks.flat_map(at => before[at]), blocks.flat_map(at => after[at]))
+  proof counts_numbers(Set.of(was), was)
+  proof counts_numbers(Set.of(now), now)
+  min(was.size - now.size, Set.of(was).size - Set.of(now).size)
 }
 
 // For each block, the house number of each address there that has an error.
-fn errors_by_block(
-  street: Street,
-  houses: [House],
-  findings: [Finding],
-) -> List<List<HouseNumber>> {
+type ErrorsByBlock = List<List<HouseNumber>>
+
+fn errors_by_block(street: Street, houses: [House], findings: [Finding]) -> ErrorsByBlock {
+  require findings.size == houses.size
+
+  claim result.size == street.blocks.size
+  claim are_errors_by_block(houses, findings, result)
+
   var numbers = List.filled(street.blocks.size, List<HouseNumber>())
   for at, finding in findings {
+    invariant numbers.size == street.blocks.size
+    invariant every block, own in numbers {
+      own == errors_on([block], houses[..at], findings[..at])
+    }
+
     if finding.verdict.is_error() and finding.placement is :sure(spot) {
       numbers[spot.block].push(houses[at].number)
     }

@@ -1,0 +1,103 @@
+// The lemmas behind the claim on runs in reversal.stet.
+part of reversal
+
+spec fn fall(was: [HouseNumber], now: [HouseNumber]) -> Int {
+  min(was.size - now.size, SpecSet.of(was).size() - SpecSet.of(now).size())
+}
+
+proof fn counts_numbers(set: Set<HouseNumber>, numbers: [HouseNumber]) {
+  require every number: HouseNumber { set.has(number) == numbers.has(number) }
+
+  claim set.size == SpecSet.of(numbers).size()
+
+  pigeonhole(set.keys(), number => number, SpecSet.of(numbers).keys())
+  pigeonhole(SpecSet.of(numbers).keys(), number => number, set.keys())
+}
+
+spec fn are_errors_by_block(houses: [House], findings: [Finding], errors: ErrorsByBlock) -> Bool {
+  findings.size == houses.size
+    and every block, numbers in errors { numbers == errors_on([block], houses, findings) }
+}
+
+// The errors on some blocks are those of each block, put together.
+proof fn errors_add_up(blocks: [Int], houses: [House], findings: [Finding], errors: ErrorsByBlock) {
+  require are_errors_by_block(houses, findings, errors)
+  require blocks.all_distinct(at => at), every at in blocks { 0 <= at < errors.size }
+  decreases blocks.size
+
+  spec (whole, parts) = (errors_on(blocks, houses, findings), blocks.flat_map(at => errors[at]))
+  claim is_permutation(whole, parts)
+
+  if blocks.last() is some(last) {
+    rest = blocks[..blocks.size - 1]
+    errors_add_up(rest, houses, findings, errors)
+    errors_split(rest, last, houses, findings)
+    prove blocks == rest + [last]
+    prove parts == rest.flat_map(at => errors[at]) + errors[last]
+  }
+}
+
+proof fn errors_split(blocks: [Int], other: Int, houses: [House], findings: [Finding]) {
+  require findings.size == houses.size, not blocks.has(other)
+  decreases houses.size
+
+  claim is_permutation(
+    errors_on(blocks + [other], houses, findings),
+    errors_on(blocks, houses, findings) + errors_on([other], houses, findings),
+  )
+
+  if houses.size > 0 {
+    errors_split(blocks, other, houses[..houses.size - 1], findings[..houses.size - 1])
+  }
+}
+
+proof fn same_numbers_count_alike(a: [HouseNumber], b: [HouseNumber]) {
+  require is_permutation(a, b)
+
+  claim a.size == b.size and SpecSet.of(a).size() == SpecSet.of(b).size()
+
+  pigeonhole(SpecSet.of(a).keys(), number => number, SpecSet.of(b).keys())
+  pigeonhole(SpecSet.of(b).keys(), number => number, SpecSet.of(a).keys())
+}
+
+proof fn gain_shows_in_findings(
+  run: [Int],
+  houses: [House],
+  as_drawn: [Finding],
+  findings: [Finding],
+  before: ErrorsByBlock,
+  after: ErrorsByBlock,
+) {
+  require are_errors_by_block(houses, as_drawn, before),
+    are_errors_by_block(houses, findings, after)
+  require run.all_distinct(at => at), every at in run { 0 <= at < before.size == after.size }
+
+  spec (was, now) = (run.flat_map(at => before[at]), run.flat_map(at => after[at]))
+  claim gains_two(run, houses, as_drawn, findings) == (fall(was, now) >= 2)
+
+  errors_add_up(run, houses, as_drawn, before)
+  errors_add_up(run, houses, findings, after)
+  same_numbers_count_alike(errors_on(run, houses, as_drawn), was)
+  same_numbers_count_alike(errors_on(run, houses, findings), now)
+}
+
+// Leaving out whole runs changes none of the others.
+proof fn runs_stay_runs(street: Street, runs: [List<Int>], blocks: Set<Int>) {
+  require any chosen: Set<Int> {
+    every run in runs { street.is_run(chosen, run) }
+  }
+
+  require every at: Int {
+    blocks.has(at) == any run in runs { run.has(at) }
+  }
+
+  claim every run in runs { street.is_run(blocks, run) }
+
+  prove every chosen: Set<Int> {
+    if every run in runs { street.is_run(chosen, run) } {
+      every run in runs { street.is_run(blocks, run) }
+    }
+  } by {
+    prove every at in blocks { chosen.has(at) }
+  }
+}
