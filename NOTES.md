@@ -1,27 +1,7 @@
 # Notes
 
 ## Open questions about the spec
-- **What is a reversed street?** Taken to be one whose lines were drawn against the direction of
-  its ranges, in some blocks or in all. Reversing a line swaps its sides and its order. A street
-  whose ranges were dealt out to its blocks from the wrong end isn't recognized as one mistake: its
-  houses are listed one by one, as being on the wrong block, and a middle block may be named for
-  reversal by itself. Should that count as a reversed street too?
-- **How many is "many"?** Taken to be two. One misplaced house is no reason to redraw a street.
-  Addresses with one number, such as the units of a building, count as one house.
-- **Should a block's neighbors have a say in its reversal?** Only through its run. So two strays, each
-  alone on one of two joined blocks, get both blocks reversed, and a backward block with no houses is left as it is. Asking for two houses a block would stop the
-  first, but would miss a backward country road with one house to a block.
-- **Is each unit of a building an error?** Taken to be yes, and a reversal has to lower that count
-  too. So a backward block goes unnamed if a large building on it only looks right because the line
-  is backward. Counting houses alone would mend that, but a reversal could then lengthen the list.
-- **When do two stretches conflict?** Taken to be when they would give the house a different block,
-  a different side or different neighbors. So a house exactly abreast of the joint between two
-  blocks is ambiguous, even if one of them has its number.
-- **Do blocks that nearly meet make a bend?** Taken to be no: they have to share a point. If they
-  miss by one unit at a sharp bend, each has a dead end, and a correct house past the tip can be
-  listed as on the wrong side. Joining them would need a tolerance.
-- **Can a house be too far from its street?** Taken to be no. A point that's miles off passes if its
-  nearest place has the right block, side and order. A limit would need the grid's scale.
+None.
 
 ## Rules that must always hold
 1. A house is matched to the nearest place on its own street. Nothing is rounded, and no place that

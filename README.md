@@ -67,6 +67,18 @@ street as a whole must gain two of each from those runs too, or none is suggeste
 So strays on blocks that aren't joined get no line reversed, and a backward country road with one
 house to a block is still recognized.
 
+## Limits
+- Strays on joined blocks can look like a backward road. A backward block with no houses is left
+  alone.
+- Each unit of a building is an error of its own, so a large building can hide a backward block.
+- A house abreast of the joint between two blocks is ambiguous, even if one of them has its number.
+- Blocks that nearly meet make no bend. If they miss by one unit at a sharp one, a correct house past
+  the tip can be listed as on the wrong side.
+- No house is too far from its street. One that's miles off passes if its nearest place has the right
+  block, side and order.
+- A reversal changes only the direction of lines. Ranges that were dealt out from the wrong end are
+  listed house by house, and a middle block may be named for reversal by itself.
+
 ## What's proved, and what's tested
 The proofs start from the streets and addresses once they've been read, and end at the list before
 it's printed. They're about runs that finish, and don't rule out a crash.
