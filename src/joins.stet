@@ -13,10 +13,6 @@ pub fn runs_of(street: Street, chosen: Set<Int>) -> List<List<Int>> {
   by_end = blocks_by_end(street, chosen)
   var runs = List<List<Int>>(), seen = Set<Int>()
   for first in chosen {
-    invariant every run in runs {
-      run.size > 0 and run.all_distinct(at => at) and street.is_run(chosen, run)
-    }
-
     if seen.has(first) { continue }
     run = run_from(street, first, by_end)
     seen.extend(run)
@@ -58,19 +54,11 @@ fn run_from(street: Street, first: Int, by_end: ByEnd) -> List<Int> {
 
   var run: List<Int> = [first], found = Set.of(run), done = 0
   while done < run.size {
-    invariant 0 <= done <= run.size
-      and run.size > 0
-      and run[0] == first
-      and run.all_distinct(at => at)
     invariant every at: Int { found.has(at) == run.has(at) }
     invariant every n in 0..done {
       every other: Int {
         if leads_to(street, by_end, run[n], other) { run.has(other) }
       }
-    }
-
-    invariant every later in 1..run.size {
-      any earlier in 0..later { leads_to(street, by_end, run[earlier], run[later]) }
     }
 
     [start, end] = street.blocks[run[done]].ends()
@@ -102,8 +90,6 @@ fn run_from(street: Street, first: Int, by_end: ByEnd) -> List<Int> {
         leads_to(street, by_end, a, b) == (chosen.has(b) and street.joins(a, b))
       }
     }
-
-    prove every at in run { chosen.has(at) }
   }
 
   run

@@ -117,18 +117,6 @@ fn clashes(ranked: [Stop], is_rival: [Bool]) -> List<Int?> {
       }
     }
 
-    invariant every done in 0..at {
-      if found[done] is some(other) {
-        0 <= other < ranked.size
-          and is_rival[other]
-          and are_out_of_order(ranked[done], ranked[other])
-      } else {
-        every other in 0..done {
-          if is_rival[other] { ranked[other].station <= ranked[done].station }
-        }
-      }
-    }
-
     if farthest is some(rival) and ranked[rival].station > stop.station {
       found.push(rival)
     } else {
@@ -139,7 +127,6 @@ fn clashes(ranked: [Stop], is_rival: [Bool]) -> List<Int?> {
 
   var earliest: Int? = none
   for at, stop in reverse ranked {
-    invariant found.size == ranked.size
     invariant if earliest is some(rival) { at <= rival < ranked.size and is_rival[rival] }
     invariant every done in at..ranked.size {
       if is_rival[done] {

@@ -187,11 +187,6 @@ fn errors_by_block(street: Street, houses: [House], findings: [Finding]) -> Erro
 
   var numbers = List.filled(street.blocks.size, List<HouseNumber>())
   for at, finding in findings {
-    invariant numbers.size == street.blocks.size
-    invariant every block, own in numbers {
-      own == errors_on([block], houses[..at], findings[..at])
-    }
-
     if finding.verdict.is_error() and finding.placement is :sure(spot) {
       numbers[spot.block].push(houses[at].number)
     }

@@ -175,7 +175,6 @@ proof fn no_set_has_more(stops: [Stop], ending: [Int], starting: [Int], set: [St
     }
   }
 
-  prove members.all_distinct(member => member)
   prove every a in members {
     (if a < at { ending[a] < ending[at] }) and (if a > at { starting[a] < starting[at] })
   }
@@ -183,7 +182,6 @@ proof fn no_set_has_more(stops: [Stop], ending: [Int], starting: [Int], set: [St
   length = ending[at] + starting[at] - 1
   depths =
     members.map(member => if member <= at { ending[member] } else { length + 1 - starting[member] })
-  prove depths.all_distinct(depth => depth)
   pigeonhole_in_range(depths, depth => depth, 1, length + 1)
 }
 
@@ -235,15 +233,12 @@ proof fn blameless_is_in_a_best_set(stops: [Stop], stop: Stop) {
   prove every set: Choice {
     if is_best(stops, set.stops) { is_in_a_best_set(stops, stop) }
   } by {
-    prove every other in set.stops { is_in_a_best_set(stops, other) }
     wider = Choice { stops: set.stops + [stop] }
-    prove is_in_order(stops, wider.stops)
     pigeonhole(
       SpecSet.of(set.stops.map(each => each.rank)).keys(),
       rank => rank,
       SpecSet.of(wider.stops.map(each => each.rank)).keys(),
     )
-    prove is_best(stops, wider.stops)
   }
 }
 
@@ -254,6 +249,4 @@ pub proof fn blame_goes_by_members(a: [Stop], b: [Stop], stop: Stop) {
   claim is_to_blame(a, stop) == is_to_blame(b, stop)
 
   prove every set: Choice { is_in_order(a, set.stops) == is_in_order(b, set.stops) }
-  prove every set: Choice { is_best(a, set.stops) == is_best(b, set.stops) }
-  prove every other in a { is_in_a_best_set(a, other) == is_in_a_best_set(b, other) }
 }

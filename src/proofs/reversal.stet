@@ -10,6 +10,7 @@ proof fn counts_numbers(set: Set<HouseNumber>, numbers: [HouseNumber]) {
 
   claim set.size == SpecSet.of(numbers).size()
 
+  // Each has no more than the other.
   pigeonhole(set.keys(), number => number, SpecSet.of(numbers).keys())
   pigeonhole(SpecSet.of(numbers).keys(), number => number, set.keys())
 }
@@ -32,8 +33,6 @@ proof fn errors_add_up(blocks: [Int], houses: [House], findings: [Finding], erro
     rest = blocks[..blocks.size - 1]
     errors_add_up(rest, houses, findings, errors)
     errors_split(rest, last, houses, findings)
-    prove blocks == rest + [last]
-    prove parts == rest.flat_map(at => errors[at]) + errors[last]
   }
 }
 
@@ -75,6 +74,7 @@ proof fn gain_shows_in_findings(
   spec (was, now) = (run.flat_map(at => before[at]), run.flat_map(at => after[at]))
   claim gains_two(run, houses, as_drawn, findings) == (fall(was, now) >= 2)
 
+  // Both counts are the same by blocks as by addresses, before the reversal and after it.
   errors_add_up(run, houses, as_drawn, before)
   errors_add_up(run, houses, findings, after)
   same_numbers_count_alike(errors_on(run, houses, as_drawn), was)
@@ -92,12 +92,4 @@ proof fn runs_stay_runs(street: Street, runs: [List<Int>], blocks: Set<Int>) {
   }
 
   claim every run in runs { street.is_run(blocks, run) }
-
-  prove every chosen: Set<Int> {
-    if every run in runs { street.is_run(chosen, run) } {
-      every run in runs { street.is_run(blocks, run) }
-    }
-  } by {
-    prove every at in blocks { chosen.has(at) }
-  }
 }
