@@ -96,7 +96,8 @@ Proved, for every input:
 - **Order.** The houses that are called correct are in order along their side of the block, whichever
   way its range runs. That goes by their nearest places, so houses past the same end or corner pass
   in any order. One that's called out of order really is, with a house of the number that's named.
-- **Blame.** An address is called out of order exactly when the rule above says so.
+- **Blame.** An address is called out of order exactly when the rule under Findings says so, with a
+  building counted once.
 - **The list.** Every address is in it once, with its own finding. It's checked against the street
   that it names, together with every other address that names it, or else that street has no record.
   The four counts add up to the addresses that are listed.
@@ -109,9 +110,10 @@ least two fewer house numbers with an error. That goes for the street, and for e
 blocks among those that are named.
 
 Only tested:
-- That a reversal is suggested whenever the rule above calls for one, and takes just those blocks.
-  The proofs would allow never suggesting one, or taking in a sound block that's joined to a backward
-  one. It's compared with a slow model of the rule, on generated streets.
+- That a reversal is suggested whenever the rule under Reversals calls for one, and takes just those
+  blocks. The proofs would allow never suggesting one, leaving out a backward block, or taking in a
+  sound one that's joined to a backward one. It's compared with a slow model of the rule, on
+  generated streets.
 - Which number is named, when a house is out of order with several.
 - That the order of the rows changes no verdict, by shuffling both files.
 - Reading the files, which spellings of a name match, the options, the order of the list, printing

@@ -43,7 +43,8 @@ pub spec fn is_to_blame(stops: [Stop], stop: Stop) -> Bool {
 
 // Returns each stop that's to blame, with another that it's out of order with.
 //
-// So a house that strayed far is blamed alone, and of two neighbors that swapped, both are.
+// A stop is to blame if it's out of order with a member of any best set. So a house that strayed
+// far is blamed alone, and of two neighbors that swapped, both are.
 pub fn misplaced(stops: [Stop]) -> Map<Stop, Stop> {
   claim every stop in stops { result.has(stop) == is_to_blame(stops, stop) }
   claim every a in stops {
