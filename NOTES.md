@@ -1,7 +1,10 @@
 # Notes
 
 ## Open questions about the spec
-None.
+- May one house extend a range if it also clears a neighbor? The ticket makes an extension whenever its
+  side gains two, and also gives the limit that one house never extends a range. They disagree when 3,
+  51 and 1 stand in that order beside a range of 1 to 49: taking in 51 shows that 1 is the stray, so 3
+  passes too. The program follows the rule of two, and extends the range.
 
 ## Rules that must always hold
 1. A house is matched to the nearest place on its own street. Nothing is rounded, and no place that
@@ -9,13 +12,18 @@ None.
 2. Left and right are exact, even beside a sharp bend.
 3. A house that is equally near two conflicting stretches is called ambiguous. It is never guessed
    at, and never counted as an error.
-4. A reversal is suggested only if it leaves that street with fewer errors, and at fewer houses. No
-   line is named unless its own run of joined blocks gains two houses.
+4. A street is reversed or repaired only if it gains two: two fewer errors, and two fewer house
+   numbers with an error. No line is reversed and no ranges are swapped unless that block's own run of
+   joined blocks gains two.
 5. A house on a side whose range doesn't have its number is never passed as correct, and one on a
    side whose range has it is never sent to another side or block.
 6. The houses that pass are in order along their side of the block. A building counts as one house
    in deciding who is out of order, however many units it has.
-7. Every address is accounted for once, and the order of the rows changes no verdict.
+7. Every address is accounted for once, and the order of the rows changes no repair or verdict.
+8. No repair drops a number from its block's ranges, or makes a new overlap.
+9. Checking the repaired file with `--as-drawn` gives exactly the findings that the list said would
+   remain. Apart from the repairs, it's the streets file byte for byte.
+10. No file that exists is ever changed, and the repaired file is written whole or not at all.
 
 ## Other rules
 - Street names match whatever their case and spacing. "St" and "Street" are different, and two
@@ -42,3 +50,13 @@ None.
 - The blocks to reverse are named in the order of the streets file, whichever runs they're in.
 - The list is in order of street name and then house number, with unknown streets last.
 - In CSV, a cell that a spreadsheet would run as a formula gets a ' before it.
+- A range of one number rises in every repair. So if the block's other range falls, swapping from and
+  to names that side. A block with only one range has no side named.
+- An extension is judged by the addresses that stand on its side of its block, and "correct" means
+  correct once the other repairs are made. It names the side that the range is on by then.
+- An even range may be extended down to 0.
+- Two extensions clash over any number that both would add, even if no house has it.
+- A swap moves cells as they're written, so 007 and a side of two zeros stay so. An extension rewrites
+  only the end that moves.
+- The repaired file is written before the list is printed, and stays if the list is then lost. Anything
+  with its name counts as existing, even a folder or a broken link, and that's said before any bad input.
