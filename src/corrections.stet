@@ -1,17 +1,25 @@
 // Checks every address against its street, and arranges the results for a report.
+import ./advice
 import ./input { Address }
-import ./reversal
+import ./repairs { Repair, repaired }
 import ./streets { Street }
 import ./verdicts { Finding, Verdict }
 
-// `finding` is what holds once the street's reversal is done, if it has one.
+// `finding` is what holds once the street's repairs are made, if it has any.
 pub data Entry { address: Address, finding: Finding, as_drawn: Verdict }
 
-// `reversed` has the ids of the blocks to reverse. The entries are in order of house number.
-pub data Checked { street: Street, reversed: List<Text>, entries: List<Entry> }
+// `street` is as it's drawn, and has a repair for each block. The entries are in order of house
+// number.
+pub data Checked { street: Street, repairs: List<Repair>, entries: List<Entry> }
+  where repairs.size == street.blocks.size
+
+pub fn Checked.is_changed(self) -> Bool { @repairs.any(repair => not repair.is_empty()) }
+
+// The street that the findings describe.
+pub fn Checked.mended(self) -> Street { repaired(@street, @repairs) }
 
 // Whether each entry has its own house's verdict on the street as it's drawn, and its own finding
-// on the street that's left by reversing the blocks that are named.
+// on the street that's left by the repairs.
 pub spec fn Checked.has_own_findings(self) -> Bool {
   opaque
   houses = @entries.map(entry => entry.address.house)
@@ -19,44 +27,40 @@ pub spec fn Checked.has_own_findings(self) -> Bool {
     and verdicts.check(@street, houses).map(finding => finding.verdict)
       == @entries.map(entry => entry.as_drawn)
     and any mended: Street {
-      mended.is_redrawn(@street, @reversed)
+      repairs.is_repaired(mended, @street, @repairs)
         and verdicts.check(mended, houses) returns _
         and verdicts.check(mended, houses) == @entries.map(entry => entry.finding)
     }
 }
 
-// Whether any reversal names real blocks, each once, and leaves at least two fewer errors.
+// Whether any repairs leave at least two fewer errors.
 pub spec fn Checked.is_worthwhile(self) -> Bool {
   opaque
   before = @entries.count(entry => entry.as_drawn.is_error())
   after = @entries.count(entry => entry.finding.verdict.is_error())
-  @reversed.all_distinct(id => id)
-    and (every id in @reversed {
-      any block in @street.blocks { block.id == id }
-    })
-    and (@reversed.size == 0 or after + 2 <= before)
+  not @is_changed() or after + 2 <= before
 }
 
-// Whether any reversal leaves at least two fewer houses with an error, however many addresses each
-// has. So it never rests on one building, and a building's units can't outvote its neighbors.
+// Whether any repairs leave at least two fewer houses with an error, however many addresses each
+// has. So they never rest on one building, and a building's units can't outvote its neighbors.
 pub spec fn Checked.helps_several_houses(self) -> Bool {
   opaque
   houses = @entries.map(entry => entry.address.house)
-  before = reversal.wrong_numbers(houses, @entries.map(entry => entry.as_drawn))
-  after = reversal.wrong_numbers(houses, @entries.map(entry => entry.finding.verdict))
-  @reversed.size == 0 or after.size() + 2 <= before.size()
+  before = advice.wrong_numbers(houses, @entries.map(entry => entry.as_drawn))
+  after = advice.wrong_numbers(houses, @entries.map(entry => entry.finding.verdict))
+  not @is_changed() or after.size() + 2 <= before.size()
 }
 
-// Whether each block that's named is in a run of joined blocks that gains two houses by itself. So
-// strays in unrelated places never add up to a reversal.
+// Whether each block that's flipped is in a run of joined blocks that gains two houses by itself.
+// So strays in unrelated places never add up to a flip.
 pub spec fn Checked.helps_each_run(self) -> Bool {
   opaque
   houses = @entries.map(entry => entry.address.house)
-  @reversed.size == 0
-    or (verdicts.check(@street, houses) returns _ and any named: reversal.Reversal {
-      (every at, block in @street.blocks { named.blocks.has(at) == @reversed.has(block.id) })
-        and named.findings == @entries.map(entry => entry.finding)
-        and named.helps_each_run(@street, houses, verdicts.check(@street, houses))
+  not @is_changed()
+    or (verdicts.check(@street, houses) returns _ and any plan: advice.Plan {
+      plan.repairs == @repairs
+        and plan.findings == @entries.map(entry => entry.finding)
+        and plan.helps_each_run(@street, houses, verdicts.check(@street, houses))
     })
 }
 
@@ -73,6 +77,7 @@ pub fn compile(
   addresses: [Address],
   may_reverse: Bool = true,
 ) -> Corrections {
+  // The list names a block by its id.
   proved require every _, street in streets { street.has_distinct_ids() }
 
   // No address is lost, repeated or made up.
@@ -94,7 +99,7 @@ pub fn compile(
       and checked.is_worthwhile()
       and checked.helps_several_houses()
       and checked.helps_each_run()
-      and (may_reverse or checked.reversed.is_empty())
+      and (may_reverse or not checked.is_changed())
   }
 
   var by_street = addresses.group_by(address => address.key())
@@ -132,7 +137,7 @@ pub fn compile(
         and checked.is_worthwhile()
         and checked.helps_several_houses()
         and checked.helps_each_run()
-        and (may_reverse or checked.reversed.is_empty())
+        and (may_reverse or not checked.is_changed())
     }
 
     edit group = by_street.get(key) else panic("it's one of the keys")
@@ -166,23 +171,25 @@ pub spec fn has_just(group: [Address], addresses: [Address], key: Text) -> Bool 
 
 fn check_street(street: Street, addresses: [Address], may_reverse: Bool) -> Checked {
   claim result.street == street and result.entries.map(entry => entry.address) == addresses
-  claim may_reverse or result.reversed.is_empty()
-  claim if street.has_distinct_ids() { result.has_own_findings() and result.is_worthwhile() }
-  claim result.helps_several_houses()
-  claim if street.has_distinct_ids() { result.helps_each_run() }
+  claim may_reverse or not result.is_changed()
+  claim result.has_own_findings() and result.is_worthwhile()
+  claim result.helps_several_houses() and result.helps_each_run()
 
   houses = addresses.map(address => address.house)
   review = if may_reverse {
-    reversal.review(street, houses)
+    advice.review(street, houses)
   } else {
-    reversal.Review { as_drawn: verdicts.check(street, houses), reversal: none }
+    advice.Review { as_drawn: verdicts.check(street, houses), plan: none }
   }
 
-  findings = if review.reversal is some(found) { found.findings } else { review.as_drawn }
-  reversed = if review.reversal is some(found) { street.ids_of(found.blocks) } else { List<Text>() }
+  findings = if review.plan is some(plan) { plan.findings } else { review.as_drawn }
   checked = Checked {
     street,
-    reversed,
+    repairs: if review.plan is some(plan) {
+      copy plan.repairs
+    } else {
+      List.filled(street.blocks.size, Repair {})
+    },
     entries: List.filled_by(addresses.size, at => Entry {
       address: addresses[at],
       finding: findings[at],
@@ -190,27 +197,21 @@ fn check_street(street: Street, addresses: [Address], may_reverse: Bool) -> Chec
     }),
   }
 
-  spec mended = if review.reversal is some(found) {
-    street.with_reversed(found.blocks)
-  } else {
-    street
-  }
-
+  spec mended = if review.plan is some(plan) { repaired(street, plan.repairs) } else { street }
   prove checked.entries.map(entry => entry.address.house) == houses
   prove checked.entries.map(entry => entry.finding) == findings
   prove checked.entries.map(entry => entry.as_drawn)
     == review.as_drawn.map(finding => finding.verdict)
-  prove if street.has_distinct_ids() { mended.is_redrawn(street, checked.reversed) }
+  prove repairs.is_repaired(mended, street, checked.repairs)
   prove verdicts.check(mended, houses) returns _ and verdicts.check(mended, houses) == findings
-  prove if street.has_distinct_ids() and review.reversal is some(found) {
-    (every at, block in street.blocks { found.blocks.has(at) == checked.reversed.has(block.id) })
-      and found.helps_each_run(street, houses, verdicts.check(street, houses))
+  prove if review.plan is some(plan) {
+    plan.helps_each_run(street, houses, verdicts.check(street, houses))
   }
 
   prove checked.entries.count(entry => entry.as_drawn.is_error())
-    == reversal.error_count(review.as_drawn)
+    == advice.error_count(review.as_drawn)
   prove checked.entries.count(entry => entry.finding.verdict.is_error())
-    == reversal.error_count(findings)
+    == advice.error_count(findings)
 
   checked
 }

@@ -49,7 +49,10 @@ test "the order of the rows changes no verdict" (rows: [Row; 40]) {
 }
 
 fn blocks_to_reverse(rows: [Row]) -> List<Text> {
-  compile(county(false), addresses(rows)).streets.flat_map(checked => checked.reversed)
+  compile(county(false), addresses(rows)).streets.flat_map(checked => {
+    indexes = List.filled_by(checked.repairs.size, at => at)
+    indexes.filter(at => not checked.repairs[at].is_empty()).map(at => checked.street.blocks[at].id)
+  })
 }
 
 test "more units in a house never get another block reversed" (

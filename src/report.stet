@@ -36,17 +36,23 @@ fn section(title: Str, lines: [Text]) -> List<Text> {
 }
 
 fn street_lines(checked: Checked, lists_all: Bool) -> List<Text> {
+  mended = checked.mended()
   listed = checked.entries
     .filter(entry => lists_all or entry.finding.verdict != :correct)
-    .map(entry => entry_line(checked.street, entry))
-  if checked.reversed.is_empty() { return listed }
+    .map(entry => entry_line(mended, entry))
+  if not checked.is_changed() { return listed }
 
   before = checked.entries.count(entry => entry.as_drawn.is_error())
   after = checked.entries.count(entry => entry.finding.verdict.is_error())
   explained = checked.entries.filter(entry => entry.outcome() == :explained)
-  blocks = if checked.reversed.size == 1 { "line of block" } else { "lines of blocks" }
+  var ids = List<Text>()
+  for at, block in checked.street.blocks {
+    if checked.repairs[at].flip == :reverse_line { ids.push(block.id) }
+  }
+
+  blocks = if ids.size == 1 { "line of block" } else { "lines of blocks" }
   var lines: List<Text> = [
-    "Reverse the {blocks} {checked.reversed.join(", ")}. The street's errors fall from {before} to {after}.",
+    "Reverse the {blocks} {ids.join(", ")}. The street's errors fall from {before} to {after}.",
     "That explains {explained.map(entry => entry.address.label).join(", ")}.",
   ]
 

@@ -41,14 +41,16 @@ pub fn text(list: Corrections, lists_all: Bool) -> Text {
 }
 
 fn street_rows(checked: Checked, lists_all: Bool) -> List<Row> {
-  var rows = checked.reversed.map(block => Row {
-    street: checked.street.name,
-    finding: "reverse line",
-    block,
-  })
+  mended = checked.mended()
+  var rows = List<Row>()
+  for at, block in mended.blocks {
+    if checked.repairs[at].flip == :reverse_line {
+      rows.push(Row { street: mended.name, finding: "reverse line", block: block.id })
+    }
+  }
 
   for entry in checked.entries {
-    if lists_all or entry.outcome() != :correct { rows.append(entry_rows(checked.street, entry)) }
+    if lists_all or entry.outcome() != :correct { rows.append(entry_rows(mended, entry)) }
   }
 
   rows

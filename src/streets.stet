@@ -80,13 +80,6 @@ pub spec fn Street.has_segment(self, segment: Segment) -> Bool {
 // Whether an id is enough to name a block.
 pub spec fn Street.has_distinct_ids(self) -> Bool { @blocks.all_distinct(block => block.id) }
 
-// Whether this is `drawn` with the lines of just the named blocks drawn the other way.
-pub spec fn Street.is_redrawn(self, drawn: Street, ids: [Text]) -> Bool {
-  @name == drawn.name and @blocks.size == drawn.blocks.size and every at, block in drawn.blocks {
-    if ids.has(block.id) { @blocks[at].is_reverse_of(block) } else { @blocks[at] == block }
-  }
-}
-
 // Whether an end of one block's line is exactly an end of the other's.
 pub spec fn Street.joins(self, a: Int, b: Int) -> Bool {
   opaque
@@ -124,38 +117,7 @@ pub fn Street.homes_of(self, number: HouseNumber) -> List<(Size, Side)> {
   homes
 }
 
-// The ids of some blocks, given by index.
-pub fn Street.ids_of(self, chosen: Set<Int>) -> List<Text> {
-  claim every id in result {
-    any block in @blocks { block.id == id }
-  }
-
-  claim if @has_distinct_ids() {
-    result.all_distinct(id => id)
-      and every at, block in @blocks { result.has(block.id) == chosen.has(at) }
-  }
-
-  chosen.keys().map(at => @blocks[at].id)
-}
-
-// The street with the lines of some blocks, given by index, drawn the other way. The ranges stay.
-pub fn Street.with_reversed(self, chosen: Set<Int>) -> Street {
-  claim result.name == @name and result.blocks.size == @blocks.size
-  claim every at, block in @blocks {
-    if chosen.has(at) { result.blocks[at].is_reverse_of(block) } else { result.blocks[at] == block }
-  }
-
-  Street {
-    name: @name,
-    blocks: List.filled_by(@blocks.size, at => if chosen.has(at) {
-      @blocks[at].reversed()
-    } else {
-      @blocks[at]
-    }),
-  }
-}
-
-spec fn Block.is_reverse_of(self, drawn: Block) -> Bool {
+pub spec fn Block.is_reverse_of(self, drawn: Block) -> Bool {
   @id == drawn.id
     and @left == drawn.left
     and @right == drawn.right
@@ -166,7 +128,8 @@ spec fn Block.is_reverse_of(self, drawn: Block) -> Bool {
     }
 }
 
-fn Block.reversed(self) -> Block {
+// The block with its line drawn the other way. The ranges stay.
+pub fn Block.reversed(self) -> Block {
   claim result.is_reverse_of(self)
 
   Block {

@@ -1,5 +1,5 @@
-// The lemmas behind the claim on runs in reversal.stet.
-part of reversal
+// The lemmas behind the claim on runs in advice.stet.
+part of advice
 
 spec fn fall(was: [HouseNumber], now: [HouseNumber]) -> Int {
   min(was.size - now.size, SpecSet.of(was).size() - SpecSet.of(now).size())

@@ -5,9 +5,20 @@ import ./streets { Block, HouseNumber, Line }
 // The second block is drawn from east to west.
 fn half_backward() -> Street { helpers.street([[(0, 0), (100, 0)], [(200, 0), (100, 0)]]) }
 
+// The indexes of the blocks that are repaired.
+fn Plan.blocks(self) -> List<Int> {
+  List.filled_by(@repairs.size, at => Int(at)).filter(at => not @repairs[at].is_empty())
+}
+
+fn with_reversed(street: Street, blocks: [Int]) -> Street {
+  var redrawn = copy street
+  for at in blocks { redrawn.blocks[at] = street.blocks[at].reversed() }
+  redrawn
+}
+
 fn suggested(rows: [(HouseNumber, Coordinate, Coordinate)]) -> (List<Int>, Int)? {
-  reversal = try review(half_backward(), helpers.houses(rows)).reversal
-  (reversal.blocks.keys(), error_count(reversal.findings))
+  plan = try review(half_backward(), helpers.houses(rows)).plan
+  (plan.blocks(), error_count(plan.findings))
 }
 
 test "only the backward block is reversed" {
@@ -125,7 +136,7 @@ fn model(street: Street, houses: [House]) -> List<Int> {
   as_drawn = verdicts.check(street, houses)
   all = List.filled_by(street.blocks.size, at => Int(at))
   helped = all.filter(at => {
-    findings = verdicts.check(street.with_reversed(Set.of([at])), houses)
+    findings = verdicts.check(with_reversed(street, [at]), houses)
     falls_by(1, tally(houses, as_drawn, [at]), tally(houses, findings, [at]))
   })
 
@@ -137,22 +148,22 @@ fn model(street: Street, houses: [House]) -> List<Int> {
       )
     }
 
-    findings = verdicts.check(street.with_reversed(Set.of(run)), houses)
+    findings = verdicts.check(with_reversed(street, run), houses)
     falls_by(2, tally(houses, as_drawn, run), tally(houses, findings, run))
   })
 
-  findings = verdicts.check(street.with_reversed(Set.of(chosen)), houses)
+  findings = verdicts.check(with_reversed(street, chosen), houses)
   if falls_by(2, tally(houses, as_drawn, all), tally(houses, findings, all)) { chosen } else { [] }
 }
 
 fn named(street: Street, houses: [House]) -> List<Int> {
-  if review(street, houses).reversal is some(found) { found.blocks.keys() } else { [] }
+  if review(street, houses).plan is some(plan) { plan.blocks() } else { [] }
 }
 
 fn expect_the_model(street: Street, houses: [House]) {
   blocks = named(street, houses)
   expect blocks == model(street, houses)
-  expect named(street.with_reversed(Set.of(blocks)), houses).is_empty()
+  expect named(with_reversed(street, blocks), houses).is_empty()
 }
 
 test "the suggestion is the model's, on tangled streets" (
@@ -189,7 +200,7 @@ test "reversing a line swaps sides, and hides no house as ambiguous" (
   block: Hundreds,
 ) {
   (street, houses) = (tangle(lines), homes(drawn))
-  after = verdicts.check(street.with_reversed(Set.of([Int(block)])), houses)
+  after = verdicts.check(with_reversed(street, [Int(block)]), houses)
   for at, finding in verdicts.check(street, houses) {
     expect (finding.verdict == :ambiguous) == (after[at].verdict == :ambiguous)
     :sure(was) = finding.placement else continue

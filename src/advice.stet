@@ -2,19 +2,20 @@
 //
 // Nothing is inferred from symmetry: the lines really are reversed and the houses checked again, so
 // what's promised is what the next run will find.
-part proofs/reversal
+part proofs/advice
 
 import ./joins
+import ./repairs { Flip, Repair, repaired }
 import ./streets { HouseNumber, Street }
 import ./verdicts { Finding, House, Verdict }
 
 // One misplaced house is more likely a mistake in that house than in its street.
 const least_gain = 2
 
-// The indexes of the blocks to reverse, and each house's finding once that's done.
-pub data Reversal { blocks: Set<Int>, findings: List<Finding> }
+// A repair for each block, and each house's finding once they're made.
+pub data Plan { repairs: List<Repair>, findings: List<Finding> }
 
-pub data Review { as_drawn: List<Finding>, reversal: Reversal? }
+pub data Review { as_drawn: List<Finding>, plan: Plan? }
 
 pub fn error_count(findings: [Finding]) -> Int {
   findings.count(finding => finding.verdict.is_error())
@@ -81,69 +82,80 @@ pub spec fn gains_two(
   after.size + 2 <= before.size and SpecSet.of(after).size() + 2 <= SpecSet.of(before).size()
 }
 
-// Whether each block to reverse is in a run that gains two by itself.
-pub spec fn Reversal.helps_each_run(
+// Whether these blocks take the same flip, are all linked by joins, and are joined to no other that
+// takes it.
+pub spec fn is_run_of_flips(street: Street, flips: [Flip?], run: [Int]) -> Bool {
+  (every at in run {
+    0 <= at < flips.size and flips[at] is not none and every other in 0..flips.size {
+      (if run.has(other) { flips[at] == flips[other] })
+        and if flips[at] == flips[other] and street.joins(at, other) { run.has(other) }
+    }
+  })
+    and every later in 1..run.size {
+      any earlier in 0..later { street.joins(run[earlier], run[later]) }
+    }
+}
+
+// Whether each block to flip is in a run that gains two by itself.
+pub spec fn Plan.helps_each_run(
   self,
   street: Street,
   houses: [House],
   as_drawn: [Finding],
 ) -> Bool {
   opaque
-  every at in @blocks {
-    any run: List<Int> {
-      run.has(at) and street.is_run(@blocks, run) and gains_two(run, houses, as_drawn, @findings)
+  every at, repair in @repairs {
+    repair.flip is none or any run: List<Int> {
+      run.has(at)
+        and is_run_of_flips(street, @repairs.map(each => each.flip), run)
+        and gains_two(run, houses, as_drawn, @findings)
     }
   }
 }
 
 pub fn review(street: Street, houses: [House]) -> Review {
   claim result.as_drawn == verdicts.check(street, houses)
-  claim if result.reversal is some(reversal) {
-    reversal.findings == verdicts.check(street.with_reversed(reversal.blocks), houses)
-      and error_count(reversal.findings) + 2 <= error_count(result.as_drawn)
+  claim if result.plan is some(plan) {
+    plan.repairs.size == street.blocks.size
+      and plan.findings == verdicts.check(repaired(street, plan.repairs), houses)
+      and error_count(plan.findings) + 2 <= error_count(result.as_drawn)
   }
 
-  claim if result.reversal is some(reversal) {
-    wrong_numbers(houses, reversal.findings.map(finding => finding.verdict)).size() + 2
+  claim if result.plan is some(plan) {
+    wrong_numbers(houses, plan.findings.map(finding => finding.verdict)).size() + 2
       <= wrong_numbers(houses, result.as_drawn.map(finding => finding.verdict)).size()
   }
 
-  claim if result.reversal is some(reversal) {
-    reversal.blocks.size > 0 and every at in reversal.blocks { 0 <= at < street.blocks.size }
-  }
-
-  claim if result.reversal is some(reversal) {
-    reversal.helps_each_run(street, houses, result.as_drawn)
-  }
+  claim if result.plan is some(plan) { plan.repairs.any(repair => not repair.is_empty()) }
+  claim if result.plan is some(plan) { plan.helps_each_run(street, houses, result.as_drawn) }
 
   as_drawn = verdicts.check(street, houses)
-  if error_count(as_drawn) < least_gain { return Review { as_drawn, reversal: none } }
+  if error_count(as_drawn) < least_gain { return Review { as_drawn, plan: none } }
 
   before = errors_by_block(street, houses, as_drawn)
   runs = backward_runs(street, houses, before)
-  if runs.is_empty() { return Review { as_drawn, reversal: none } }
+  if runs.is_empty() { return Review { as_drawn, plan: none } }
 
-  blocks = Set.of(runs.flat_map(run => run).sorted())
-  prove every at: Int {
-    blocks.has(at) == any run in runs { run.has(at) }
-  }
+  chosen = Set.of(runs.flat_map(run => run))
+  repairs = List.filled_by(street.blocks.size, at => Repair {
+    flip: if chosen.has(at) { :reverse_line } else { none },
+  })
 
-  prove blocks.has(runs[0][0])
-  findings = verdicts.check(street.with_reversed(blocks), houses)
+  findings = verdicts.check(repaired(street, repairs), houses)
 
   // The runs were chosen by a trial, so each has to show its gain again in what will be listed.
   after = errors_by_block(street, houses, findings)
   is_worthwhile = error_count(as_drawn) - error_count(findings) >= least_gain
     and wrong_house_count(houses, as_drawn) - wrong_house_count(houses, findings) >= least_gain
     and runs.all(run => gain(run, before, after) >= least_gain)
-  proof runs_stay_runs(street, runs, blocks)
+  proof runs_stay_runs(street, runs, chosen)
   prove every run in runs {
     if is_worthwhile { gains_two(run, houses, as_drawn, findings) }
   } by {
     gain_shows_in_findings(run, houses, as_drawn, findings, before, after)
   }
 
-  Review { as_drawn, reversal: if is_worthwhile { Reversal { blocks, findings } } else { none } }
+  Review { as_drawn, plan: if is_worthwhile { Plan { repairs, findings } } else { none } }
 }
 
 // The runs that gain enough when reversed, among the blocks that each gain something. A block's
@@ -159,7 +171,8 @@ fn backward_runs(street: Street, houses: [House], before: ErrorsByBlock) -> List
   }
 
   indexes = List.filled_by(street.blocks.size, at => Int(at))
-  trial = verdicts.check(street.with_reversed(Set.of(indexes)), houses)
+  everywhere = List.filled(street.blocks.size, Repair { flip: :reverse_line })
+  trial = verdicts.check(repaired(street, everywhere), houses)
   after = errors_by_block(street, houses, trial)
   helped = Set.of(indexes.filter(at => gain([at], before, after) > 0))
   joins.runs_of(street, helped).filter(run => gain(run, before, after) >= least_gain)
