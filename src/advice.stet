@@ -1,16 +1,42 @@
-// Recognizes a street whose lines were drawn backward.
+// Recognizes the mistakes in a street's records, such as lines that were drawn backward.
 //
-// Nothing is inferred from symmetry: the lines really are reversed and the houses checked again, so
+// Nothing is inferred from symmetry: the repairs really are made and the houses checked again, so
 // what's promised is what the next run will find.
 part proofs/advice
 
 import ./joins
-import ./repairs { Flip, Repair, repaired }
+import ./repairs { Flip, Kind, Repair, kind_of, repaired }
 import ./streets { HouseNumber, Street }
 import ./verdicts { Finding, House, Verdict }
 
 // One misplaced house is more likely a mistake in that house than in its street.
 const least_gain = 2
+
+// What may be suggested.
+pub type Scope = nothing | reversals | repairs
+
+pub spec fn Scope.allows(self, repair: Repair) -> Bool {
+  match self {
+    :nothing => repair.is_empty()
+    :reversals => repair.is_empty() or repair == Repair { flip: :reverse_line }
+    :repairs => true
+  }
+}
+
+// The flips to try. Of two that do equally well, the first is taken.
+fn Scope.flips(self) -> List<Flip> {
+  match self {
+    :nothing => []
+    :reversals => [:reverse_line]
+    :repairs => [
+      :reverse_line,
+      :swap_sides,
+      :swap_from_and_to(none),
+      :swap_from_and_to(:left),
+      :swap_from_and_to(:right),
+    ]
+  }
+}
 
 // A repair for each block, and each house's finding once they're made.
 pub data Plan { repairs: List<Repair>, findings: List<Finding> }
@@ -82,13 +108,14 @@ pub spec fn gains_two(
   after.size + 2 <= before.size and SpecSet.of(after).size() + 2 <= SpecSet.of(before).size()
 }
 
-// Whether these blocks take the same flip, are all linked by joins, and are joined to no other that
-// takes it.
+// Whether these blocks take one kind of flip, are all linked by joins, and are joined to no other
+// that takes that kind.
 pub spec fn is_run_of_flips(street: Street, flips: [Flip?], run: [Int]) -> Bool {
   (every at in run {
-    0 <= at < flips.size and flips[at] is not none and every other in 0..flips.size {
-      (if run.has(other) { flips[at] == flips[other] })
-        and if flips[at] == flips[other] and street.joins(at, other) { run.has(other) }
+    0 <= at < flips.size and every other in 0..flips.size {
+      is_alike = flips[at] is some(a) and flips[other] is some(b) and kind_of(a) == kind_of(b)
+      (if run.has(other) { is_alike })
+        and if is_alike and street.joins(at, other) { run.has(other) }
     }
   })
     and every later in 1..run.size {
@@ -113,7 +140,7 @@ pub spec fn Plan.helps_each_run(
   }
 }
 
-pub fn review(street: Street, houses: [House]) -> Review {
+pub fn review(street: Street, houses: [House], scope: Scope = :reversals) -> Review {
   claim result.as_drawn == verdicts.check(street, houses)
   claim if result.plan is some(plan) {
     plan.repairs.size == street.blocks.size
@@ -127,18 +154,20 @@ pub fn review(street: Street, houses: [House]) -> Review {
   }
 
   claim if result.plan is some(plan) { plan.repairs.any(repair => not repair.is_empty()) }
+  claim if result.plan is some(plan) { plan.repairs.all(repair => scope.allows(repair)) }
   claim if result.plan is some(plan) { plan.helps_each_run(street, houses, result.as_drawn) }
 
   as_drawn = verdicts.check(street, houses)
   if error_count(as_drawn) < least_gain { return Review { as_drawn, plan: none } }
 
   before = errors_by_block(street, houses, as_drawn)
-  runs = backward_runs(street, houses, before)
+  trials = best_flips(street, houses, as_drawn, before, scope)
+  runs = gaining_runs(street, before, trials)
   if runs.is_empty() { return Review { as_drawn, plan: none } }
 
   chosen = Set.of(runs.flat_map(run => run))
   repairs = List.filled_by(street.blocks.size, at => Repair {
-    flip: if chosen.has(at) { :reverse_line } else { none },
+    flip: if chosen.has(at) { trials.flips[at] } else { none },
   })
 
   findings = verdicts.check(repaired(street, repairs), houses)
@@ -148,7 +177,6 @@ pub fn review(street: Street, houses: [House]) -> Review {
   is_worthwhile = error_count(as_drawn) - error_count(findings) >= least_gain
     and wrong_house_count(houses, as_drawn) - wrong_house_count(houses, findings) >= least_gain
     and runs.all(run => gain(run, before, after) >= least_gain)
-  proof runs_stay_runs(street, runs, chosen)
   prove every run in runs {
     if is_worthwhile { gains_two(run, houses, as_drawn, findings) }
   } by {
@@ -158,24 +186,63 @@ pub fn review(street: Street, houses: [House]) -> Review {
   Review { as_drawn, plan: if is_worthwhile { Plan { repairs, findings } } else { none } }
 }
 
-// The runs that gain enough when reversed, among the blocks that each gain something. A block's
-// direction only affects the houses that stand on it, so one trial with every block reversed
+// For each block, the flip that suits it best if any helps, and the errors that it's left with.
+data Trials { flips: List<Flip?>, errors: ErrorsByBlock }
+
+// A flip only affects the houses that stand on its block, so one trial with every block flipped
 // settles each of them.
-fn backward_runs(street: Street, houses: [House], before: ErrorsByBlock) -> List<List<Int>> {
-  claim every run in result {
-    run.size > 0 and run.all_distinct(at => at) and run.all(at => 0 <= at < street.blocks.size)
-  }
-
-  claim any chosen: Set<Int> {
-    every run in result { street.is_run(chosen, run) }
-  }
-
+fn best_flips(
+  street: Street,
+  houses: [House],
+  as_drawn: [Finding],
+  before: ErrorsByBlock,
+  scope: Scope,
+) -> Trials {
   indexes = List.filled_by(street.blocks.size, at => Int(at))
-  everywhere = List.filled(street.blocks.size, Repair { flip: :reverse_line })
-  trial = verdicts.check(repaired(street, everywhere), houses)
-  after = errors_by_block(street, houses, trial)
-  helped = Set.of(indexes.filter(at => gain([at], before, after) > 0))
-  joins.runs_of(street, helped).filter(run => gain(run, before, after) >= least_gain)
+  var best = Trials { flips: List.filled(indexes.size, none), errors: copy before }
+  for flip in scope.flips() {
+    candidates = indexes.filter(at => not before[at].is_empty() and flip.suits(street.blocks[at]))
+    if candidates.is_empty() { continue }
+
+    after = errors_by_block(street, houses, flip_everywhere(street, houses, as_drawn, flip))
+    for at in candidates {
+      if gain([at], before, after) > 0 and severity(after[at]) < severity(best.errors[at]) {
+        best.flips[at] = flip
+        best.errors[at] = after[at]
+      }
+    }
+  }
+
+  best
+}
+
+fn flip_everywhere(
+  street: Street,
+  houses: [House],
+  as_drawn: [Finding],
+  flip: Flip,
+) -> List<Finding> {
+  trial = repaired(street, List.filled(street.blocks.size, Repair { flip }))
+  if flip == :reverse_line { return verdicts.check(trial, houses) }
+  verdicts.check_placed(trial, houses, as_drawn.map(finding => finding.placement))
+}
+
+// Houses with an error count first, and then errors.
+fn severity(errors: [HouseNumber]) -> (Int, Int) { (Set.of(errors).size, errors.size) }
+
+// The runs that gain enough, among the blocks that take each kind of flip.
+fn gaining_runs(street: Street, before: ErrorsByBlock, trials: Trials) -> List<List<Int>> {
+  claim every run in result {
+    run.size > 0 and run.all_distinct(at => at) and is_run_of_flips(street, trials.flips, run)
+  }
+
+  indexes = List.filled_by(trials.flips.size, at => Int(at))
+  runs = Kind.all.flat_map(kind => {
+    alike = indexes.filter(at => trials.flips[at] is some(flip) and kind_of(flip) == kind)
+    joins.runs_of(street, Set.of(alike))
+  })
+
+  runs.filter(run => gain(run, before, trials.errors) >= least_gain)
 }
 
 // How many fewer errors some blocks have, or how many fewer houses with one, whichever is less.

@@ -1,6 +1,6 @@
 import ./geometry { Coordinate }
 import ./helpers { Dot }
-import ./streets { Block, HouseNumber, Line }
+import ./streets { Block, HouseNumber, Line, Range }
 
 // The second block is drawn from east to west.
 fn half_backward() -> Street { helpers.street([[(0, 0), (100, 0)], [(200, 0), (100, 0)]]) }
@@ -207,4 +207,161 @@ test "reversing a line swaps sides, and hides no house as ambiguous" (
     side = if was.block == block { was.side?.opposite() } else { was.side }
     expect after[at].placement is :sure(now) and now.block == was.block and now.side == side
   }
+}
+
+fn flips(street: Street, rows: [(HouseNumber, Coordinate, Coordinate)]) -> List<Flip?> {
+  plan = review(street, helpers.houses(rows), :repairs).plan else return []
+  plan.repairs.map(repair => repair.flip)
+}
+
+fn straight() -> Street { helpers.street([[(0, 0), (100, 0)], [(100, 0), (200, 0)]]) }
+
+test "each flip is found by the order and the sides of the houses" {
+  expect flips(straight(), [(1, 20, -5), (3, 10, -5)]) == [:reverse_line, none]
+  expect flips(straight(), [(1, 10, -5), (3, 20, -5)]) == [:swap_sides, none]
+  expect flips(straight(), [(1, 20, 5), (3, 10, 5)]) == [:swap_from_and_to(none), none]
+}
+
+test "of flips that do equally well, the first is taken" {
+  expect flips(straight(), [(1, 10, -5), (2, 10, 5)]) == [:reverse_line, none]
+}
+
+test "the fewest houses with an error count for more than the fewest errors" {
+  // Reversing would leave 2 and 4 out of order, and swapping sides leaves the units of 9.
+  units: List<(HouseNumber, Coordinate, Coordinate)> = List.filled(3, (9, 5, -5))
+  expect flips(straight(), units + [(2, 10, 5), (4, 20, 5), (1, 50, -5), (3, 50, -5)])
+    == [:swap_sides, none]
+}
+
+test "if one range rises and the other falls, just one has from and to swapped" {
+  var oak = straight()
+  oak.blocks[0].left = Range { from: 99, to: 1 }
+  expect flips(oak, [(1, 10, 5), (3, 20, 5)]) == [:swap_from_and_to(:left), none]
+  expect flips(oak, [(2, 20, -5), (4, 10, -5)]) == [:swap_from_and_to(:right), none]
+  expect flips(oak, [(1, 10, 5), (3, 20, 5), (2, 20, -5), (4, 10, -5)])
+    == [:swap_from_and_to(:left), none]
+}
+
+test "a range of one number rises, and a missing one doesn't" {
+  var oak = straight()
+  oak.blocks[0].left = Range { from: 99, to: 1 }
+  oak.blocks[0].right = Range { from: 2, to: 2 }
+  expect flips(oak, [(1, 10, 5), (3, 20, 5)]) == [:swap_from_and_to(:left), none]
+  oak.blocks[0].right = none
+  expect flips(oak, [(1, 10, 5), (3, 20, 5)]) == [:swap_from_and_to(none), none]
+}
+
+test "joined blocks form a run only if they take the same kind of flip" {
+  swapped: List<(HouseNumber, Coordinate, Coordinate)> = [(101, 110, -5), (103, 120, -5)]
+  expect flips(straight(), swapped + [(1, 10, -5)]) == [none, :swap_sides]
+
+  // Each block gains one house, since its last is then out of order.
+  var oak = straight()
+  oak.blocks[1].right = Range { from: 198, to: 102 }
+  first: List<(HouseNumber, Coordinate, Coordinate)> = [(1, 20, 5), (3, 10, 5), (5, 30, 5)]
+  expect flips(oak, first).is_empty()
+  expect flips(oak, first + [(101, 120, 5), (103, 110, 5), (105, 130, 5)])
+    == [:swap_from_and_to(none), :swap_from_and_to(:left)]
+}
+
+fn tally_with(street: Street, houses: [House], blocks: [Int], chosen: [Flip?]) -> (Int, Int) {
+  var trial = copy street
+  for at in blocks {
+    trial.blocks[at] = repairs.flipped(street.blocks[at], chosen[at])
+  }
+
+  tally(houses, verdicts.check(trial, houses), blocks)
+}
+
+// Each flip to try on a block, with its number in the rule.
+fn numbered_flips(block: Block) -> List<(Int, Flip)> {
+  directions = [block.left, block.right].filter_map(range => range.map(it => it.to < it.from))
+  third: List<(Int, Flip)> = if directions.has(true) and directions.has(false) {
+    [(3, :swap_from_and_to(:left)), (3, :swap_from_and_to(:right))]
+  } else {
+    [(3, :swap_from_and_to(none))]
+  }
+
+  [(1, Flip.reverse_line), (2, Flip.swap_sides)] + third
+}
+
+// Each block's flip, the slow way: every flip and every run is made and checked by itself.
+fn model_flips(street: Street, houses: [House]) -> List<Flip?> {
+  as_drawn = verdicts.check(street, houses)
+  all = List.filled_by(street.blocks.size, at => Int(at))
+  best = all.map(at => {
+    tried = numbered_flips(street.blocks[at]).map(((kind, flip)) => {
+      (kind, flip, tally_with(street, houses, [at], List.filled(all.size, flip)))
+    })
+
+    helpful = tried.filter(it => falls_by(1, tally(houses, as_drawn, [at]), it.2))
+    helpful
+      .sorted_by(((_, _, (errors, numbers))) => (numbers, errors))
+      .first()
+      .map(it => (it.0, it.1))
+  })
+
+  chosen = best.map(taken => taken.map(it => it.1))
+  all.map(at => {
+    (kind, flip) = try best[at]
+    alike = all.filter(other => best[other] is some((own, _)) and own == kind)
+    var run: List<Int> = [at]
+    for _ in alike {
+      run = alike.filter(
+        a => run.any(b => share_an_end(street.blocks[a].line, street.blocks[b].line))
+      )
+    }
+
+    if falls_by(2, tally(houses, as_drawn, run), tally_with(street, houses, run, chosen)) {
+      flip
+    } else {
+      none
+    }
+  })
+}
+
+fn model_repairs(street: Street, houses: [House]) -> List<Repair>? {
+  proposed = model_flips(street, houses).map(flip => Repair { flip })
+  all = List.filled_by(street.blocks.size, at => Int(at))
+  before = tally(houses, verdicts.check(street, houses), all)
+  after = tally(houses, verdicts.check(repaired(street, proposed), houses), all)
+  if falls_by(2, before, after) { proposed } else { none }
+}
+
+type Number = Int where 0 <= it <= 24
+type Offset = Int where -1 <= it <= 1
+
+// A straight block, which may be drawn backward or stop short of the next. Each house has a number,
+// a place along it and a side.
+data Stretch {
+  left: (Number, Number)?,
+  right: (Number, Number)?,
+  is_backward: Bool,
+  is_short: Bool,
+  houses: [(Number, Low, Offset); 8],
+}
+
+test "the repairs are the model's, whatever the ranges" (stretches: [Stretch; 3]) {
+  var blocks = List<Block>(), houses = List<House>()
+  for at, stretch in stretches {
+    var line = helpers.points([(10 * at, 0), (10 * at + if stretch.is_short { 9 } else { 10 }, 0)])
+    if stretch.is_backward { line.reverse() }
+    blocks.push(Block {
+      ..helpers.block(at, line),
+      left: stretch.left.map(((from, to)) => Range { from, to }),
+      right: stretch.right.map(((from, to)) => Range { from, to }),
+    })
+
+    for (number, place, y) in stretch.houses {
+      houses += helpers.houses([(number, 10 * at + place, y)])
+    }
+  }
+
+  street = Street { name: "Oak", blocks }
+  expect review(street, houses, :repairs).plan?.repairs == model_repairs(street, houses)
+}
+
+test "the repairs are the model's, on tangled streets" (lines: [[Dot; 2]; 3], drawn: [Drawn; 20]) {
+  (street, houses) = (tangle(lines), homes(drawn))
+  expect review(street, houses, :repairs).plan?.repairs == model_repairs(street, houses)
 }

@@ -1,5 +1,5 @@
 // Checks every address against its street, and arranges the results for a report.
-import ./advice
+import ./advice { Scope }
 import ./input { Address }
 import ./repairs { Repair, repaired }
 import ./streets { Street }
@@ -75,7 +75,7 @@ pub spec fn Corrections.times_listed(self, address: Address) -> Int {
 pub fn compile(
   streets: Map<Text, Street>,
   addresses: [Address],
-  may_reverse: Bool = true,
+  scope: Scope = :reversals,
 ) -> Corrections {
   // The list names a block by its id.
   proved require every _, street in streets { street.has_distinct_ids() }
@@ -99,7 +99,7 @@ pub fn compile(
       and checked.is_worthwhile()
       and checked.helps_several_houses()
       and checked.helps_each_run()
-      and (may_reverse or not checked.is_changed())
+      and checked.repairs.all(repair => scope.allows(repair))
   }
 
   var by_street = addresses.group_by(address => address.key())
@@ -137,7 +137,7 @@ pub fn compile(
         and checked.is_worthwhile()
         and checked.helps_several_houses()
         and checked.helps_each_run()
-        and (may_reverse or not checked.is_changed())
+        and checked.repairs.all(repair => scope.allows(repair))
     }
 
     edit group = by_street.get(key) else panic("it's one of the keys")
@@ -146,7 +146,7 @@ pub fn compile(
     prove has_just(group, addresses, key)
     spec before = corrections
     if streets.get(key) is some(street) {
-      corrections.streets.push(check_street(street, group, may_reverse))
+      corrections.streets.push(check_street(street, group, scope))
     } else {
       corrections.unknown.extend(group)
     }
@@ -169,19 +169,14 @@ pub spec fn has_just(group: [Address], addresses: [Address], key: Text) -> Bool 
   }
 }
 
-fn check_street(street: Street, addresses: [Address], may_reverse: Bool) -> Checked {
+fn check_street(street: Street, addresses: [Address], scope: Scope) -> Checked {
   claim result.street == street and result.entries.map(entry => entry.address) == addresses
-  claim may_reverse or not result.is_changed()
+  claim result.repairs.all(repair => scope.allows(repair))
   claim result.has_own_findings() and result.is_worthwhile()
   claim result.helps_several_houses() and result.helps_each_run()
 
   houses = addresses.map(address => address.house)
-  review = if may_reverse {
-    advice.review(street, houses)
-  } else {
-    advice.Review { as_drawn: verdicts.check(street, houses), plan: none }
-  }
-
+  review = advice.review(street, houses, scope)
   findings = if review.plan is some(plan) { plan.findings } else { review.as_drawn }
   checked = Checked {
     street,

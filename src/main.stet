@@ -33,7 +33,8 @@ fn load<T: Owned>(file: cli.File, parse: fn(Str) -> T fails input.BadInput) -> T
 fn run(options: Options) -> u8 {
   streets = load(options.streets, input.read_streets)
   addresses = load(options.addresses, input.read_addresses)
-  list = corrections.compile(streets, addresses, may_reverse: not options.as_drawn)
+  list =
+    corrections.compile(streets, addresses, if options.as_drawn { :nothing } else { :reversals })
   output = if options.csv { sheet.text(list, options.all) } else { report.text(list, options.all) }
   io.with_stdout(print => print(output)) catch e {
     fail Failure { exit_code: 3, message: "the output is incomplete: {e.text()}" }

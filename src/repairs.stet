@@ -1,8 +1,27 @@
 // The ways to repair a block's record, and what each does to it.
+import ./sides { Side }
 import ./streets { Block, Street }
 
-// Mends a record that has something the wrong way round.
-pub type Flip = reverse_line
+// Mends a record that has something the wrong way round. From and to are swapped on both sides,
+// unless one is given.
+pub type Flip = reverse_line | swap_sides | swap_from_and_to(Side?)
+
+// Joined blocks form a run if their flips are of one kind.
+pub type Kind = line | sides | from_and_to
+
+pub table kind_of(flip: Flip) -> Kind {
+  :reverse_line        => :line
+  :swap_sides          => :sides
+  :swap_from_and_to(_) => :from_and_to
+}
+
+// From and to are swapped on one side alone just when one range rises and the other falls.
+pub fn Flip.suits(self, block: Block) -> Bool {
+  :swap_from_and_to(side) = self else return true
+  are_opposed =
+    block.left is some(left) and block.right is some(right) and left.rises() != right.rises()
+  are_opposed == (side is not none)
+}
 
 // What's done to one block, which may be nothing.
 pub data Repair { flip: Flip? = none }
@@ -12,10 +31,24 @@ pub fn Repair.is_empty(self) -> Bool { @flip is none }
 pub fn flipped(block: Block, flip: Flip?) -> Block {
   claim if flip is none { result == block }
   claim if flip == :reverse_line { result.is_reverse_of(block) }
+  claim if flip != :reverse_line { result.id == block.id and result.line == block.line }
+  claim if flip == :swap_sides { result.left == block.right and result.right == block.left }
+  claim if flip is some(:swap_from_and_to(only)) {
+    every side: Side {
+      result.range(side)
+        == if only == side.opposite() { block.range(side) } else { block.range(side)?.reversed() }
+    }
+  }
 
   chosen = flip else return block
   match chosen {
     :reverse_line => block.reversed()
+    :swap_sides => Block { ..block, left: block.right, right: block.left }
+    :swap_from_and_to(only) => Block {
+      ..block,
+      left: if only == :right { block.left } else { block.left?.reversed() },
+      right: if only == :left { block.right } else { block.right?.reversed() },
+    }
   }
 }
 

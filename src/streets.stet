@@ -20,6 +20,15 @@ pub fn Range.has(self, number: HouseNumber) -> Bool {
   min(@from, @to) <= number <= max(@from, @to) and (is_mixed or number % 2 == @from % 2)
 }
 
+// A range of one number rises.
+pub fn Range.rises(self) -> Bool { @from <= @to }
+
+pub fn Range.reversed(self) -> Range {
+  claim result.from == @to and result.to == @from
+
+  Range { from: @to, to: @from }
+}
+
 pub type Line = List<Segment> where it.size > 0
 
 // Each of the first `count` points that differs from the one before it, with that one.

@@ -184,14 +184,24 @@ pub fn check(street: Street, houses: [House]) -> List<Finding> {
   }
 
   placements = placing.place(street, houses.map(house => house.point))
+  findings = check_placed(street, houses, placements)
+  prove findings.map(finding => finding.placement) == placements
+  findings
+}
+
+// Like `check`, for a street whose houses have been placed already. Placing is most of the work,
+// and doesn't depend on the ranges.
+pub fn check_placed(street: Street, houses: [House], placements: [Placement]) -> List<Finding> {
+  require placements.size == houses.size
+  require placements.all(
+    placement => placement is not :sure(spot) or spot.block < street.blocks.size
+  )
+
   clashes = order_clashes(street, houses, placements)
-  findings = List.filled_by(houses.size, at => Finding {
+  List.filled_by(houses.size, at => Finding {
     placement: placements[at],
     verdict: judge(street, placements[at], houses[at].number, clashes.get(at)),
   })
-
-  prove findings.map(finding => finding.placement) == placements
-  findings
 }
 
 // `clash` is a number that the house is out of order with, if there is one.

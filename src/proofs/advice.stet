@@ -74,22 +74,9 @@ proof fn gain_shows_in_findings(
   spec (was, now) = (run.flat_map(at => before[at]), run.flat_map(at => after[at]))
   claim gains_two(run, houses, as_drawn, findings) == (fall(was, now) >= 2)
 
-  // Both counts are the same by blocks as by addresses, before the reversal and after it.
+  // Both counts are the same by blocks as by addresses, before the repairs and after them.
   errors_add_up(run, houses, as_drawn, before)
   errors_add_up(run, houses, findings, after)
   same_numbers_count_alike(errors_on(run, houses, as_drawn), was)
   same_numbers_count_alike(errors_on(run, houses, findings), now)
-}
-
-// Leaving out whole runs changes none of the others.
-proof fn runs_stay_runs(street: Street, runs: [List<Int>], blocks: Set<Int>) {
-  require any chosen: Set<Int> {
-    every run in runs { street.is_run(chosen, run) }
-  }
-
-  require every at: Int {
-    blocks.has(at) == any run in runs { run.has(at) }
-  }
-
-  claim every run in runs { street.is_run(blocks, run) }
 }
