@@ -4,13 +4,12 @@
 // what's promised is what the next run will find.
 part proofs/advice
 
+import ./extensions
+import ./gains { fall, least_gain }
 import ./joins
-import ./repairs { Flip, Kind, Repair, kind_of, repaired }
+import ./repairs { Extensions, Flip, Kind, Repair, combined, kind_of, repaired }
 import ./streets { HouseNumber, Street }
 import ./verdicts { Finding, House, Verdict }
-
-// One misplaced house is more likely a mistake in that house than in its street.
-const least_gain = 2
 
 // What may be suggested.
 pub type Scope = nothing | reversals | repairs
@@ -163,12 +162,17 @@ pub fn review(street: Street, houses: [House], scope: Scope = :reversals) -> Rev
   before = errors_by_block(street, houses, as_drawn)
   trials = best_flips(street, houses, as_drawn, before, scope)
   runs = gaining_runs(street, before, trials)
-  if runs.is_empty() { return Review { as_drawn, plan: none } }
-
   chosen = Set.of(runs.flat_map(run => run))
-  repairs = List.filled_by(street.blocks.size, at => Repair {
-    flip: if chosen.has(at) { trials.flips[at] } else { none },
-  })
+  flips =
+    List.filled_by(street.blocks.size, at => if chosen.has(at) { trials.flips[at] } else { none })
+  extended = if scope == :repairs {
+    extensions_after(street, flips, houses, as_drawn)
+  } else {
+    Extensions()
+  }
+
+  repairs = combined(flips, extended)
+  if repairs.all(repair => repair.is_empty()) { return Review { as_drawn, plan: none } }
 
   findings = verdicts.check(repaired(street, repairs), houses)
 
@@ -204,7 +208,8 @@ fn best_flips(
     candidates = indexes.filter(at => not before[at].is_empty() and flip.suits(street.blocks[at]))
     if candidates.is_empty() { continue }
 
-    after = errors_by_block(street, houses, flip_everywhere(street, houses, as_drawn, flip))
+    trial = repaired(street, List.filled(indexes.size, Repair { flip }))
+    after = errors_by_block(street, houses, recheck(trial, flip == :reverse_line, houses, as_drawn))
     for at in candidates {
       if gain([at], before, after) > 0 and severity(after[at]) < severity(best.errors[at]) {
         best.flips[at] = flip
@@ -216,15 +221,21 @@ fn best_flips(
   best
 }
 
-fn flip_everywhere(
+// The houses only have to be placed again if a line was reversed.
+fn recheck(trial: Street, is_redrawn: Bool, houses: [House], as_drawn: [Finding]) -> List<Finding> {
+  if is_redrawn { return verdicts.check(trial, houses) }
+  verdicts.check_placed(trial, houses, as_drawn.map(finding => finding.placement))
+}
+
+// The extensions to make on the street that's left by the flips.
+fn extensions_after(
   street: Street,
+  flips: [Flip?],
   houses: [House],
   as_drawn: [Finding],
-  flip: Flip,
-) -> List<Finding> {
-  trial = repaired(street, List.filled(street.blocks.size, Repair { flip }))
-  if flip == :reverse_line { return verdicts.check(trial, houses) }
-  verdicts.check_placed(trial, houses, as_drawn.map(finding => finding.placement))
+) -> Extensions {
+  trial = repaired(street, combined(flips, Extensions()))
+  extensions.find(trial, houses, recheck(trial, flips.has(:reverse_line), houses, as_drawn))
 }
 
 // Houses with an error count first, and then errors.
@@ -250,10 +261,7 @@ fn gain(blocks: [Int], before: ErrorsByBlock, after: ErrorsByBlock) -> Int {
   require blocks.all(at => 0 <= at < before.size and at < after.size)
   claim result == fall(blocks.flat_map(at => before[at]), blocks.flat_map(at => after[at]))
 
-  (was, now) = (blocks.flat_map(at => before[at]), blocks.flat_map(at => after[at]))
-  proof counts_numbers(Set.of(was), was)
-  proof counts_numbers(Set.of(now), now)
-  min(was.size - now.size, Set.of(was).size - Set.of(now).size)
+  gains.between(blocks.flat_map(at => before[at]), blocks.flat_map(at => after[at]))
 }
 
 // For each block, the house number of each address there that has an error.

@@ -1,5 +1,6 @@
 import ./geometry { Coordinate }
 import ./helpers { Dot }
+import ./sides { Side }
 import ./streets { Block, HouseNumber, Line, Range }
 
 // The second block is drawn from east to west.
@@ -320,8 +321,62 @@ fn model_flips(street: Street, houses: [House]) -> List<Flip?> {
   })
 }
 
+// No drawn number is higher.
+const top_number = 300
+
+fn with_range(street: Street, at: Int, side: Side, range: Range) -> Street {
+  var changed = copy street
+  if side == :left { changed.blocks[at].left = range } else { changed.blocks[at].right = range }
+  changed
+}
+
+// One side's extension if it had no rival, the slow way: its range is stretched a number at a time.
+fn model_extension(street: Street, houses: [House], at: Int, side: Side) -> Range? {
+  range = try street.blocks[at].range(side)
+  if (range.from + range.to) % 2 == 1 { return none }
+
+  falls = range.to < range.from
+  var low = min(range.from, range.to), high = max(range.from, range.to)
+  while low >= 2 and street.homes_of(low - 2).is_empty() { low -= 2 }
+  while high <= top_number and street.homes_of(high + 2).is_empty() { high += 2 }
+  widest = if falls { Range { from: high, to: low } } else { Range { from: low, to: high } }
+
+  before = verdicts.check(street, houses)
+  all = List.filled_by(houses.size, n => n)
+  here =
+    all.filter(n => before[n].placement is :sure(spot) and spot.block == at and spot.side == side)
+  stretched = verdicts.check(with_range(street, at, side, widest), houses)
+  numbers = here.filter(n => stretched[n].verdict == :correct).map(n => houses[n].number)
+  held = (numbers + [range.from, range.to]).sorted()
+  (first, last) = (held[0], held[held.size - 1])
+  extension = if falls { Range { from: last, to: first } } else { Range { from: first, to: last } }
+
+  after = verdicts.check(with_range(street, at, side, extension), houses)
+  if all.any(n => before[n].verdict == :correct and after[n].verdict.is_error()) { return none }
+  own = here.map(n => houses[n])
+  was = tally(own, here.map(n => before[n]), [at])
+  if falls_by(2, was, tally(own, here.map(n => after[n]), [at])) { extension } else { none }
+}
+
 fn model_repairs(street: Street, houses: [House]) -> List<Repair>? {
-  proposed = model_flips(street, houses).map(flip => Repair { flip })
+  var proposed = model_flips(street, houses).map(flip => Repair { flip })
+  turned = repaired(street, proposed)
+  var wanted = List<(Int, Side, Range, List<Int>)>()
+  for at, block in turned.blocks {
+    for side in Side.all {
+      range = model_extension(turned, houses, at, side) else continue
+      added = List
+        .filled_by(top_number, n => Int(n))
+        .filter(n => range.has(n) and not block.has_on(side, n))
+      wanted.push((at, side, range, added))
+    }
+  }
+
+  for (at, side, range, added) in wanted {
+    if added.any(number => wanted.count(other => other.3.has(number)) > 1) { continue }
+    if side == :left { proposed[at].left = range } else { proposed[at].right = range }
+  }
+
   all = List.filled_by(street.blocks.size, at => Int(at))
   before = tally(houses, verdicts.check(street, houses), all)
   after = tally(houses, verdicts.check(repaired(street, proposed), houses), all)
@@ -364,4 +419,45 @@ test "the repairs are the model's, whatever the ranges" (stretches: [Stretch; 3]
 test "the repairs are the model's, on tangled streets" (lines: [[Dot; 2]; 3], drawn: [Drawn; 20]) {
   (street, houses) = (tangle(lines), homes(drawn))
   expect review(street, houses, :repairs).plan?.repairs == model_repairs(street, houses)
+}
+
+type Step = Int where 0 <= it <= 3
+
+// A side's houses rise along it. Its range runs from one of them to another.
+data ShortSide { first: Number, steps: [Step; 4], ends: (Step, Step), stray: (Number, Low)? }
+
+test "the repairs are the model's, where ranges are short and may be flipped" (
+  drawn: [([ShortSide; 2], Flip?); 3],
+) {
+  var blocks = List<Block>(), houses = List<House>()
+  for at, (both, flip) in drawn {
+    var ranges = List<Range>()
+    for parity, side in both {
+      numbers =
+        List.filled_by(4, n => 2 * (10 * at + side.first + side.steps[..n + 1].sum()) + parity)
+      ranges.push(Range {
+        from: numbers[min(side.ends.0, side.ends.1)],
+        to: numbers[max(side.ends.0, side.ends.1)],
+      })
+
+      y = 1 - 2 * parity
+      for n, number in numbers { houses += helpers.houses([(number, 10 * at + 2 * n + 1, y)]) }
+      if side.stray is some((number, place)) {
+        houses += helpers.houses([(3 * number, 10 * at + place, y)])
+      }
+    }
+
+    sound = helpers.block(at, helpers.points([(10 * at, 0), (10 * at + 10, 0)]))
+    blocks.push(repairs.flipped(Block { ..sound, left: ranges[0], right: ranges[1] }, flip))
+  }
+
+  street = Street { name: "Oak", blocks }
+  expect review(street, houses, :repairs).plan?.repairs == model_repairs(street, houses)
+}
+
+test "an extension doesn't count if its houses stay wrong elsewhere on the street" {
+  beyond: List<(HouseNumber, Coordinate, Coordinate)> = [(201, 110, 5), (203, 120, 5)]
+  expect review(straight(), helpers.houses(beyond), :repairs).plan?.repairs
+    == [Repair {}, Repair { left: Range { from: 101, to: 203 } }]
+  expect review(straight(), helpers.houses(beyond + [(201, 10, -5)]), :repairs).plan is none
 }

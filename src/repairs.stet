@@ -1,6 +1,6 @@
 // The ways to repair a block's record, and what each does to it.
 import ./sides { Side }
-import ./streets { Block, Street }
+import ./streets { Block, BlockSide, Range, Street }
 
 // Mends a record that has something the wrong way round. From and to are swapped on both sides,
 // unless one is given.
@@ -23,10 +23,27 @@ pub fn Flip.suits(self, block: Block) -> Bool {
   are_opposed == (side is not none)
 }
 
-// What's done to one block, which may be nothing.
-pub data Repair { flip: Flip? = none }
+// What's done to one block, which may be nothing. `left` and `right` are what its ranges are
+// extended to, after any flip.
+pub data Repair { flip: Flip? = none, left: Range? = none, right: Range? = none }
 
-pub fn Repair.is_empty(self) -> Bool { @flip is none }
+pub fn Repair.is_empty(self) -> Bool { self == Repair {} }
+
+pub fn Repair.extension(self, side: Side) -> Range? {
+  if side == :left { @left } else { @right }
+}
+
+// The new range of each side that's extended.
+pub type Extensions = Map<BlockSide, Range>
+
+// `flips` has one for each block.
+pub fn combined(flips: [Flip?], extensions: Extensions) -> List<Repair> {
+  List.filled_by(flips.size, at => Repair {
+    flip: flips[at],
+    left: extensions.get((at, :left)),
+    right: extensions.get((at, :right)),
+  })
+}
 
 pub fn flipped(block: Block, flip: Flip?) -> Block {
   claim if flip is none { result == block }
@@ -52,7 +69,12 @@ pub fn flipped(block: Block, flip: Flip?) -> Block {
   }
 }
 
-pub fn Repair.applied_to(self, block: Block) -> Block { flipped(block, @flip) }
+pub fn Repair.applied_to(self, block: Block) -> Block {
+  var mended = flipped(block, @flip)
+  if @left is some(range) { mended.left = range }
+  if @right is some(range) { mended.right = range }
+  mended
+}
 
 // Whether `mended` is the street with each block's own repair made, and no other change.
 pub spec fn is_repaired(mended: Street, street: Street, repairs: [Repair]) -> Bool {

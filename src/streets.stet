@@ -16,9 +16,12 @@ pub fn Range.has(self, number: HouseNumber) -> Bool {
     result == ((@to - @from) % 2 != 0 or (number - @from) % 2 == 0)
   }
 
-  is_mixed = @from % 2 != @to % 2
-  min(@from, @to) <= number <= max(@from, @to) and (is_mixed or number % 2 == @from % 2)
+  @low() <= number <= @high() and (@is_mixed() or number % 2 == @from % 2)
 }
+
+pub fn Range.low(self) -> HouseNumber { min(@from, @to) }
+pub fn Range.high(self) -> HouseNumber { max(@from, @to) }
+pub fn Range.is_mixed(self) -> Bool { @from % 2 != @to % 2 }
 
 // A range of one number rises.
 pub fn Range.rises(self) -> Bool { @from <= @to }
@@ -27,6 +30,15 @@ pub fn Range.reversed(self) -> Range {
   claim result.from == @to and result.to == @from
 
   Range { from: @to, to: @from }
+}
+
+// The range in the same direction, with one end moved out to the number if that's beyond it.
+pub fn Range.holding(self, number: HouseNumber) -> Range {
+  claim result.low() == min(@low(), number) and result.high() == max(@high(), number)
+  claim result.rises() == @rises()
+
+  rising = Range { from: min(@low(), number), to: max(@high(), number) }
+  if @rises() { rising } else { rising.reversed() }
 }
 
 pub type Line = List<Segment> where it.size > 0
@@ -81,6 +93,11 @@ pub fn Block.has(self, number: HouseNumber) -> Bool {
 pub fn Block.ends(self) -> [Point; 2] { [@line[0].from, @line[@line.size - 1].to] }
 
 pub data Street { name: Text, blocks: List<Block> } where blocks.size > 0
+
+// A block's index, and one of its sides.
+pub type BlockSide = (Size, Side)
+
+pub fn Street.range_on(self, key: BlockSide) -> Range? { (try @blocks.get(key.0)).range(key.1) }
 
 pub spec fn Street.has_segment(self, segment: Segment) -> Bool {
   any block in @blocks { block.line.has(segment) }

@@ -1,20 +1,6 @@
 // The lemmas behind the claim on runs in advice.stet.
 part of advice
 
-spec fn fall(was: [HouseNumber], now: [HouseNumber]) -> Int {
-  min(was.size - now.size, SpecSet.of(was).size() - SpecSet.of(now).size())
-}
-
-proof fn counts_numbers(set: Set<HouseNumber>, numbers: [HouseNumber]) {
-  require every number: HouseNumber { set.has(number) == numbers.has(number) }
-
-  claim set.size == SpecSet.of(numbers).size()
-
-  // Each has no more than the other.
-  pigeonhole(set.keys(), number => number, SpecSet.of(numbers).keys())
-  pigeonhole(SpecSet.of(numbers).keys(), number => number, set.keys())
-}
-
 spec fn are_errors_by_block(houses: [House], findings: [Finding], errors: ErrorsByBlock) -> Bool {
   findings.size == houses.size
     and every block, numbers in errors { numbers == errors_on([block], houses, findings) }
