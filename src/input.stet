@@ -29,7 +29,7 @@ pub fn read_streets(text: Str) -> Map<Text, Street> {
   }
 
   var by_key = Map<Text, Street>(), seen = Set<(Text, Text)>()
-  each_row(text, street_columns, [], row => {
+  each_street_row(text, row => {
     invariant every known, street in by_key {
       street.has_distinct_ids() and every earlier in street.blocks { seen.has((known, earlier.id)) }
     }
@@ -80,8 +80,13 @@ pub fn read_addresses(text: Str) -> List<Address> {
   addresses
 }
 
-// `positions` says which cell has each of the columns that are read.
-type Row { line: Int, cells: [Text], positions: read Map<Text, Size> }
+// `number` is the row's in a spreadsheet, where a cell may span lines. `positions` says which cell
+// has each of the columns that are read.
+pub data Row { line: Int, number: Size, cells: [Text], positions: read Map<Text, Size> }
+
+pub fn each_street_row(text: Str, handle: fn(Row) fails BadInput) {
+  each_row(text, street_columns, [], handle)
+}
 
 // `csv.named_reader` won't do, since it refuses a repeated name even among the columns that are
 // ignored, and a blank row that isn't as wide as the header.
@@ -95,7 +100,7 @@ fn each_row(text: Str, needed: [Text], optional: [Text], handle: fn(Row) fails B
         fail csv.ParseError { line: reader.line, kind: :wrong_cell_count }
       }
 
-      handle(Row { line: reader.line, cells: reader.row, positions })
+      handle(Row { line: reader.line, number: reader.row_number, cells: reader.row, positions })
     }
   } catch csv.ParseError(e) {
     fail BadInput { line: e.line, message: "{e.kind.message()}" }
@@ -132,7 +137,7 @@ fn next_filled(edit reader: csv.Reader) -> Bool {
 fn bad(row: Row, message: Str) -> BadInput { BadInput { line: row.line, message } }
 
 // A column that the file doesn't have is empty.
-fn cell(row: Row, column: Str) -> Text {
+pub fn cell(row: Row, column: Str) -> Text {
   at = row.positions.get(column) else return ""
   unicode.trim(row.cells[at])
 }
@@ -179,7 +184,7 @@ fn read_coordinate(row: Row, column: Str, value: Str) -> Coordinate {
 fn read_line(row: Row) -> Line {
   value = required(row, "line")
   var points = List<Point>()
-  for pair in (inside_linestring(value) else value[..]).split(',') {
+  for pair in points_in(value).split(',') {
     words = unicode.words(pair)
     [x, y] = words
       else fail bad(row, "line: expected a point as \"x y\", but found \"{unicode.trim(pair)}\"")
@@ -188,6 +193,9 @@ fn read_line(row: Row) -> Line {
 
   streets.line_through(points) else fail bad(row, "line: expected at least two different points")
 }
+
+// The list of points in a line's trimmed cell.
+pub fn points_in(value: Str) -> Str { inside_linestring(value) else value }
 
 fn inside_linestring(value: Str) -> Str? {
   (keyword, rest) = value.cut('(')
