@@ -1,12 +1,15 @@
 // wrongside [OPTIONS] STREETS ADDRESSES
 //
-// Reads the two files, and prints the correction list. Only this module uses ports.
+// Reads the two files, and prints the correction list. With --repair, it writes the corrected
+// streets first. Only this module uses ports.
 import cli
 import io
 import system
+import ./advice { Scope }
 import ./corrections
 import ./input
 import ./report
+import ./rewriting
 import ./sheet
 
 // Finds houses that are on the wrong side of their street, out of order or on the wrong block.
@@ -17,9 +20,16 @@ data Options {
   csv: Bool,            // write the list as CSV
   all: Bool,            // list the correct addresses too
   as_drawn: Bool,       // judge the lines as they are, and suggest no reversals
+  repair: cli.File?,    // repair the ranges too, and write the corrected streets to a new FILE
+} where repair is none or not as_drawn, "--repair can't be used with --as-drawn"
+
+Options is cli.Cli {
+  streets as "STREETS", addresses as "ADDRESSES", repair as "--repair FILE"
 }
 
-Options is cli.Cli { streets as "STREETS", addresses as "ADDRESSES" }
+fn Options.scope(self) -> Scope {
+  if @repair is not none { :repairs } else if @as_drawn { :nothing } else { :reversals }
+}
 
 data Failure { exit_code: u8, message: Text }
 
@@ -30,12 +40,47 @@ fn load<T: Owned>(file: cli.File, parse: fn(Str) -> T fails input.BadInput) -> T
   }
 }
 
+fn write_failure(e: io.Error) -> Failure {
+  Failure { exit_code: if e.reason == :exists { 2 } else { 3 }, message: e.unquoted() }
+}
+
+// Saving would refuse it too, but only after all the work.
+fn refuse_existing(path: Path) {
+  if io.exists(path) { fail io.error(path, :exists) }
+}
+
+fn save(path: Path, text: Str) {
+  io.save_new(path, text) catch e {
+    // If only the last sync failed, the file has its name already. Usually there's none to remove.
+    if e.reason != :exists {
+      {
+        if io.read_text(path) == text { io.remove(path, durable: false) }
+      } catch _ {}
+    }
+
+    fail e
+  }
+}
+
 fn run(options: Options) -> u8 {
-  streets = load(options.streets, input.read_streets)
+  if options.repair is some(file) {
+    refuse_existing(file.path()) catch e { fail write_failure(e) }
+  }
+
+  (streets_text, streets) = load(options.streets, text => (Text(text), input.read_streets(text)))
   addresses = load(options.addresses, input.read_addresses)
-  list =
-    corrections.compile(streets, addresses, if options.as_drawn { :nothing } else { :reversals })
-  output = if options.csv { sheet.text(list, options.all) } else { report.text(list, options.all) }
+  list = corrections.compile(streets, addresses, options.scope())
+  if options.repair is some(file) {
+    repaired = rewriting.with_repairs(streets_text, list.streets)
+    save(file.path(), repaired) catch e { fail write_failure(e) }
+  }
+
+  output = if options.csv {
+    sheet.text(list, options.all)
+  } else {
+    report.text(list, options.scope(), options.all)
+  }
+
   io.with_stdout(print => print(output)) catch e {
     fail Failure { exit_code: 3, message: "the output is incomplete: {e.text()}" }
   }

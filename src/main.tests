@@ -1,6 +1,8 @@
 // These tests run the real main on a simulated machine.
 import csv
-import server/scenarios { CommandResult, run_command, start_command, write_file }
+import server/scenarios {
+  CommandResult, main_host, read_file, run_command, start_command, write_file,
+}
 
 const sample_streets: Str = embed "../sample/streets.csv"
 const sample_addresses: Str = embed "../sample/addresses.csv"
@@ -308,5 +310,300 @@ test "strays on blocks that nearly meet get no line reversed" with scenarios {
 
       """
     expect run_on(blocks, addresses, "--csv") == CommandResult { exit_code: 1, stdout }
+  })
+}
+
+fn repair(blocks: [Str], addresses: [Str], options: Str = "") -> CommandResult {
+  run_on(blocks, addresses, "{options} --repair fixed")
+}
+
+const faulty_streets = """
+  street,block,left_from,left_to,right_from,right_to,line,surface
+  Oak Street,O1,2,98,1,99,"0 0, 100 0",paved
+  Oak Street,O2,101,199,102,198,"200 0, 100 0",paved
+  Oak Street,O3,201,249,202,248,"200 0, 300 0",paved
+
+  """
+
+const fixed_streets = """
+  street,block,left_from,left_to,right_from,right_to,line,surface
+  Oak Street,O1,1,99,2,98,"0 0, 100 0",paved
+  Oak Street,O2,101,199,102,198,"100 0, 200 0",paved
+  Oak Street,O3,201,255,202,248,"200 0, 300 0",paved
+
+  """
+
+const oak_addresses = """
+  number,street,x,y
+  1,Oak Street,10,8
+  3,Oak Street,30,8
+  5,Oak Street,50,8
+  2,Oak Street,10,-8
+  4,Oak Street,30,-8
+  6,Oak Street,70,8
+  101,Oak Street,110,8
+  103,Oak Street,130,8
+  102,Oak Street,110,-8
+  201,Oak Street,210,8
+  251,Oak Street,260,8
+  255,Oak Street,280,8
+
+  """
+
+fn with_faulty_streets(scene: fn()) {
+  with_tool(() => {
+    write_file("streets", faulty_streets)
+    write_file("addresses", oak_addresses)
+    scene()
+  })
+}
+
+test "--repair writes streets that leave just what the list says" with scenarios {
+  with_faulty_streets(() => {
+    listed = """
+      Oak Street
+        Swap the left and right ranges of block O1.
+        Reverse the line of block O2.
+        Extend the left range of block O3 to run from 201 to 255.
+        The street's errors fall from 10 to 1.
+        That explains 1, 2, 3, 4, 5, 101, 102, 103, 251, 255.
+        Once it's repaired, with left and right as they are then:
+        6 (line 7): wrong side. It stands left of block O1 at (70, 0). Its number belongs right of block O1. The faulty record was hiding this.
+
+      12 addresses: 1 correct, 10 explained by a repair, 1 to correct, 0 undecided.
+
+      """
+    expect run_command("--repair fixed streets addresses")
+      == CommandResult { exit_code: 1, stdout: listed }
+    expect read_file("fixed") == fixed_streets
+
+    remaining = """
+      Oak Street
+        6 (line 7): wrong side. It stands left of block O1 at (70, 0). Its number belongs right of block O1.
+
+      12 addresses: 11 correct, 0 explained by a reversal, 1 to correct, 0 undecided.
+
+      """
+    expect run_command("--as-drawn fixed addresses")
+      == CommandResult { exit_code: 1, stdout: remaining }
+  })
+}
+
+test "from and to are swapped on both sides, or on one" with scenarios {
+  with_tool(() => {
+    blocks = [
+      `Elm Avenue,E1,99,1,98,2,"0 0, 100 0"`,
+      `Elm Avenue,E2,199,101,102,198,"100 0, 200 0"`,
+    ]
+    addresses = [
+      "1,Elm Avenue,10,8",
+      "3,Elm Avenue,30,8",
+      "5,Elm Avenue,50,8",
+      "2,Elm Avenue,10,-8",
+      "101,Elm Avenue,110,8",
+      "103,Elm Avenue,130,8",
+      "102,Elm Avenue,110,-8",
+      "104,Elm Avenue,130,-8",
+    ]
+    stdout = """
+      Elm Avenue
+        Swap from and to in block E1.
+        Swap from and to on the left of block E2.
+        The street's errors fall from 5 to 0.
+        That explains 1, 3, 5, 101, 103.
+
+      8 addresses: 3 correct, 5 explained by a repair, 0 to correct, 0 undecided.
+
+      """
+    expect repair(blocks, addresses) == CommandResult { exit_code: 1, stdout }
+  })
+}
+
+test "a run has just one kind of repair" with scenarios {
+  with_tool(() => {
+    blocks = [
+      `Mill Road,M1,1,99,2,98,"100 0, 0 0"`,
+      `Mill Road,M2,101,199,102,198,"200 0, 100 0"`,
+      `Pine Road,P1,1,99,2,98,"100 500, 0 500"`,
+      `Pine Road,P2,102,198,101,199,"100 500, 200 500"`,
+    ]
+    addresses = [
+      "51,Mill Road,50,8",
+      "152,Mill Road,150,-8",
+      "51,Pine Road,50,508",
+      "101,Pine Road,110,508",
+      "102,Pine Road,110,492",
+      "104,Pine Road,130,492",
+      "106,Pine Road,150,492",
+    ]
+    stdout = """
+      Mill Road
+        Reverse the line of block M1.
+        Reverse the line of block M2.
+        The street's errors fall from 2 to 0.
+        That explains 51, 152.
+
+      Pine Road
+        Swap the left and right ranges of block P2.
+        The street's errors fall from 5 to 1.
+        That explains 101, 102, 104, 106.
+        Once it's repaired, with left and right as they are then:
+        51 (line 4): wrong side. It stands right of block P1 at (50, 500). Its number belongs left of block P1.
+
+      7 addresses: 0 correct, 6 explained by a repair, 1 to correct, 0 undecided.
+
+      """
+    expect repair(blocks, addresses) == CommandResult { exit_code: 1, stdout }
+  })
+}
+
+test "a falling range is extended both ways, and not to a stray" with scenarios {
+  with_tool(() => {
+    blocks = [`Ash Lane,A1,49,21,48,20,"0 0, 100 0"`]
+    addresses = [
+      "55,Ash Lane,10,8", "51,Ash Lane,20,8", "41,Ash Lane,40,8", "901,Ash Lane,50,8",
+      "31,Ash Lane,60,8", "11,Ash Lane,90,8", "52,Ash Lane,20,-8", "40,Ash Lane,40,-8",
+      "53,Ash Lane,30,-8",
+    ]
+    stdout = """
+      Ash Lane
+        Extend the left range of block A1 to run from 55 to 11.
+        The street's errors fall from 6 to 3.
+        That explains 11, 51, 55.
+        Once it's repaired, with left and right as they are then:
+        52 (line 8): out of range. It stands right of block A1 at (20, 0). No range has its number.
+        53 (line 10): wrong side. It stands right of block A1 at (30, 0). Its number belongs left of block A1.
+        901 (line 5): out of range. It stands left of block A1 at (50, 0). No range has its number.
+
+      9 addresses: 3 correct, 3 explained by a repair, 3 to correct, 0 undecided.
+
+      """
+    expect repair(blocks, addresses) == CommandResult { exit_code: 1, stdout }
+  })
+}
+
+test "no range is extended over a contested number, or if it has both kinds" with scenarios {
+  with_tool(() => {
+    blocks = [
+      `Bay Street,B1,1,49,2,48,"0 0, 100 0"`,
+      `Bay Street,B2,101,199,102,198,"100 0, 200 0"`,
+      `Cove Way,C1,1,10,,,"0 500, 100 500"`,
+    ]
+    addresses = [
+      "61,Bay Street,60,8",
+      "71,Bay Street,80,8",
+      "69,Bay Street,110,8",
+      "91,Bay Street,130,8",
+      "50,Bay Street,40,-8",
+      "60,Bay Street,60,-8",
+      "204,Bay Street,80,-8",
+      "5,Cove Way,10,508",
+      "11,Cove Way,50,508",
+      "12,Cove Way,70,508",
+    ]
+    stdout = """
+      Bay Street
+        Extend the right range of block B1 to run from 2 to 60.
+        The street's errors fall from 7 to 5.
+        That explains 50, 60.
+        Once it's repaired, with left and right as they are then:
+        61 (line 2): out of range. It stands left of block B1 at (60, 0). No range has its number.
+        69 (line 4): out of range. It stands left of block B2 at (110, 0). No range has its number.
+        71 (line 3): out of range. It stands left of block B1 at (80, 0). No range has its number.
+        91 (line 5): out of range. It stands left of block B2 at (130, 0). No range has its number.
+        204 (line 8): out of range. It stands right of block B1 at (80, 0). No range has its number.
+
+      Cove Way
+        11 (line 10): out of range. It stands left of block C1 at (50, 500). No range has its number.
+        12 (line 11): out of range. It stands left of block C1 at (70, 500). No range has its number.
+
+      10 addresses: 1 correct, 2 explained by a repair, 7 to correct, 0 undecided.
+
+      """
+    expect repair(blocks, addresses) == CommandResult { exit_code: 1, stdout }
+  })
+}
+
+test "each repair has a row in the CSV" with scenarios {
+  with_tool(() => {
+    blocks = [
+      `Fir Street,F1,2,48,1,49,"0 0, 100 0"`,
+      `Fir Street,F2,101,199,198,102,"100 0, 200 0"`,
+    ]
+    addresses = [
+      "1,Fir Street,10,8",
+      "3,Fir Street,30,8",
+      "51,Fir Street,60,8",
+      "53,Fir Street,80,8",
+      "102,Fir Street,110,-8",
+      "104,Fir Street,130,-8",
+    ]
+    stdout = """
+      street,number,id,line,finding,as_drawn,block,side,nearest,belongs,out_of_order_with
+      Fir Street,,,,swap sides,,F1,,,,
+      Fir Street,,,,extend range,,F1,left,,1 to 53,
+      Fir Street,,,,swap from and to,,F2,right,,,
+      "Fir Street","1","","2","correct","wrong side","F1","left","(10 0)","F1 left",""
+      "Fir Street","3","","3","correct","wrong side","F1","left","(30 0)","F1 left",""
+      "Fir Street","51","","4","correct","out of range","F1","left","(60 0)","F1 left",""
+      "Fir Street","53","","5","correct","out of range","F1","left","(80 0)","F1 left",""
+      "Fir Street","102","","6","correct","out of order","F2","right","(110 0)","F2 right",""
+      "Fir Street","104","","7","correct","out of order","F2","right","(130 0)","F2 right",""
+
+      """
+    expect repair(blocks, addresses, "--csv") == CommandResult { exit_code: 1, stdout }
+  })
+}
+
+test "streets that need no repair are copied, and exit with 0" with scenarios {
+  with_tool(() => {
+    write_file("one", "number,street,x,y\n101,oak street,10,8\n")
+    stdout = "1 address: 1 correct, 0 explained by a repair, 0 to correct, 0 undecided.\n"
+    expect run_command("--repair fixed streets one") == CommandResult { stdout }
+    expect read_file("fixed") == sample_streets
+  })
+}
+
+test "a file that exists is left alone" with scenarios {
+  with_faulty_streets(() => {
+    name = each("streets", "addresses", "other")
+    write_file("other", "")
+    before = read_file(name)
+    expect run_command("--repair {name} streets {each("addresses", "missing")}")
+      == CommandResult { exit_code: 2, stderr: "wrongside: {name}: it already exists\n" }
+    expect read_file(name) == before
+  })
+}
+
+test "bad input, or --repair with --as-drawn, writes nothing" with scenarios {
+  with_faulty_streets(() => {
+    rest =
+      each("--as-drawn streets addresses", "streets streets", "addresses addresses", "streets x")
+    ran = run_command("--repair fixed {rest}")
+    expect ran.exit_code == 2 and ran.stdout == "" and ran.stderr != ""
+    expect read_file("fixed") is none
+  })
+}
+
+test "a file that can't be written exits with 3, and leaves nothing" with scenarios {
+  with_faulty_streets(() => {
+    scenarios.set_disk_fault(each(:full, :error, :error_after(1)))
+    ran = run_command("--repair fixed streets addresses")
+    expect ran.exit_code == 3 and ran.stdout == "" and ran.stderr.starts_with("wrongside: fixed")
+    main_host().edit_disk(disk => { expect disk.files.keys() == ["streets", "addresses"] })
+  })
+}
+
+test "a kill or a power cut leaves the whole file or none" with scenarios {
+  with_faulty_streets(() => {
+    write_file("empty", "number,street,x,y\n")
+    scenarios.check_all_or_nothing("--repair fixed streets empty")
+  })
+}
+
+test "of two runs that write one file, the second is refused" with scenarios {
+  with_faulty_streets(() => {
+    write_file("empty", "number,street,x,y\n")
+    scenarios.check_concurrent("--repair fixed streets addresses", "--repair fixed streets empty")
   })
 }

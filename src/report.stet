@@ -1,17 +1,25 @@
 // The correction list, as text for a person to read.
 import printf
+import ./advice { Scope }
 import ./corrections { Checked, Corrections, Entry }
 import ./input { Address }
 import ./location
+import ./repairs { Flip }
 import ./sides { Side }
 import ./streets { Street }
 import ./verdicts
 
+table Wording | remedy: Str | done: Str  | culprit: Str {
+  reversals   | "reversal"  | "reversed" | "backward line"
+  repairs     | "repair"    | "repaired" | "faulty record"
+}
+
 // With `lists_all`, correct houses get a line too.
-pub fn text(list: Corrections, lists_all: Bool) -> Text {
+pub fn text(list: Corrections, scope: Scope, lists_all: Bool) -> Text {
+  wording: Wording = if scope == :repairs { :repairs } else { :reversals }
   var lines = List<Text>()
   for checked in list.streets {
-    lines.append(section(checked.street.name, street_lines(checked, lists_all)))
+    lines.append(section(checked.street.name, street_lines(checked, wording, lists_all)))
   }
 
   lines.append(
@@ -20,7 +28,7 @@ pub fn text(list: Corrections, lists_all: Bool) -> Text {
       list.unknown.map(address => "{name(address)}: there is no street \"{address.street}\"."),
     )
   )
-  lines.push(summary(list))
+  lines.push(summary(list, wording))
 
   // Names come from the input, and mustn't be able to break a line or control a terminal.
   lines.map(line => "{printf.replace_control_chars(line)}\n").join("")
@@ -35,35 +43,65 @@ fn section(title: Str, lines: [Text]) -> List<Text> {
   all
 }
 
-fn street_lines(checked: Checked, lists_all: Bool) -> List<Text> {
+fn street_lines(checked: Checked, wording: Wording, lists_all: Bool) -> List<Text> {
   mended = checked.mended()
   listed = checked.entries
     .filter(entry => lists_all or entry.finding.verdict != :correct)
-    .map(entry => entry_line(mended, entry))
+    .map(entry => entry_line(mended, entry, wording))
   if not checked.is_changed() { return listed }
 
   before = checked.entries.count(entry => entry.as_drawn.is_error())
   after = checked.entries.count(entry => entry.finding.verdict.is_error())
   explained = checked.entries.filter(entry => entry.outcome() == :explained)
-  var ids = List<Text>()
-  for at, block in checked.street.blocks {
-    if checked.repairs[at].flip == :reverse_line { ids.push(block.id) }
+  fall = "The street's errors fall from {before} to {after}."
+  var lines: List<Text> = match wording {
+    :reversals => ["{reversal_line(checked)} {fall}"]
+    :repairs => repair_lines(checked) + [fall]
   }
 
-  blocks = if ids.size == 1 { "line of block" } else { "lines of blocks" }
-  var lines: List<Text> = [
-    "Reverse the {blocks} {ids.join(", ")}. The street's errors fall from {before} to {after}.",
-    "That explains {explained.map(entry => entry.address.label).join(", ")}.",
-  ]
-
+  lines.push("That explains {explained.map(entry => entry.address.label).join(", ")}.")
   if not listed.is_empty() {
-    lines.push("Once it's reversed, with left and right as they are then:")
+    lines.push("Once it's {wording.done}, with left and right as they are then:")
   }
 
   lines + listed
 }
 
-fn entry_line(street: Street, entry: Entry) -> Text {
+fn reversal_line(checked: Checked) -> Text {
+  var ids = List<Text>()
+  for at, block in checked.street.blocks {
+    if checked.repairs[at].flip == :reverse_line { ids.push(block.id) }
+  }
+
+  "Reverse the {if ids.size == 1 { "line of block" } else { "lines of blocks" }} {ids.join(", ")}."
+}
+
+fn repair_lines(checked: Checked) -> List<Text> {
+  var lines = List<Text>()
+  for at, block in checked.street.blocks {
+    repair = checked.repairs[at]
+    if repair.flip is some(flip) { lines.push("{instruction(flip)} block {block.id}.") }
+    for side in Side.all {
+      range = repair.extension(side) else continue
+      lines.push(
+        "Extend the {side.name} range of block {block.id} to run from {range.from} to {range.to}."
+      )
+    }
+  }
+
+  lines
+}
+
+fn instruction(flip: Flip) -> Text {
+  match flip {
+    :reverse_line => "Reverse the line of"
+    :swap_sides => "Swap the left and right ranges of"
+    :swap_from_and_to(none) => "Swap from and to in"
+    :swap_from_and_to(some(side)) => "Swap from and to on the {side.name} of"
+  }
+}
+
+fn entry_line(street: Street, entry: Entry, wording: Wording) -> Text {
   verdict = entry.finding.verdict
   places = entry.finding.placement.distinct_spots()
     .map(spot => "{position(street, spot.block, spot.side)} at {location.for_people(spot)}")
@@ -81,7 +119,7 @@ fn entry_line(street: Street, entry: Entry) -> Text {
   }
 
   if verdict.is_error() and not entry.as_drawn.is_error() {
-    line += " The backward line was hiding this."
+    line += " The {wording.culprit} was hiding this."
   }
 
   line
@@ -100,11 +138,11 @@ fn position(street: Street, block: Size, side: Side?) -> Text {
   "{relation} block {street.blocks[block].id}"
 }
 
-fn summary(list: Corrections) -> Text {
+fn summary(list: Corrections, wording: Wording) -> Text {
   total = corrections.Outcome.all.sum(outcome => list.count(outcome))
   counts = [
     "{list.count(:correct).with_commas()} correct",
-    "{list.count(:explained).with_commas()} explained by a reversal",
+    "{list.count(:explained).with_commas()} explained by a {wording.remedy}",
     "{list.count(:error).with_commas()} to correct",
     "{list.count(:undecided).with_commas()} undecided",
   ]

@@ -3,6 +3,8 @@ import csv
 import ./corrections { Checked, Corrections, Entry }
 import ./input { Address }
 import ./location
+import ./repairs { Flip, Repair }
+import ./sides { Side }
 import ./streets { Street }
 import ./verdicts
 
@@ -44,9 +46,7 @@ fn street_rows(checked: Checked, lists_all: Bool) -> List<Row> {
   mended = checked.mended()
   var rows = List<Row>()
   for at, block in mended.blocks {
-    if checked.repairs[at].flip == :reverse_line {
-      rows.push(Row { street: mended.name, finding: "reverse line", block: block.id })
-    }
+    rows.append(repair_rows(mended.name, block.id, checked.repairs[at]))
   }
 
   for entry in checked.entries {
@@ -54,6 +54,28 @@ fn street_rows(checked: Checked, lists_all: Bool) -> List<Row> {
   }
 
   rows
+}
+
+fn repair_rows(street: Str, block: Str, repair: Repair) -> List<Row> {
+  var rows = List<Row>()
+  if repair.flip is some(flip) {
+    side = if flip is :swap_from_and_to(some(only)) { only.name } else { "" }
+    rows.push(Row { street, finding: title(flip), block, side })
+  }
+
+  for side in Side.all {
+    range = repair.extension(side) else continue
+    belongs = "{range.from} to {range.to}"
+    rows.push(Row { street, finding: "extend range", block, side: side.name, belongs })
+  }
+
+  rows
+}
+
+table title(flip: Flip) -> Str {
+  :reverse_line        => "reverse line"
+  :swap_sides          => "swap sides"
+  :swap_from_and_to(_) => "swap from and to"
 }
 
 // An ambiguous house has a row for each place that it's nearest to.
