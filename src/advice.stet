@@ -8,7 +8,7 @@ import ./extensions
 import ./gains { fall, least_gain }
 import ./joins
 import ./repairs { Extensions, Flip, Kind, Repair, combined, kind_of, repaired }
-import ./streets { HouseNumber, Street }
+import ./streets { BlockSide, HouseNumber, Street }
 import ./verdicts { Finding, House, Verdict }
 
 // What may be suggested.
@@ -154,6 +154,7 @@ pub fn review(street: Street, houses: [House], scope: Scope = :reversals) -> Rev
 
   claim if result.plan is some(plan) { plan.repairs.any(repair => not repair.is_empty()) }
   claim if result.plan is some(plan) { plan.repairs.all(repair => scope.allows(repair)) }
+  claim if result.plan is some(plan) { repaired(street, plan.repairs).keeps_numbers_of(street) }
   claim if result.plan is some(plan) { plan.helps_each_run(street, houses, result.as_drawn) }
 
   as_drawn = verdicts.check(street, houses)
@@ -187,6 +188,12 @@ pub fn review(street: Street, houses: [House], scope: Scope = :reversals) -> Rev
     gain_shows_in_findings(run, houses, as_drawn, findings, before, after)
   }
 
+  prove if is_worthwhile {
+    Plan { repairs, findings }.helps_each_run(street, houses, as_drawn)
+  } by {
+    chosen_runs_help(street, houses, as_drawn, Plan { repairs, findings }, trials.flips, runs)
+  }
+
   Review { as_drawn, plan: if is_worthwhile { Plan { repairs, findings } } else { none } }
 }
 
@@ -202,6 +209,9 @@ fn best_flips(
   before: ErrorsByBlock,
   scope: Scope,
 ) -> Trials {
+  claim result.flips.size == street.blocks.size
+  claim every flip in result.flips { scope.allows(Repair { flip }) }
+
   indexes = List.filled_by(street.blocks.size, at => Int(at))
   var best = Trials { flips: List.filled(indexes.size, none), errors: copy before }
   for flip in scope.flips() {
@@ -234,8 +244,25 @@ fn extensions_after(
   houses: [House],
   as_drawn: [Finding],
 ) -> Extensions {
+  claim every mended: Street {
+    if repairs.is_repaired(mended, street, combined(flips, result)) {
+      mended.keeps_numbers_of(street)
+    }
+  }
+
   trial = repaired(street, combined(flips, Extensions()))
-  extensions.find(trial, houses, recheck(trial, flips.has(:reverse_line), houses, as_drawn))
+  found = extensions.find(trial, houses, recheck(trial, flips.has(:reverse_line), houses, as_drawn))
+  prove every mended: Street {
+    if repairs.is_repaired(mended, street, combined(flips, found)) {
+      mended.keeps_numbers_of(street)
+    }
+  } by {
+    if repairs.is_repaired(mended, street, combined(flips, found)) {
+      extensions_keep_numbers(street, trial, mended, found)
+    }
+  }
+
+  found
 }
 
 // Houses with an error count first, and then errors.
@@ -247,13 +274,24 @@ fn gaining_runs(street: Street, before: ErrorsByBlock, trials: Trials) -> List<L
     run.size > 0 and run.all_distinct(at => at) and is_run_of_flips(street, trials.flips, run)
   }
 
-  indexes = List.filled_by(trials.flips.size, at => Int(at))
-  runs = Kind.all.flat_map(kind => {
-    alike = indexes.filter(at => trials.flips[at] is some(flip) and kind_of(flip) == kind)
-    joins.runs_of(street, Set.of(alike))
-  })
-
+  var runs = List<List<Int>>()
+  for kind in Kind.all { runs.append(runs_of_kind(street, trials.flips, kind)) }
   runs.filter(run => gain(run, before, trials.errors) >= least_gain)
+}
+
+fn runs_of_kind(street: Street, flips: [Flip?], kind: Kind) -> List<List<Int>> {
+  claim every run in result {
+    run.size > 0 and run.all_distinct(at => at) and is_run_of_flips(street, flips, run)
+  }
+
+  indexes = List.filled_by(flips.size, at => Int(at))
+  alike = Set.of(indexes.filter(at => flips[at] is some(flip) and kind_of(flip) == kind))
+  prove every at in 0..flips.size { indexes[at] == at }
+  prove every at: Int {
+    alike.has(at) == (0 <= at < flips.size and flips[at] is some(flip) and kind_of(flip) == kind)
+  }
+
+  joins.runs_of(street, alike)
 }
 
 // How many fewer errors some blocks have, or how many fewer houses with one, whichever is less.

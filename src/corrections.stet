@@ -64,6 +64,14 @@ pub spec fn Checked.helps_each_run(self) -> Bool {
     })
 }
 
+// Whether the repairs drop no number from any block, and make no new overlap.
+pub spec fn Checked.keeps_numbers(self) -> Bool {
+  opaque
+  every mended: Street {
+    if repairs.is_repaired(mended, @street, @repairs) { mended.keeps_numbers_of(@street) }
+  }
+}
+
 // The streets are in order of name. `unknown` has the addresses whose street has no record.
 pub data Corrections { streets: List<Checked>, unknown: List<Address> }
 
@@ -99,6 +107,7 @@ pub fn compile(
       and checked.is_worthwhile()
       and checked.helps_several_houses()
       and checked.helps_each_run()
+      and checked.keeps_numbers()
       and checked.repairs.all(repair => scope.allows(repair))
   }
 
@@ -137,6 +146,7 @@ pub fn compile(
         and checked.is_worthwhile()
         and checked.helps_several_houses()
         and checked.helps_each_run()
+        and checked.keeps_numbers()
         and checked.repairs.all(repair => scope.allows(repair))
     }
 
@@ -173,7 +183,7 @@ fn check_street(street: Street, addresses: [Address], scope: Scope) -> Checked {
   claim result.street == street and result.entries.map(entry => entry.address) == addresses
   claim result.repairs.all(repair => scope.allows(repair))
   claim result.has_own_findings() and result.is_worthwhile()
-  claim result.helps_several_houses() and result.helps_each_run()
+  claim result.helps_several_houses() and result.helps_each_run() and result.keeps_numbers()
 
   houses = addresses.map(address => address.house)
   review = advice.review(street, houses, scope)

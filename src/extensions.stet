@@ -4,15 +4,55 @@
 // many ranges changed settles each of them, as if it were tried separately.
 import ./gains { least_gain }
 import ./repairs { Extensions, repaired }
-import ./sides { Side }
 import ./streets { BlockSide, HouseNumber, Range, Street }
 import ./verdicts { Finding, House }
 
+// Whether `range` is the original made longer, with the same parity and direction, and has gained
+// no number that the street has.
+pub spec fn grows_freely(street: Street, original: Range, range: Range) -> Bool {
+  original.from % 2 == original.to % 2 == range.from % 2 == range.to % 2
+    and range.low() <= original.low()
+    and range.high() >= original.high()
+    and range.rises() == original.rises()
+    and every number: HouseNumber {
+      if range.has(number) and street.has_number(number) { original.has(number) }
+    }
+}
+
+pub spec fn is_stretch(street: Street, key: BlockSide, range: Range) -> Bool {
+  opaque
+  street.range_on(key) is some(original) and grows_freely(street, original, range)
+}
+
+// Whether each is a stretch, and no two add the same number.
+pub spec fn are_safe(street: Street, extensions: Extensions) -> Bool {
+  every key, range in extensions {
+    is_stretch(street, key, range) and is_uncontested(street, extensions, key, range)
+  }
+}
+
+pub spec fn is_uncontested(
+  street: Street,
+  extensions: Extensions,
+  key: BlockSide,
+  range: Range,
+) -> Bool {
+  every other, rival in extensions {
+    every number: HouseNumber {
+      if other != key and range.has(number) and rival.has(number) { street.has_on(key, number) }
+    }
+  }
+}
+
 // `findings` are those of the street as it's given.
 pub fn find(street: Street, houses: [House], findings: [Finding]) -> Extensions {
+  claim are_safe(street, result)
+
   before = errors_by_side(houses, findings)
   var widest = Extensions()
   for key, errors in before {
+    invariant every own, range in widest { is_stretch(street, own, range) }
+
     range = street.range_on(key) else continue
     if errors.size >= least_gain and not range.is_mixed() { widest[key] = stretched(street, range) }
   }
@@ -30,12 +70,25 @@ pub fn find(street: Street, houses: [House], findings: [Finding]) -> Extensions 
   uncontested(street, proposed)
 }
 
+// Whether the houses that are correct on a side are in the range that's given for it, if any is.
+spec fn are_within(ranges: Extensions, houses: [House], findings: [Finding]) -> Bool {
+  findings.size == houses.size and every at, finding in findings {
+    if finding.verdict == :correct
+        and side_of(finding) is some(key)
+        and ranges.get(key) is some(range) {
+      range.has(houses[at].number)
+    }
+  }
+}
+
 fn check_with(
   street: Street,
   ranges: Extensions,
   houses: [House],
   findings: [Finding],
 ) -> List<Finding> {
+  claim are_within(ranges, houses, result)
+
   trial = repaired(street, repairs.combined(List.filled(street.blocks.size, none), ranges))
   verdicts.check_placed(trial, houses, findings.map(finding => finding.placement))
 }
@@ -76,19 +129,29 @@ fn harmed_sides(before: [Finding], after: [Finding]) -> Set<BlockSide> {
 fn stretched(street: Street, range: Range) -> Range {
   require not range.is_mixed()
 
+  claim grows_freely(street, range, result)
+
   parity = range.from % 2
   var low = parity, high = Int.max_value() - 1 + parity
-  for block in street.blocks {
-    for side in Side.all {
-      other = block.range(side) else continue
-      if not other.is_mixed() and other.from % 2 != parity { continue }
-
-      // The lowest and the highest of its numbers with the same parity.
-      first = other.low() + (other.low() - parity).floor_mod(2)
-      last = other.high() - (other.high() - parity).floor_mod(2)
-      if first < range.low() { low = max(low, min(last, range.low() - 2) + 2) }
-      if last > range.high() { high = min(high, max(first, range.high() + 2) - 2) }
+  others = street.ranges()
+  for done, other in others {
+    invariant every number: HouseNumber {
+      if low <= number <= high
+          and number % 2 == parity
+          and any n in 0..done { others[n].has(number) } {
+        range.has(number)
+      }
     }
+
+    invariant low % 2 == high % 2 == parity and 0 <= low <= range.low() and high >= range.high()
+
+    if not other.is_mixed() and other.from % 2 != parity { continue }
+
+    // The lowest and the highest of its numbers with the same parity.
+    first = other.low() + (other.low() - parity).floor_mod(2)
+    last = other.high() - (other.high() - parity).floor_mod(2)
+    if first < range.low() { low = max(low, min(last, range.low() - 2) + 2) }
+    if last > range.high() { high = min(high, max(first, range.high() + 2) - 2) }
   }
 
   range.holding(low).holding(high)
@@ -97,6 +160,10 @@ fn stretched(street: Street, range: Range) -> Range {
 // For each side that was stretched, the smallest range that holds its old one and each number that
 // was then correct there.
 fn fitted(street: Street, widest: Extensions, houses: [House], trial: [Finding]) -> Extensions {
+  proved require are_within(widest, houses, trial)
+  proved require every key, range in widest { is_stretch(street, key, range) }
+  claim every key, range in result { is_stretch(street, key, range) }
+
   var ranges = Extensions()
   for at, finding in trial {
     key = side_of(finding) else continue
@@ -111,8 +178,15 @@ fn fitted(street: Street, widest: Extensions, houses: [House], trial: [Finding])
 // Leaves out each extension that would add a number that another would add too. Neither adds one
 // that the other had, so that's a number that both would have and this one hadn't.
 fn uncontested(street: Street, proposed: Extensions) -> Extensions {
+  proved require every key, range in proposed { is_stretch(street, key, range) }
+  claim are_safe(street, result)
+
   var kept = Extensions()
   for key, range in proposed {
+    invariant every own, made in kept {
+      proposed.get(own) == made and is_uncontested(street, proposed, own, made)
+    }
+
     original = street.range_on(key) else panic("it was stretched")
     is_contested = proposed.any((other, rival) => {
       (low, high) = (max(range.low(), rival.low()), min(range.high(), rival.high()))
@@ -122,6 +196,7 @@ fn uncontested(street: Street, proposed: Extensions) -> Extensions {
         and (low < original.low() or high > original.high())
     })
 
+    prove is_contested or is_uncontested(street, proposed, key, range)
     if not is_contested { kept[key] = range }
   }
 

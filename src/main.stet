@@ -63,6 +63,11 @@ fn save(path: Path, text: Str) {
 }
 
 fn run(options: Options) -> u8 {
+  // Only --repair writes, and only after both files have been read and the repairs checked.
+  claim never uses files except [io.read_text, io.exists, save]
+  claim if options.repair is none { save never called }
+  claim before save(_, text) { rewriting.with_repairs returned text }
+
   if options.repair is some(file) {
     refuse_existing(file.path()) catch e { fail write_failure(e) }
   }

@@ -1,6 +1,6 @@
 // The ways to repair a block's record, and what each does to it.
 import ./sides { Side }
-import ./streets { Block, BlockSide, Range, Street }
+import ./streets { Block, BlockSide, HouseNumber, Range, Street }
 
 // Mends a record that has something the wrong way round. From and to are swapped on both sides,
 // unless one is given.
@@ -38,6 +38,11 @@ pub type Extensions = Map<BlockSide, Range>
 
 // `flips` has one for each block.
 pub fn combined(flips: [Flip?], extensions: Extensions) -> List<Repair> {
+  claim result.map(repair => repair.flip) == flips
+  claim every at, repair in result {
+    every side: Side { repair.extension(side) == extensions.get((at, side)) }
+  }
+
   List.filled_by(flips.size, at => Repair {
     flip: flips[at],
     left: extensions.get((at, :left)),
@@ -57,6 +62,8 @@ pub fn flipped(block: Block, flip: Flip?) -> Block {
     }
   }
 
+  claim every number: HouseNumber { result.ranges_with(number) == block.ranges_with(number) }
+
   chosen = flip else return block
   match chosen {
     :reverse_line => block.reversed()
@@ -70,6 +77,12 @@ pub fn flipped(block: Block, flip: Flip?) -> Block {
 }
 
 pub fn Repair.applied_to(self, block: Block) -> Block {
+  spec turned = flipped(block, @flip)
+  claim result.id == block.id and result.line == turned.line
+  claim every side: Side {
+    result.range(side) == (@extension(side) else turned.range(side))
+  }
+
   var mended = flipped(block, @flip)
   if @left is some(range) { mended.left = range }
   if @right is some(range) { mended.right = range }

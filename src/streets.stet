@@ -89,6 +89,10 @@ pub fn Block.has(self, number: HouseNumber) -> Bool {
   @has_on(:left, number) or @has_on(:right, number)
 }
 
+pub spec fn Block.ranges_with(self, number: HouseNumber) -> Int {
+  Int(@has_on(:left, number)) + Int(@has_on(:right, number))
+}
+
 // The first and the last point of its line.
 pub fn Block.ends(self) -> [Point; 2] { [@line[0].from, @line[@line.size - 1].to] }
 
@@ -98,6 +102,41 @@ pub data Street { name: Text, blocks: List<Block> } where blocks.size > 0
 pub type BlockSide = (Size, Side)
 
 pub fn Street.range_on(self, key: BlockSide) -> Range? { (try @blocks.get(key.0)).range(key.1) }
+
+pub fn Street.ranges(self) -> List<Range> {
+  claim every number: HouseNumber {
+    @has_number(number) == result.any(range => range.has(number))
+  }
+
+  @blocks.filter_map(block => block.left) + @blocks.filter_map(block => block.right)
+}
+
+pub spec fn Street.has_on(self, key: BlockSide, number: HouseNumber) -> Bool {
+  @range_on(key) is some(range) and range.has(number)
+}
+
+pub spec fn Street.has_number(self, number: HouseNumber) -> Bool {
+  any block in @blocks { block.has(number) }
+}
+
+// Whether each number that `drawn` has is still in as many ranges of each block, and any other is
+// in one range at most. So none is dropped, and there's no new overlap.
+pub spec fn Street.keeps_numbers_of(self, drawn: Street) -> Bool {
+  opaque
+  @blocks.size == drawn.blocks.size and every number: HouseNumber {
+    if drawn.has_number(number) {
+      every at, block in drawn.blocks {
+        @blocks[at].ranges_with(number) == block.ranges_with(number)
+      }
+    } else {
+      every a: BlockSide {
+        every b: BlockSide {
+          if @has_on(a, number) and @has_on(b, number) { a == b }
+        }
+      }
+    }
+  }
+}
 
 pub spec fn Street.has_segment(self, segment: Segment) -> Bool {
   any block in @blocks { block.line.has(segment) }

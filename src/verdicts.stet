@@ -197,6 +197,11 @@ pub fn check_placed(street: Street, houses: [House], placements: [Placement]) ->
     placement => placement is not :sure(spot) or spot.block < street.blocks.size
   )
 
+  claim result.size == houses.size
+  claim every at, finding in result {
+    has_grounds(street, finding.placement, houses[at].number, finding.verdict)
+  }
+
   clashes = order_clashes(street, houses, placements)
   List.filled_by(houses.size, at => Finding {
     placement: placements[at],

@@ -1,4 +1,4 @@
-// The lemmas behind the claim on runs in advice.stet.
+// The lemmas behind the claims on runs and on numbers in advice.stet.
 part of advice
 
 spec fn are_errors_by_block(houses: [House], findings: [Finding], errors: ErrorsByBlock) -> Bool {
@@ -65,4 +65,79 @@ proof fn gain_shows_in_findings(
   errors_add_up(run, houses, findings, after)
   same_numbers_count_alike(errors_on(run, houses, as_drawn), was)
   same_numbers_count_alike(errors_on(run, houses, findings), now)
+}
+
+// Leaving out whole runs changes none of the others.
+proof fn chosen_runs_help(
+  street: Street,
+  houses: [House],
+  as_drawn: [Finding],
+  plan: Plan,
+  tried: [Flip?],
+  runs: [List<Int>],
+) {
+  require plan.repairs.size == tried.size
+  require every run in runs {
+    is_run_of_flips(street, tried, run) and gains_two(run, houses, as_drawn, plan.findings)
+  }
+
+  require every at, repair in plan.repairs {
+    repair.flip == if any run in runs { run.has(at) } { tried[at] } else { none }
+  }
+
+  claim plan.helps_each_run(street, houses, as_drawn)
+
+  prove every run in runs {
+    is_run_of_flips(street, plan.repairs.map(each => each.flip), run)
+  }
+}
+
+// `turned` is the street after its flips, and `mended` is that after its extensions.
+proof fn extensions_keep_numbers(
+  street: Street,
+  turned: Street,
+  mended: Street,
+  found: Extensions,
+) {
+  require street.blocks.size == turned.blocks.size == mended.blocks.size
+  require every at, block in street.blocks {
+    every number: HouseNumber {
+      turned.blocks[at].ranges_with(number) == block.ranges_with(number)
+    }
+  }
+
+  require every key: BlockSide {
+    mended.range_on(key) == (found.get(key) else turned.range_on(key))
+  }
+
+  require extensions.are_safe(turned, found)
+
+  claim mended.keeps_numbers_of(street)
+
+  prove every number: HouseNumber { turned.has_number(number) == street.has_number(number) } by {
+    prove every at, block in street.blocks { turned.blocks[at].has(number) == block.has(number) }
+  }
+
+  prove every number: HouseNumber {
+    every key: BlockSide {
+      if turned.has_number(number) {
+        mended.has_on(key, number) == turned.has_on(key, number)
+      } else {
+        not turned.has_on(key, number)
+      }
+    }
+  }
+
+  prove every number: HouseNumber {
+    every at, block in turned.blocks {
+      if turned.has_number(number) {
+        mended.blocks[at].ranges_with(number) == block.ranges_with(number)
+      }
+    }
+  } by {
+    if turned.has_number(number) {
+      prove mended.has_on((at, :left), number) == turned.has_on((at, :left), number)
+      prove mended.has_on((at, :right), number) == turned.has_on((at, :right), number)
+    }
+  }
 }
