@@ -286,7 +286,6 @@ fn runs_of_kind(street: Street, flips: [Flip?], kind: Kind) -> List<List<Int>> {
 
   indexes = List.filled_by(flips.size, at => Int(at))
   alike = Set.of(indexes.filter(at => flips[at] is some(flip) and kind_of(flip) == kind))
-  prove every at in 0..flips.size { indexes[at] == at }
   prove every at: Int {
     alike.has(at) == (0 <= at < flips.size and flips[at] is some(flip) and kind_of(flip) == kind)
   }

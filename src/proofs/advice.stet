@@ -86,10 +86,6 @@ proof fn chosen_runs_help(
   }
 
   claim plan.helps_each_run(street, houses, as_drawn)
-
-  prove every run in runs {
-    is_run_of_flips(street, plan.repairs.map(each => each.flip), run)
-  }
 }
 
 // `turned` is the street after its flips, and `mended` is that after its extensions.
@@ -114,9 +110,7 @@ proof fn extensions_keep_numbers(
 
   claim mended.keeps_numbers_of(street)
 
-  prove every number: HouseNumber { turned.has_number(number) == street.has_number(number) } by {
-    prove every at, block in street.blocks { turned.blocks[at].has(number) == block.has(number) }
-  }
+  prove every number: HouseNumber { turned.has_number(number) == street.has_number(number) }
 
   prove every number: HouseNumber {
     every key: BlockSide {
