@@ -2,7 +2,8 @@
 
 Compares address points with street lines and their number ranges, and lists the houses that are on
 the wrong side, out of order or on the wrong block. When a street drawn backward explains many of
-them, it says to reverse the street instead.
+them, it says to reverse the street instead. With `--repair`, it also finds ranges that are swapped or
+too short, and writes the corrected streets to a new file.
 
     stet build -o tmp/wrongside
     tmp/wrongside sample/streets.csv sample/addresses.csv
@@ -18,9 +19,12 @@ The list begins:
 | `--csv` | Writes CSV, with each nearest place as exact fractions. An ambiguous house has a row for each of its places |
 | `--all` | Lists the correct houses too |
 | `--as-drawn` | Suggests no reversals. Otherwise, a street's findings are those that remain after its reversal |
+| `--repair FILE` | Lists the repairs under Repairs and the findings that remain after them, and writes the corrected streets to FILE. It can't go with `--as-drawn` |
 
 It exits with 0 if every address is correct, 1 if not, 2 for bad input and 3 if output was lost. A
-closed pipe ends it with 141. It changes no file.
+closed pipe ends it with 141. It changes no file that exists. If FILE exists it exits with 2, and if
+FILE can't be written it exits with 3 and leaves no part of it. Neither prints a list, and bad input
+writes nothing.
 
 ## Input
 Both files are UTF-8 CSV with a header. Columns may be in any order, and others are ignored.
@@ -67,6 +71,37 @@ street as a whole must gain two of each from those runs too, or none is suggeste
 So strays on blocks that aren't joined get no line reversed, and a backward country road with one
 house to a block is still recognized.
 
+## Repairs
+To *gain two* is to be left with at least two fewer errors, and at least two fewer house numbers with
+an error. `--repair` first tries each of these on each block:
+
+1. Reverse the line.
+2. Swap the left and right ranges.
+3. Swap from and to in its ranges. If one rises and the other falls, the left alone and then the right
+   alone are tried instead.
+
+Of those that leave the block fewer errors, at fewer houses, it takes the one that leaves the fewest
+house numbers with an error, then the fewest errors, then the first. Joined blocks that take the same
+kind form a run, which is repaired only if it gains two.
+
+Then each range that's all odd or all even is stretched both ways, as far as it can go without gaining
+a number that another range has. Its extension is the smallest range that holds the old one and each
+number that's then correct on that side, and it keeps its direction. The extension is made if that
+side gains two and no correct address becomes an error. If two would add the same number, neither is
+made.
+
+The street as a whole must gain two, or it gets no repair.
+
+    Oak Street
+      Swap the left and right ranges of block O1.
+      Extend the left range of block O3 to run from 201 to 255.
+
+In CSV, a repair's finding is `reverse line`, `swap sides`, `swap from and to` or `extend range`. It
+has a `side` if it names one, and an extension has its new range under `belongs`.
+
+FILE is the streets file with just those repairs, even if there are none. All else is copied byte for
+byte, except that a repaired row may be quoted differently, and its `line` spaced differently.
+
 ## Limits
 - Strays on joined blocks can look like a backward road. A backward block with no houses is left
   alone.
@@ -78,6 +113,10 @@ house to a block is still recognized.
   block, side and order.
 - A reversal changes only the direction of lines. Ranges that were dealt out from the wrong end are
   listed house by house, and a middle block may be named for reversal by itself.
+- A few strays can mislead a repair, so read the list before you use FILE.
+- One house never extends a range, since its side has to gain two. The second may be a neighbor that
+  it shows to be in order.
+- Other columns, such as a left ZIP code, aren't swapped.
 
 ## What's proved, and what's tested
 The proofs start from the streets and addresses once they've been read, and end at the list before
@@ -101,28 +140,41 @@ Proved, for every input:
 - **The list.** Every address is in it once, with its own finding. It's checked against the street
   that it names, together with every other address that names it, or else that street has no record.
   The four counts add up to the addresses that are listed.
-- **Reversals.** The findings are just those of the street that's left by reversing the blocks that
-  are named. Those blocks exist, and no two in a street share an id.
+- **Reversals and repairs.** The findings are just those of the street that's left by each block's
+  reversal or repair, and no two blocks in a street share an id. Unless repairs are asked for, no
+  range is changed.
+- **Numbers.** No repair drops a number from a block, or makes a new overlap. A number that a street
+  had stays in just as many ranges of each block, and one that's added is in only one range.
 
-Checked on every run, with a proof that the check can't be skipped: a reversal is suggested only
-after reversing the lines and checking the street again has left at least two fewer errors, and at
-least two fewer house numbers with an error. That goes for the street, and for each run of joined
-blocks among those that are named.
+Checked on every run, with a proof that the check can't be skipped:
+- A street is reversed or repaired only after making the changes and checking it again has left at
+  least two fewer errors, and at least two fewer house numbers with an error. That also goes for each
+  run of joined blocks that are reversed, or have the same kind of swap.
+- FILE is saved only after its text has been read back, and has given every street that has addresses
+  exactly as the list describes it. That's why `--as-drawn` finds in FILE what the list said would
+  remain.
 
 Only tested:
 - That a reversal is suggested whenever the rule under Reversals calls for one, and takes just those
   blocks. The proofs would allow never suggesting one, leaving out a backward block, or taking in a
   sound one that's joined to a backward one. It's compared with a slow model of the rule, on
   generated streets.
+- That the repairs are just those under Repairs. The proofs would allow making none, taking a worse
+  swap, or an extension that's too long, gains its side nothing or costs a correct address. They're
+  compared with a slow model too.
+- That the rest of FILE is copied byte for byte, and that it's written whole or not at all, even with a
+  failing disk, a power cut or another run. test/repaired_file.py follows generated files through to the
+  list and FILE, and then checks FILE with `--as-drawn`.
 - Which number is named, when a house is out of order with several.
-- That the order of the rows changes no verdict, by shuffling both files.
+- That the order of the rows changes no repair or verdict, by shuffling both files.
 - Reading the files, which spellings of a name match, the options, the order of the list, printing
   and exit codes. test/whole_list.py follows generated files through to both outputs, and then takes
   the advice and runs again. test/model.py compares the printed places with plain fractions.
 
-The main claims are on `place`, `check`, `review` and `compile`. src/placing_rules.stet says what a
-nearest place and its side are in plain geometry, and src/proofs/ has only supporting lemmas.
+The main claims are on `place`, `check`, `review`, `compile` and `with_repairs`.
+src/placing_rules.stet says what a nearest place and its side are in plain geometry, and
+src/proofs/ has only supporting lemmas.
 
 A made-up county of 510,000 addresses takes about 4 seconds and 400 MB. A street's time grows with
 its houses times its segments: a backward one with 40,000 houses and 20,000 segments takes about 20
-seconds.
+seconds. `--repair` takes about a third longer, even if every block needs it.
