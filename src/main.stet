@@ -63,7 +63,7 @@ fn save(path: Path, text: Str) {
 }
 
 fn run(options: Options) -> u8 {
-  // Only --repair writes, and only after both files have been read and the repairs checked.
+  // Only --repair writes, and only a text that has been read back and checked.
   claim never uses files except [io.read_text, io.exists, save]
   claim if options.repair is none { save never called }
   claim before save(_, text) { rewriting.with_repairs returned text }

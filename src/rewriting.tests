@@ -1,4 +1,3 @@
-import arrays
 import ./repairs { Flip }
 import ./streets { Range }
 
@@ -60,7 +59,7 @@ test "all else is copied byte for byte" (
     some(:swap_from_and_to(some(:right))) => `"0 0, 5 0",a,1,9,8,2`
   }
 
-  [given, expected] = arrays.map([`"0 0, 5 0",a,1,9,2,8`, repaired_row], own => {
+  texts = [`"0 0, 5 0",a,1,9,2,8`, repaired_row].map(own => {
     cells = [
       "LINE, block,left_from,left_to,right_from,right_to,\"Street\"",
       `"5 0,9 0","b",011,19,0,0,Oak St`,
@@ -78,5 +77,5 @@ test "all else is copied byte for byte" (
     if last_blank is some(blank) { text + blank_rows[blank] } else { text }
   })
 
-  expect after(given, Repair { flip }) == expected
+  expect after(texts[0], Repair { flip }) == texts[1]
 }
