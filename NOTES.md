@@ -1,10 +1,11 @@
 # Notes
 
 ## Open questions about the spec
-- May one house extend a range if it also clears a neighbor? The ticket makes an extension whenever its
-  side gains two, and also gives the limit that one house never extends a range. They disagree when 3,
-  51 and 1 stand in that order beside a range of 1 to 49: taking in 51 shows that 1 is the stray, so 3
-  passes too. The program follows the rule of two, and extends the range.
+- Should an ambiguous address that's more than D from its street be "too far"? The ticket for `--within`
+  makes every address that far off an error, and doesn't mention ties. Rule 3 and SPEC.md call a house
+  that's equally near two conflicting stretches ambiguous, and rule 3 never counts it as an error. They
+  disagree when, say, the nearest place to (0, 0) is the joint between two blocks. The program keeps
+  rule 3: the address is listed as ambiguous, so it doesn't pass, but its line doesn't say that it's far.
 
 ## Rules that must always hold
 1. A house is matched to the nearest place on its own street. Nothing is rounded, and no place that
@@ -21,9 +22,12 @@
    in deciding who is out of order, however many units it has.
 7. Every address is accounted for once, and the order of the rows changes no repair or verdict.
 8. No repair drops a number from its block's ranges, or makes a new overlap.
-9. Checking the repaired file with `--as-drawn` gives exactly the findings that the list said would
-   remain. Apart from the repairs, it's the streets file byte for byte.
+9. Checking the repaired file with `--as-drawn`, and the same `--within`, gives exactly the findings that
+   the list said would remain. Apart from the repairs, it's the streets file byte for byte.
 10. No file that exists is ever changed, and the repaired file is written whole or not at all.
+11. With `--within D`, no address that's more than D from its street passes as correct. No reversal or
+    repair explains it, and no range is extended for its sake.
+12. No address within D of its street is called too far, however large the coordinates.
 
 ## Other rules
 - Street names match whatever their case and spacing. "St" and "Street" are different, and two
@@ -35,8 +39,12 @@
   repeated within a street is bad input. So is a second column with the name of one that's read, and
   a row with more or fewer cells than the header. Blank rows are skipped, whatever their width.
 - A file that isn't UTF-8 is refused as a whole, with no line.
-- Order is compared within one side of one block, among the houses whose numbers belong there.
-  Houses with the same nearest place may be in any order.
+- D is read as a coordinate is, so +5 and 005 are 5.
+- Order is compared within one side of one block, among the houses whose numbers belong there and that
+  aren't too far. Houses with the same nearest place may be in any order.
+- An address that's too far still stands on the block and side of its nearest place, as one on the wrong
+  block does. So it's among the errors of that side, block and run, and mending another address with its
+  number doesn't clear that number. It's also a neighbor that can make a tie inside a bend ambiguous.
 - The number that's named beside "out of order" is that of the first house along the line that should
   come after it but stands before it. If there's none, it's that of the last that should come before
   it but stands after it. That house may be listed too.
