@@ -44,7 +44,7 @@
   aren't too far. Houses with the same nearest place may be in any order.
 - An address that's too far still stands on the block and side of its nearest place, as one on the wrong
   block does. So it's among the errors of that side, block and run, and mending another address with its
-  number doesn't clear that number. It's also a neighbor that can make a tie inside a bend ambiguous.
+  number doesn't clear that number. It's also a neighbor that can make another house's tie ambiguous.
 - The number that's named beside "out of order" is that of the first house along the line that should
   come after it but stands before it. If there's none, it's that of the last that should come before
   it but stands after it. That house may be listed too.

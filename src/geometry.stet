@@ -7,6 +7,9 @@ const max_coordinate = 999_999_999_999_999_999
 pub type Coordinate = Int where -max_coordinate <= it <= max_coordinate
 pub data Point { x: Coordinate, y: Coordinate }
 
+// A distance in whole grid units.
+pub type Radius = Int where 0 <= it <= max_coordinate
+
 // One straight piece of a street's line.
 pub data Segment { from: Point, to: Point } where from != to
 
@@ -75,6 +78,18 @@ pub fn Segment.distance(self, point: Point) -> Distance {
 // Returns -1, 0 or 1, as this distance is less than, equal to or greater than `other`.
 pub fn Distance.compare(self, other: Distance) -> Int {
   @scaled.mul(other.scale).compare(other.scaled.mul(@scale))
+}
+
+// Whether the segment's nearest place is at most `radius` from `point`.
+pub fn Segment.is_within(self, radius: Radius, point: Point) -> Bool {
+  claim result == (scaled_distance(self, point) <= radius * radius * @squared_length())
+
+  limit = Distance {
+    scaled: big.Integer.from_i128(i128(radius) * radius),
+    scale: big.Integer.from_i128(1),
+  }
+
+  @distance(point).compare(limit) <= 0
 }
 
 // The squared distance from `point` to the segment, times the segment's squared length.

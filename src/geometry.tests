@@ -20,3 +20,18 @@ test "distances that differ in the 36th digit are told apart" {
   house = point(-far, far)
   expect tilted.distance(house).compare(level.distance(house)) == -1
 }
+
+test "exactly the radius is within it, beside the segment or past its end" {
+  house = each(point(2, -5), point(13, 4), point(-5, 0))
+  expect eastward.is_within(5, house) and not eastward.is_within(4, house)
+  expect eastward.is_within(0, point(3, 0)) and not eastward.is_within(0, point(11, 0))
+}
+
+test "the least excess over the largest radius is seen" {
+  far = max_coordinate
+  level = Segment { from: point(-far, 0), to: point(far - 1, 0) }
+  expect level.is_within(far, point(far - 1, far)) and not level.is_within(far, point(far, far))
+
+  diagonal = Segment { from: point(-far, -far), to: point(far, far) }
+  expect diagonal.is_within(far, point(0, far)) and not diagonal.is_within(far, point(-far, far))
+}

@@ -2,7 +2,7 @@
 // a tie in their own favor.
 part placing_rules, proofs/placing
 
-import ./geometry { Point, Segment }
+import ./geometry { Point, Radius, Segment }
 import ./nearest { is_as_near }
 import ./sides { Side }
 import ./streets { Street }
@@ -14,12 +14,20 @@ pub type Station = (Int, i128)
 // A place on the street, and the side of it that a house is on. `block` is an index.
 pub data Spot { block: Size, side: Side?, station: Station, segment: Segment, foot: i128 }
 
-pub type Placement = sure(Spot) | ambiguous(List<Spot>)
+pub type Placement =
+  | sure(Spot)
+  | far(Spot)              // It has one place, but stands too far from it.
+  | ambiguous(List<Spot>)  // It has conflicting places, however far they are.
+
+// The house's one place, if it has just one.
+pub fn Placement.spot(self) -> Spot? {
+  if self is :sure(spot) | :far(spot) { spot } else { none }
+}
 
 // Both segments of a corner give a spot, which is only worth showing once.
 pub fn Placement.distinct_spots(self) -> List<Spot> {
   match self {
-    :sure(spot) => [spot]
+    :sure(spot) | :far(spot) => [spot]
     :ambiguous(spots) => {
       var distinct = copy spots
       distinct.dedup_by(spot => (spot.block, spot.side, spot.station))
@@ -86,12 +94,12 @@ pub spec fn are_nearest_spots(street: Street, house: Point, spots: [Spot]) -> Bo
   spots.size > 0 and every spot: Spot { spots.has(spot) == is_nearest_spot(street, house, spot) }
 }
 
-// A sure house is at a nearest spot, and no other would give it another block or side. An ambiguous
-// one has all of its nearest spots.
+// A sure or far house is at a nearest spot, and no other would give it another block or side. An
+// ambiguous one has all of its nearest spots.
 pub spec fn is_placed(street: Street, house: Point, placement: Placement) -> Bool {
   opaque
   match placement {
-    :sure(spot) => is_nearest_spot(street, house, spot) and every other: Spot {
+    :sure(spot) | :far(spot) => is_nearest_spot(street, house, spot) and every other: Spot {
       if is_nearest_spot(street, house, other) {
         other.block == spot.block and other.side == spot.side
       }
@@ -124,6 +132,16 @@ spec fn are_parted(street: Street, houses: [Point], house: Point, a: Spot, b: Sp
   }
 }
 
+// Whether there's a radius, and every segment of every block is more than that from the house.
+pub spec fn is_too_far(street: Street, house: Point, radius: Radius?) -> Bool {
+  opaque
+  radius is some(limit) and every block in street.blocks {
+    every segment in block.line {
+      geometry.scaled_distance(segment, house) > limit * limit * segment.squared_length()
+    }
+  }
+}
+
 // All of a street's segments in one list, with the block that each is in and its index there.
 type Layout { segments: List<Segment>, origins: List<(Size, Size)> }
 
@@ -149,12 +167,16 @@ spec fn is_laid_out(street: Street, layout: Layout, end: (Int, Int)) -> Bool {
 // A house's spot, in a form that sorts along each side of each block.
 data Mark { key: (Int, Int, Station), house: Point }
 
-// Returns a placement for each house, in the same order.
-pub fn place(street: Street, houses: [Point]) -> List<Placement> {
+// Returns a placement for each house, in the same order. With no radius, none is far.
+pub fn place(street: Street, houses: [Point], radius: Radius? = none) -> List<Placement> {
   claim result.size == houses.size
   claim every at, placement in result { is_placed(street, houses[at], placement) }
   claim every at, placement in result {
     (placement is :ambiguous(_)) == has_conflict(street, houses, houses[at])
+  }
+
+  claim every at, placement in result {
+    placement is :ambiguous(_) or (placement is :far(_)) == is_too_far(street, houses[at], radius)
   }
 
   layout = lay_out(street)
@@ -162,7 +184,11 @@ pub fn place(street: Street, houses: [Point]) -> List<Placement> {
   marks = marks_of(houses, spots)
   placements = List.filled_by(
     houses.size,
-    at => settle(spots[at], has_neighbor_between(spots[at], houses[at], marks)),
+    at => settle(
+      spots[at],
+      has_neighbor_between(spots[at], houses[at], marks),
+      is_far_from(spots[at][0], houses[at], radius),
+    ),
   )
 
   prove every at, house in houses {
@@ -307,20 +333,26 @@ fn has_neighbor_between(spots: [Spot], house: Point, marks: [Mark]) -> Bool {
   marks[start..end].any(mark => mark.house != house)
 }
 
+fn is_far_from(spot: Spot, house: Point, radius: Radius?) -> Bool {
+  radius is some(limit) and not spot.segment.is_within(limit, house)
+}
+
 spec fn agree(spots: [Spot]) -> Bool {
   every a in spots {
     every b in spots { a.block == b.block and a.side == b.side }
   }
 }
 
-fn settle(spots: [Spot], has_neighbor_between: Bool) -> Placement {
+fn settle(spots: [Spot], has_neighbor_between: Bool, is_far: Bool) -> Placement {
   require spots.size > 0
 
-  claim (result is :sure(_)) == (agree(spots) and not has_neighbor_between)
-  claim if result is :sure(spot) { spots.has(spot) }
+  claim (result is not :ambiguous(_)) == (agree(spots) and not has_neighbor_between)
+  claim if result is :sure(spot) { spots.has(spot) and not is_far }
+  claim if result is :far(spot) { spots.has(spot) and is_far }
   claim if result is :ambiguous(all) { all == spots }
 
   first = spots[0]
   is_conflict = spots.any(spot => spot.block != first.block or spot.side != first.side)
-  if is_conflict or has_neighbor_between { :ambiguous(copy spots) } else { :sure(first) }
+  if is_conflict or has_neighbor_between { return :ambiguous(copy spots) }
+  if is_far { :far(first) } else { :sure(first) }
 }

@@ -4,9 +4,10 @@ import ./helpers { Dot, Small, points, street }
 fn label(spot: Spot) -> Text { "{spot.block} {spot.side?.name else "none"}" }
 
 // Each house's block and side, with every candidate if it's ambiguous.
-fn placed(oak: Street, houses: [(Coordinate, Coordinate)]) -> List<Text> {
-  place(oak, points(houses)).map(placement => match placement {
+fn placed(oak: Street, houses: [(Coordinate, Coordinate)], radius: Radius? = none) -> List<Text> {
+  place(oak, points(houses), radius).map(placement => match placement {
     :sure(spot) => label(spot)
+    :far(spot) => "far {label(spot)}"
     :ambiguous(spots) => spots.map(label).join(" or ")
   })
 }
@@ -60,6 +61,23 @@ test "a tie inside a bend only matters if a neighbor stands between its places" 
     == ["0 left", "0 left", "0 left", "0 right"]
   expect placed(oak, [(80, 20), (90, 5)]) == ["0 left or 0 left", "0 left"]
   expect placed(oak, [(80, 20), (80, 5)]) == ["0 left or 0 left", "0 left"]
+}
+
+test "a house is far only if every block is" {
+  oak = street([[(0, 0), (100, 0)], [(100, 0), (100, 100)]])
+  expect placed(oak, [(10, 5), (10, 6), (95, 90), (-6, 0)], 5)
+    == ["0 left", "far 0 left", "1 left", "far 0 none"]
+}
+
+test "a far house with conflicting places is ambiguous, and one whose places agree is far" {
+  expect placed(street([[(0, 0), (10, 0)], [(10, 0), (20, 0)]]), [(10, 900)], 5)
+    == ["0 left or 1 left"]
+  expect placed(street([[(0, 0), (100, 0), (0, 10)]]), [(900, 8)], 5) == ["far 0 right"]
+}
+
+test "a far house is still a neighbor between the places of a tie" {
+  ring = street([[(0, 0), (10, 0), (10, 10), (0, 0)]])
+  expect placed(ring, [(-2, -1), (5, -900)], 5) == ["0 right or 0 right", "far 0 right"]
 }
 
 fn twice_area(a: Point, b: Point, c: Point) -> Int {

@@ -1,7 +1,7 @@
 // Compares where each house stands with where its number says that it should.
 part proofs/verdicts
 
-import ./geometry { Point }
+import ./geometry { Point, Radius }
 import ./order { Stop, are_out_of_order }
 import ./placing { Placement }
 import ./sides { Side }
@@ -15,6 +15,7 @@ pub type Verdict =
   | wrong_block                // Only another block has its number.
   | out_of_range               // No block has its number.
   | out_of_order(HouseNumber)  // It and that number stand in the wrong order.
+  | too_far                    // It's farther from its street than the radius.
   | ambiguous
   | no_side  // It's in its block, but on the line or straight past a dead end.
 
@@ -22,7 +23,7 @@ pub fn Verdict.is_error(self) -> Bool {
   claim result == (self is not :correct | :ambiguous | :no_side)
 
   match self {
-    :wrong_side | :wrong_block | :out_of_range | :out_of_order(_) => true
+    :wrong_side | :wrong_block | :out_of_range | :out_of_order(_) | :too_far => true
     :correct | :ambiguous | :no_side => false
   }
 }
@@ -33,13 +34,14 @@ pub table title(verdict: Verdict) -> Str {
   :wrong_block     => "wrong block"
   :out_of_range    => "out of range"
   :out_of_order(_) => "out of order"
+  :too_far         => "too far"
   :ambiguous       => "ambiguous"
   :no_side         => "no side"
 }
 
 pub data Finding { placement: Placement, verdict: Verdict }
 
-// Whether the range of the very block and side where a house stands has its number.
+// Whether a house is near enough, and the range of its very block and side has its number.
 pub spec fn is_at_home(street: Street, placement: Placement, number: HouseNumber) -> Bool {
   placement is :sure(spot)
     and spot.block < street.blocks.size
@@ -54,6 +56,7 @@ pub spec fn has_grounds(
   number: HouseNumber,
   verdict: Verdict,
 ) -> Bool {
+  if placement is :far(_) { return verdict == :too_far }
   :sure(spot) = placement else return verdict == :ambiguous
   block = street.blocks.get(spot.block) else return false
   match verdict {
@@ -64,7 +67,7 @@ pub spec fn has_grounds(
     :wrong_block => not block.has(number) and any other in street.blocks { other.has(number) }
     :out_of_range => every other in street.blocks { not other.has(number) }
     :no_side => spot.side is none and block.has(number)
-    :ambiguous => false
+    :too_far | :ambiguous => false
   }
 }
 
@@ -128,8 +131,13 @@ spec fn is_to_blame(street: Street, houses: [House], placements: [Placement], at
     and order.is_to_blame(stops_on(street, houses, placements, key), stop)
 }
 
+// Whether the verdict is "too far" just if the house is. An ambiguous one isn't judged.
+pub spec fn fits_distance(street: Street, house: House, radius: Radius?, verdict: Verdict) -> Bool {
+  verdict == :ambiguous or (verdict == :too_far) == placing.is_too_far(street, house.point, radius)
+}
+
 // Returns a finding for each house, in the same order.
-pub fn check(street: Street, houses: [House]) -> List<Finding> {
+pub fn check(street: Street, houses: [House], radius: Radius? = none) -> List<Finding> {
   claim result.size == houses.size
   claim every at, finding in result {
     (finding.verdict is :correct | :out_of_order(_))
@@ -153,6 +161,9 @@ pub fn check(street: Street, houses: [House]) -> List<Finding> {
       and (finding.verdict == :ambiguous)
         == placing.has_conflict(street, houses.map(house => house.point), houses[at].point)
   }
+
+  // Any other is called too far just when it is, whatever its number.
+  claim every at, finding in result { fits_distance(street, houses[at], radius, finding.verdict) }
 
   // The houses that pass are in order.
   claim every i, a in result {
@@ -183,7 +194,7 @@ pub fn check(street: Street, houses: [House]) -> List<Finding> {
     }
   }
 
-  placements = placing.place(street, houses.map(house => house.point))
+  placements = placing.place(street, houses.map(house => house.point), radius)
   findings = check_placed(street, houses, placements)
   prove findings.map(finding => finding.placement) == placements
   findings
@@ -218,6 +229,7 @@ fn judge(
 ) -> Verdict {
   claim has_grounds(street, placement, number, result)
 
+  if placement is :far(_) { return :too_far }
   :sure(spot) = placement else return :ambiguous
   block = street.blocks[spot.block]
   if not block.has(number) {
@@ -320,8 +332,8 @@ fn rows_of(street: Street, houses: [House], placements: [Placement]) -> Rows {
   rows
 }
 
-// A house's block and side, and its stop there. Only houses on their own block and side have one,
-// so that a misplaced one doesn't get its neighbors blamed.
+// A house's block and side, and its stop there. Only houses near their own block and side have
+// one, so that a misplaced one doesn't get its neighbors blamed.
 fn stop_of(street: Street, placement: Placement, number: HouseNumber) -> ((Size, Side), Stop)? {
   proved require has_a_block(street, placement)
   claim never panics

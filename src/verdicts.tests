@@ -4,8 +4,12 @@ import ./streets { Range }
 
 fn two_blocks() -> Street { helpers.street([[(0, 0), (100, 0)], [(100, 0), (200, 0)]]) }
 
-fn verdicts(street: Street, rows: [(HouseNumber, Coordinate, Coordinate)]) -> List<Verdict> {
-  check(street, helpers.houses(rows)).map(finding => finding.verdict)
+fn verdicts(
+  street: Street,
+  rows: [(HouseNumber, Coordinate, Coordinate)],
+  radius: Radius? = none,
+) -> List<Verdict> {
+  check(street, helpers.houses(rows), radius).map(finding => finding.verdict)
 }
 
 test "each way to be misplaced" {
@@ -36,6 +40,18 @@ test "a falling range wants falling numbers" {
 test "a house from elsewhere doesn't put its neighbors out of order" {
   expect verdicts(two_blocks(), [(98, 10, 5), (199, 15, 5), (1, 20, 5)])
     == [:wrong_side, :wrong_block, :correct]
+}
+
+test "a far house is too far whatever its number or side, unless it's ambiguous" {
+  number = each(1, 2, 101, 999)
+  expect verdicts(two_blocks(), [(number, 10, 6), (number, -6, 0), (number, 100, 6)], 5)
+    == [:too_far, :too_far, :ambiguous]
+}
+
+test "a far house doesn't put its neighbors out of order" {
+  rows: List<(HouseNumber, Coordinate, Coordinate)> = [(3, 10, 6), (1, 20, 5)]
+  expect verdicts(two_blocks(), rows, 5) == [:too_far, :correct]
+  expect verdicts(two_blocks(), rows, 6) == [:out_of_order(1), :out_of_order(3)]
 }
 
 test "order follows the line round a hairpin, and houses off one corner may be in any order" {
