@@ -6,6 +6,7 @@ part proofs/advice
 
 import ./extensions
 import ./gains { fall, least_gain }
+import ./geometry { Radius }
 import ./joins
 import ./repairs { Extensions, Flip, Kind, Repair, combined, kind_of, repaired }
 import ./streets { BlockSide, HouseNumber, Street }
@@ -89,7 +90,7 @@ pub spec fn errors_on(blocks: [Int], houses: [House], findings: [Finding]) -> [H
   last = houses.size - 1
   if last < 0 { return [] }
   rest = errors_on(blocks, houses[..last], findings[..last])
-  is_here = findings[last].placement is :sure(spot) and blocks.has(spot.block)
+  is_here = findings[last].placement.spot() is some(spot) and blocks.has(spot.block)
   if is_here and findings[last].verdict.is_error() { rest + [houses[last].number] } else { rest }
 }
 
@@ -139,11 +140,16 @@ pub spec fn Plan.helps_each_run(
   }
 }
 
-pub fn review(street: Street, houses: [House], scope: Scope = :reversals) -> Review {
-  claim result.as_drawn == verdicts.check(street, houses)
+pub fn review(
+  street: Street,
+  houses: [House],
+  scope: Scope = :reversals,
+  radius: Radius? = none,
+) -> Review {
+  claim result.as_drawn == verdicts.check(street, houses, radius)
   claim if result.plan is some(plan) {
     plan.repairs.size == street.blocks.size
-      and plan.findings == verdicts.check(repaired(street, plan.repairs), houses)
+      and plan.findings == verdicts.check(repaired(street, plan.repairs), houses, radius)
       and error_count(plan.findings) + 2 <= error_count(result.as_drawn)
   }
 
@@ -157,17 +163,17 @@ pub fn review(street: Street, houses: [House], scope: Scope = :reversals) -> Rev
   claim if result.plan is some(plan) { repaired(street, plan.repairs).keeps_numbers_of(street) }
   claim if result.plan is some(plan) { plan.helps_each_run(street, houses, result.as_drawn) }
 
-  as_drawn = verdicts.check(street, houses)
+  as_drawn = verdicts.check(street, houses, radius)
   if error_count(as_drawn) < least_gain { return Review { as_drawn, plan: none } }
 
   before = errors_by_block(street, houses, as_drawn)
-  trials = best_flips(street, houses, as_drawn, before, scope)
+  trials = best_flips(street, houses, as_drawn, before, scope, radius)
   runs = gaining_runs(street, before, trials)
   chosen = Set.of(runs.flat_map(run => run))
   flips =
     List.filled_by(street.blocks.size, at => if chosen.has(at) { trials.flips[at] } else { none })
   extended = if scope == :repairs {
-    extensions_after(street, flips, houses, as_drawn)
+    extensions_after(street, flips, houses, as_drawn, radius)
   } else {
     Extensions()
   }
@@ -175,7 +181,7 @@ pub fn review(street: Street, houses: [House], scope: Scope = :reversals) -> Rev
   repairs = combined(flips, extended)
   if repairs.all(repair => repair.is_empty()) { return Review { as_drawn, plan: none } }
 
-  findings = verdicts.check(repaired(street, repairs), houses)
+  findings = verdicts.check(repaired(street, repairs), houses, radius)
 
   // The runs were chosen by a trial, so each has to show its gain again in what will be listed.
   after = errors_by_block(street, houses, findings)
@@ -208,6 +214,7 @@ fn best_flips(
   as_drawn: [Finding],
   before: ErrorsByBlock,
   scope: Scope,
+  radius: Radius?,
 ) -> Trials {
   claim result.flips.size == street.blocks.size
   claim every flip in result.flips { scope.allows(Repair { flip }) }
@@ -219,7 +226,8 @@ fn best_flips(
     if candidates.is_empty() { continue }
 
     trial = repaired(street, List.filled(indexes.size, Repair { flip }))
-    after = errors_by_block(street, houses, recheck(trial, flip == :reverse_line, houses, as_drawn))
+    findings = recheck(trial, flip == :reverse_line, houses, as_drawn, radius)
+    after = errors_by_block(street, houses, findings)
     for at in candidates {
       if gain([at], before, after) > 0 and severity(after[at]) < severity(best.errors[at]) {
         best.flips[at] = flip
@@ -232,8 +240,14 @@ fn best_flips(
 }
 
 // The houses only have to be placed again if a line was reversed.
-fn recheck(trial: Street, is_redrawn: Bool, houses: [House], as_drawn: [Finding]) -> List<Finding> {
-  if is_redrawn { return verdicts.check(trial, houses) }
+fn recheck(
+  trial: Street,
+  is_redrawn: Bool,
+  houses: [House],
+  as_drawn: [Finding],
+  radius: Radius?,
+) -> List<Finding> {
+  if is_redrawn { return verdicts.check(trial, houses, radius) }
   verdicts.check_placed(trial, houses, as_drawn.map(finding => finding.placement))
 }
 
@@ -243,6 +257,7 @@ fn extensions_after(
   flips: [Flip?],
   houses: [House],
   as_drawn: [Finding],
+  radius: Radius?,
 ) -> Extensions {
   claim every mended: Street {
     if repairs.is_repaired(mended, street, combined(flips, result)) {
@@ -251,7 +266,8 @@ fn extensions_after(
   }
 
   trial = repaired(street, combined(flips, Extensions()))
-  found = extensions.find(trial, houses, recheck(trial, flips.has(:reverse_line), houses, as_drawn))
+  findings = recheck(trial, flips.has(:reverse_line), houses, as_drawn, radius)
+  found = extensions.find(trial, houses, findings)
   prove every mended: Street {
     if repairs.is_repaired(mended, street, combined(flips, found)) {
       mended.keeps_numbers_of(street)
@@ -312,7 +328,7 @@ fn errors_by_block(street: Street, houses: [House], findings: [Finding]) -> Erro
 
   var numbers = List.filled(street.blocks.size, List<HouseNumber>())
   for at, finding in findings {
-    if finding.verdict.is_error() and finding.placement is :sure(spot) {
+    if finding.verdict.is_error() and finding.placement.spot() is some(spot) {
       numbers[spot.block].push(houses[at].number)
     }
   }

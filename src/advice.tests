@@ -117,7 +117,7 @@ fn homes(drawn: [Drawn]) -> List<House> {
 fn tally(houses: [House], findings: [Finding], blocks: [Int]) -> (Int, Int) {
   var numbers = List<HouseNumber>()
   for at, finding in findings {
-    :sure(spot) = finding.placement else continue
+    :sure(spot) | :far(spot) = finding.placement else continue
     if blocks.has(spot.block) and finding.verdict.is_error() { numbers.push(houses[at].number) }
   }
 
@@ -133,11 +133,11 @@ fn share_an_end(a: Line, b: Line) -> Bool {
 }
 
 // The blocks to reverse, the slow way: each block and each run is reversed and checked by itself.
-fn model(street: Street, houses: [House]) -> List<Int> {
-  as_drawn = verdicts.check(street, houses)
+fn model(street: Street, houses: [House], radius: Radius?) -> List<Int> {
+  as_drawn = verdicts.check(street, houses, radius)
   all = List.filled_by(street.blocks.size, at => Int(at))
   helped = all.filter(at => {
-    findings = verdicts.check(with_reversed(street, [at]), houses)
+    findings = verdicts.check(with_reversed(street, [at]), houses, radius)
     falls_by(1, tally(houses, as_drawn, [at]), tally(houses, findings, [at]))
   })
 
@@ -149,29 +149,31 @@ fn model(street: Street, houses: [House]) -> List<Int> {
       )
     }
 
-    findings = verdicts.check(with_reversed(street, run), houses)
+    findings = verdicts.check(with_reversed(street, run), houses, radius)
     falls_by(2, tally(houses, as_drawn, run), tally(houses, findings, run))
   })
 
-  findings = verdicts.check(with_reversed(street, chosen), houses)
+  findings = verdicts.check(with_reversed(street, chosen), houses, radius)
   if falls_by(2, tally(houses, as_drawn, all), tally(houses, findings, all)) { chosen } else { [] }
 }
 
-fn named(street: Street, houses: [House]) -> List<Int> {
-  if review(street, houses).plan is some(plan) { plan.blocks() } else { [] }
+fn named(street: Street, houses: [House], radius: Radius? = none) -> List<Int> {
+  if review(street, houses, :reversals, radius).plan is some(plan) { plan.blocks() } else { [] }
 }
 
-fn expect_the_model(street: Street, houses: [House]) {
-  blocks = named(street, houses)
-  expect blocks == model(street, houses)
-  expect named(with_reversed(street, blocks), houses).is_empty()
+fn expect_the_model(street: Street, houses: [House], radius: Radius? = none) {
+  blocks = named(street, houses, radius)
+  expect blocks == model(street, houses, radius)
+  expect named(with_reversed(street, blocks), houses, radius).is_empty()
 }
 
 test "the suggestion is the model's, on tangled streets" (
   lines: [[Dot; 2]; 3],
   drawn: [Drawn; 20],
+  radius: Step,
 ) {
   expect_the_model(tangle(lines), homes(drawn))
+  expect_the_model(tangle(lines), homes(drawn), Int(radius))
 }
 
 // A block that leaves one junction, passes through another and ends at a third.
@@ -265,13 +267,19 @@ test "joined blocks form a run only if they take the same kind of flip" {
     == [:swap_from_and_to(none), :swap_from_and_to(:left)]
 }
 
-fn tally_with(street: Street, houses: [House], blocks: [Int], chosen: [Flip?]) -> (Int, Int) {
+fn tally_with(
+  street: Street,
+  houses: [House],
+  blocks: [Int],
+  chosen: [Flip?],
+  radius: Radius?,
+) -> (Int, Int) {
   var trial = copy street
   for at in blocks {
     trial.blocks[at] = repairs.flipped(street.blocks[at], chosen[at])
   }
 
-  tally(houses, verdicts.check(trial, houses), blocks)
+  tally(houses, verdicts.check(trial, houses, radius), blocks)
 }
 
 // Each flip to try on a block, with its number in the rule.
@@ -287,12 +295,12 @@ fn numbered_flips(block: Block) -> List<(Int, Flip)> {
 }
 
 // Each block's flip, the slow way: every flip and every run is made and checked by itself.
-fn model_flips(street: Street, houses: [House]) -> List<Flip?> {
-  as_drawn = verdicts.check(street, houses)
+fn model_flips(street: Street, houses: [House], radius: Radius?) -> List<Flip?> {
+  as_drawn = verdicts.check(street, houses, radius)
   all = List.filled_by(street.blocks.size, at => Int(at))
   best = all.map(at => {
     tried = numbered_flips(street.blocks[at]).map(((kind, flip)) => {
-      (kind, flip, tally_with(street, houses, [at], List.filled(all.size, flip)))
+      (kind, flip, tally_with(street, houses, [at], List.filled(all.size, flip), radius))
     })
 
     helpful = tried.filter(it => falls_by(1, tally(houses, as_drawn, [at]), it.2))
@@ -313,11 +321,8 @@ fn model_flips(street: Street, houses: [House]) -> List<Flip?> {
       )
     }
 
-    if falls_by(2, tally(houses, as_drawn, run), tally_with(street, houses, run, chosen)) {
-      flip
-    } else {
-      none
-    }
+    after = tally_with(street, houses, run, chosen, radius)
+    if falls_by(2, tally(houses, as_drawn, run), after) { flip } else { none }
   })
 }
 
@@ -331,7 +336,13 @@ fn with_range(street: Street, at: Int, side: Side, range: Range) -> Street {
 }
 
 // One side's extension if it had no rival, the slow way: its range is stretched a number at a time.
-fn model_extension(street: Street, houses: [House], at: Int, side: Side) -> Range? {
+fn model_extension(
+  street: Street,
+  houses: [House],
+  at: Int,
+  side: Side,
+  radius: Radius?,
+) -> Range? {
   range = try street.blocks[at].range(side)
   if (range.from + range.to) % 2 == 1 { return none }
 
@@ -341,30 +352,32 @@ fn model_extension(street: Street, houses: [House], at: Int, side: Side) -> Rang
   while high <= top_number and street.homes_of(high + 2).is_empty() { high += 2 }
   widest = if falls { Range { from: high, to: low } } else { Range { from: low, to: high } }
 
-  before = verdicts.check(street, houses)
+  before = verdicts.check(street, houses, radius)
   all = List.filled_by(houses.size, n => n)
-  here =
-    all.filter(n => before[n].placement is :sure(spot) and spot.block == at and spot.side == side)
-  stretched = verdicts.check(with_range(street, at, side, widest), houses)
+  here = all.filter(n => {
+    before[n].placement is :sure(spot) | :far(spot) and spot.block == at and spot.side == side
+  })
+
+  stretched = verdicts.check(with_range(street, at, side, widest), houses, radius)
   numbers = here.filter(n => stretched[n].verdict == :correct).map(n => houses[n].number)
   held = (numbers + [range.from, range.to]).sorted()
   (first, last) = (held[0], held[held.size - 1])
   extension = if falls { Range { from: last, to: first } } else { Range { from: first, to: last } }
 
-  after = verdicts.check(with_range(street, at, side, extension), houses)
+  after = verdicts.check(with_range(street, at, side, extension), houses, radius)
   if all.any(n => before[n].verdict == :correct and after[n].verdict.is_error()) { return none }
   own = here.map(n => houses[n])
   was = tally(own, here.map(n => before[n]), [at])
   if falls_by(2, was, tally(own, here.map(n => after[n]), [at])) { extension } else { none }
 }
 
-fn model_repairs(street: Street, houses: [House]) -> List<Repair>? {
-  var proposed = model_flips(street, houses).map(flip => Repair { flip })
+fn model_repairs(street: Street, houses: [House], radius: Radius?) -> List<Repair>? {
+  var proposed = model_flips(street, houses, radius).map(flip => Repair { flip })
   turned = repaired(street, proposed)
   var wanted = List<(Int, Side, Range, List<Int>)>()
   for at, block in turned.blocks {
     for side in Side.all {
-      range = model_extension(turned, houses, at, side) else continue
+      range = model_extension(turned, houses, at, side, radius) else continue
       added = List
         .filled_by(top_number, n => Int(n))
         .filter(n => range.has(n) and not block.has_on(side, n))
@@ -378,9 +391,22 @@ fn model_repairs(street: Street, houses: [House]) -> List<Repair>? {
   }
 
   all = List.filled_by(street.blocks.size, at => Int(at))
-  before = tally(houses, verdicts.check(street, houses), all)
-  after = tally(houses, verdicts.check(repaired(street, proposed), houses), all)
+  before = tally(houses, verdicts.check(street, houses, radius), all)
+  after = tally(houses, verdicts.check(repaired(street, proposed), houses, radius), all)
   if falls_by(2, before, after) { proposed } else { none }
+}
+
+fn expect_the_repairs(street: Street, houses: [House], radius: Radius? = none) {
+  expect review(street, houses, :repairs, radius).plan?.repairs
+    == model_repairs(street, houses, radius)
+}
+
+// Some of the houses moved twice as far from the x axis, so that a radius of 1 leaves them out.
+fn set_back(houses: [House], is_moved: [Bool]) -> List<House> {
+  List.filled_by(houses.size, at => {
+    (number, point) = (houses[at].number, houses[at].point)
+    House { number, point: geometry.Point { ..point, y: point.y * (1 + Int(is_moved[at])) } }
+  })
 }
 
 type Number = Int where 0 <= it <= 24
@@ -396,7 +422,10 @@ data Stretch {
   houses: [(Number, Low, Offset); 8],
 }
 
-test "the repairs are the model's, whatever the ranges" (stretches: [Stretch; 3]) {
+test "the repairs are the model's, whatever the ranges" (
+  stretches: [Stretch; 3],
+  is_far: [Bool; 24],
+) {
   var blocks = List<Block>(), houses = List<House>()
   for at, stretch in stretches {
     var line = helpers.points([(10 * at, 0), (10 * at + if stretch.is_short { 9 } else { 10 }, 0)])
@@ -413,12 +442,17 @@ test "the repairs are the model's, whatever the ranges" (stretches: [Stretch; 3]
   }
 
   street = Street { name: "Oak", blocks }
-  expect review(street, houses, :repairs).plan?.repairs == model_repairs(street, houses)
+  expect_the_repairs(street, houses)
+  expect_the_repairs(street, set_back(houses, is_far), 1)
 }
 
-test "the repairs are the model's, on tangled streets" (lines: [[Dot; 2]; 3], drawn: [Drawn; 20]) {
-  (street, houses) = (tangle(lines), homes(drawn))
-  expect review(street, houses, :repairs).plan?.repairs == model_repairs(street, houses)
+test "the repairs are the model's, on tangled streets" (
+  lines: [[Dot; 2]; 3],
+  drawn: [Drawn; 20],
+  radius: Step,
+) {
+  expect_the_repairs(tangle(lines), homes(drawn))
+  expect_the_repairs(tangle(lines), homes(drawn), Int(radius))
 }
 
 type Step = Int where 0 <= it <= 3
@@ -428,6 +462,7 @@ data ShortSide { first: Number, steps: [Step; 4], ends: (Step, Step), stray: (Nu
 
 test "the repairs are the model's, where ranges are short and may be flipped" (
   drawn: [([ShortSide; 2], Flip?); 3],
+  is_far: [Bool; 30],
 ) {
   var blocks = List<Block>(), houses = List<House>()
   for at, (both, flip) in drawn {
@@ -452,7 +487,8 @@ test "the repairs are the model's, where ranges are short and may be flipped" (
   }
 
   street = Street { name: "Oak", blocks }
-  expect review(street, houses, :repairs).plan?.repairs == model_repairs(street, houses)
+  expect_the_repairs(street, houses)
+  expect_the_repairs(street, set_back(houses, is_far), 1)
 }
 
 test "an extension doesn't count if its houses stay wrong elsewhere on the street" {
@@ -460,4 +496,31 @@ test "an extension doesn't count if its houses stay wrong elsewhere on the stree
   expect review(straight(), helpers.houses(beyond), :repairs).plan?.repairs
     == [Repair {}, Repair { left: Range { from: 101, to: 203 } }]
   expect review(straight(), helpers.houses(beyond + [(201, 10, -5)]), :repairs).plan is none
+}
+
+test "far houses are no reason to reverse a line, and don't stand in the way of it" {
+  expect named(half_backward(), helpers.houses([(101, 110, 5), (102, 110, -6)]), 5).is_empty()
+
+  // Without a radius, the last two would look right as the line is drawn.
+  houses = helpers.houses([(101, 110, 5), (102, 110, -5), (105, 150, -900), (107, 140, -900)])
+  expect named(half_backward(), houses).is_empty() and named(half_backward(), houses, 5) == [1]
+}
+
+test "a far unit keeps its number among the errors of its block" {
+  oak = helpers.street([[(0, 0), (100, 0)], [(200, 0), (300, 0)]])
+  strays = helpers.houses([(1, 10, -5), (2, 10, 5), (101, 210, -5), (102, 210, 5)])
+  expect named(oak, strays, 5) == [0, 1]
+  expect named(oak, strays + helpers.houses([(1, 10, -6)]), 5) == [1]
+}
+
+test "a house is too far after the repairs just if it was before them" (
+  lines: [[Dot; 2]; 3],
+  drawn: [Drawn; 20],
+  chosen: [Flip?; 3],
+  radius: Step,
+) {
+  (street, houses) = (tangle(lines), homes(drawn))
+  mended = repaired(street, chosen.map(flip => Repair { flip }))
+  expect verdicts.check(mended, houses, Int(radius)).map(it => it.verdict == :too_far)
+    == verdicts.check(street, houses, Int(radius)).map(it => it.verdict == :too_far)
 }

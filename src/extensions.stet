@@ -95,7 +95,7 @@ fn check_with(
 
 // The side where an address stands, if it has just one.
 fn side_of(finding: Finding) -> BlockSide? {
-  :sure(spot) = finding.placement else return none
+  spot = try finding.placement.spot()
   (spot.block, try spot.side)
 }
 

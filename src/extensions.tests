@@ -1,4 +1,4 @@
-import ./geometry { Coordinate }
+import ./geometry { Coordinate, Radius }
 import ./helpers
 
 type Rows = List<(HouseNumber, Coordinate, Coordinate)>
@@ -14,9 +14,9 @@ fn with_left(first: (HouseNumber, HouseNumber), second: (HouseNumber, HouseNumbe
   oak
 }
 
-fn found(street: Street, rows: Rows) -> List<Text> {
+fn found(street: Street, rows: Rows, radius: Radius? = none) -> List<Text> {
   houses = helpers.houses(rows)
-  find(street, houses, verdicts.check(street, houses))
+  find(street, houses, verdicts.check(street, houses, radius))
     .map(((block, side), range) => "{block} {side.name} {range.from} to {range.to}")
 }
 
@@ -84,4 +84,11 @@ test "an extension that isn't made contests no other" {
 test "ranges that overlap already may grow apart" {
   rows: Rows = [(1, 10, 5), (3, 20, 5), (51, 110, 5), (53, 120, 5)]
   expect found(with_left((11, 49), (11, 49)), rows) == ["0 left 1 to 49", "1 left 11 to 53"]
+}
+
+test "no range is extended to a far house, or on the strength of one" {
+  oak = with_left((1, 49), (101, 199))
+  expect found(oak, [(51, 10, 5), (55, 20, 5), (91, 30, 6)], 5) == ["0 left 1 to 55"]
+  expect found(oak, [(51, 10, 5), (55, 20, 6)], 5).is_empty()
+  expect found(oak, [(51, 10, 5), (55, 20, 5), (55, 20, 6)], 5).is_empty()
 }
