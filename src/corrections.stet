@@ -1,5 +1,6 @@
 // Checks every address against its street, and arranges the results for a report.
 import ./advice { Scope }
+import ./geometry { Radius }
 import ./input { Address }
 import ./repairs { Repair, repaired }
 import ./streets { Street }
@@ -20,16 +21,16 @@ pub fn Checked.mended(self) -> Street { repaired(@street, @repairs) }
 
 // Whether each entry has its own house's verdict on the street as it's drawn, and its own finding
 // on the street that's left by the repairs.
-pub spec fn Checked.has_own_findings(self) -> Bool {
+pub spec fn Checked.has_own_findings(self, radius: Radius?) -> Bool {
   opaque
   houses = @entries.map(entry => entry.address.house)
-  verdicts.check(@street, houses) returns _
-    and verdicts.check(@street, houses).map(finding => finding.verdict)
+  verdicts.check(@street, houses, radius) returns _
+    and verdicts.check(@street, houses, radius).map(finding => finding.verdict)
       == @entries.map(entry => entry.as_drawn)
     and any mended: Street {
       repairs.is_repaired(mended, @street, @repairs)
-        and verdicts.check(mended, houses) returns _
-        and verdicts.check(mended, houses) == @entries.map(entry => entry.finding)
+        and verdicts.check(mended, houses, radius) returns _
+        and verdicts.check(mended, houses, radius) == @entries.map(entry => entry.finding)
     }
 }
 
@@ -53,14 +54,14 @@ pub spec fn Checked.helps_several_houses(self) -> Bool {
 
 // Whether each block that's flipped is in a run of joined blocks that gains two houses by itself.
 // So strays in unrelated places never add up to a flip.
-pub spec fn Checked.helps_each_run(self) -> Bool {
+pub spec fn Checked.helps_each_run(self, radius: Radius?) -> Bool {
   opaque
   houses = @entries.map(entry => entry.address.house)
   not @is_changed()
-    or (verdicts.check(@street, houses) returns _ and any plan: advice.Plan {
+    or (verdicts.check(@street, houses, radius) returns _ and any plan: advice.Plan {
       plan.repairs == @repairs
         and plan.findings == @entries.map(entry => entry.finding)
-        and plan.helps_each_run(@street, houses, verdicts.check(@street, houses))
+        and plan.helps_each_run(@street, houses, verdicts.check(@street, houses, radius))
     })
 }
 
@@ -80,10 +81,12 @@ pub spec fn Corrections.times_listed(self, address: Address) -> Int {
     + @unknown.count(other => other == address)
 }
 
+// An address that's more than `radius` from its street is too far.
 pub fn compile(
   streets: Map<Text, Street>,
   addresses: [Address],
   scope: Scope = :reversals,
+  radius: Radius? = none,
 ) -> Corrections {
   // The list names a block by its id.
   proved require every _, street in streets { street.has_distinct_ids() }
@@ -103,10 +106,10 @@ pub fn compile(
   }
 
   claim every checked in result.streets {
-    checked.has_own_findings()
+    checked.has_own_findings(radius)
       and checked.is_worthwhile()
       and checked.helps_several_houses()
-      and checked.helps_each_run()
+      and checked.helps_each_run(radius)
       and checked.keeps_numbers()
       and checked.repairs.all(repair => scope.allows(repair))
   }
@@ -142,10 +145,10 @@ pub fn compile(
     }
 
     invariant every checked in corrections.streets {
-      checked.has_own_findings()
+      checked.has_own_findings(radius)
         and checked.is_worthwhile()
         and checked.helps_several_houses()
-        and checked.helps_each_run()
+        and checked.helps_each_run(radius)
         and checked.keeps_numbers()
         and checked.repairs.all(repair => scope.allows(repair))
     }
@@ -156,7 +159,7 @@ pub fn compile(
     prove has_just(group, addresses, key)
     spec before = corrections
     if streets.get(key) is some(street) {
-      corrections.streets.push(check_street(street, group, scope))
+      corrections.streets.push(check_street(street, group, scope, radius))
     } else {
       corrections.unknown.extend(group)
     }
@@ -179,14 +182,14 @@ pub spec fn has_just(group: [Address], addresses: [Address], key: Text) -> Bool 
   }
 }
 
-fn check_street(street: Street, addresses: [Address], scope: Scope) -> Checked {
+fn check_street(street: Street, addresses: [Address], scope: Scope, radius: Radius?) -> Checked {
   claim result.street == street and result.entries.map(entry => entry.address) == addresses
   claim result.repairs.all(repair => scope.allows(repair))
-  claim result.has_own_findings() and result.is_worthwhile()
-  claim result.helps_several_houses() and result.helps_each_run() and result.keeps_numbers()
+  claim result.has_own_findings(radius) and result.is_worthwhile()
+  claim result.helps_several_houses() and result.helps_each_run(radius) and result.keeps_numbers()
 
   houses = addresses.map(address => address.house)
-  review = advice.review(street, houses, scope)
+  review = advice.review(street, houses, scope, radius)
   findings = if review.plan is some(plan) { plan.findings } else { review.as_drawn }
   checked = Checked {
     street,
@@ -208,9 +211,10 @@ fn check_street(street: Street, addresses: [Address], scope: Scope) -> Checked {
   prove checked.entries.map(entry => entry.as_drawn)
     == review.as_drawn.map(finding => finding.verdict)
   prove repairs.is_repaired(mended, street, checked.repairs)
-  prove verdicts.check(mended, houses) returns _ and verdicts.check(mended, houses) == findings
+  prove verdicts.check(mended, houses, radius) returns _
+    and verdicts.check(mended, houses, radius) == findings
   prove if review.plan is some(plan) {
-    plan.helps_each_run(street, houses, verdicts.check(street, houses))
+    plan.helps_each_run(street, houses, verdicts.check(street, houses, radius))
   }
 
   prove checked.entries.count(entry => entry.as_drawn.is_error())

@@ -7,6 +7,7 @@ import io
 import system
 import ./advice { Scope }
 import ./corrections
+import ./geometry { Radius }
 import ./input
 import ./report
 import ./rewriting
@@ -15,16 +16,17 @@ import ./sheet
 // Finds houses that are on the wrong side of their street, out of order or on the wrong block.
 // Exits with 0 if every address is correct, 1 if not, 2 for bad input and 3 if output was lost.
 data Options {
-  streets: cli.File,    // CSV of street, block, left_from, left_to, right_from, right_to, line
+  streets: cli.File,  // CSV of street, block, left_from, left_to, right_from, right_to, line
   addresses: cli.File,  // CSV of number, street, x, y, and optionally id
-  csv: Bool,            // write the list as CSV
-  all: Bool,            // list the correct addresses too
-  as_drawn: Bool,       // judge the lines as they are, and suggest no reversals
-  repair: cli.File?,    // repair the ranges too, and write the corrected streets to a new FILE
+  csv: Bool,  // write the list as CSV
+  all: Bool,  // list the correct addresses too
+  as_drawn: Bool,  // judge the lines as they are, and suggest no reversals
+  repair: cli.File?,  // repair the ranges too, and write the corrected streets to a new FILE
+  within: Radius?,  // list an address as "too far" if it's more than D grid units from its street
 } where repair is none or not as_drawn, "--repair can't be used with --as-drawn"
 
 Options is cli.Cli {
-  streets as "STREETS", addresses as "ADDRESSES", repair as "--repair FILE"
+  streets as "STREETS", addresses as "ADDRESSES", repair as "--repair FILE", within as "--within D"
 }
 
 fn Options.scope(self) -> Scope {
@@ -74,7 +76,7 @@ fn run(options: Options) -> u8 {
 
   (streets_text, streets) = load(options.streets, text => (Text(text), input.read_streets(text)))
   addresses = load(options.addresses, input.read_addresses)
-  list = corrections.compile(streets, addresses, options.scope())
+  list = corrections.compile(streets, addresses, options.scope(), options.within)
   if options.repair is some(file) {
     repaired = rewriting.with_repairs(streets_text, list.streets)
     save(file.path(), repaired) catch e { fail write_failure(e) }
