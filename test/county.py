@@ -46,11 +46,25 @@ for path, lines in (("streets.csv", streets), ("addresses.csv", addresses)):
     with open(path, "w") as file:
         file.write("\n".join(lines) + "\n")
 
-start = time.monotonic()
-run = subprocess.run([os.environ["PROGRAM"], "--csv", "streets.csv", "addresses.csv"], capture_output=True, text=True)
-print(f"{len(addresses) - 1} addresses in {time.monotonic() - start:.1f} s")
-assert (run.returncode, run.stderr) == (1, ""), (run.returncode, run.stderr)
 
-rows = csv.DictReader(io.StringIO(run.stdout))
-found = collections.Counter((row["street"], row["finding"], row["block"]) for row in rows if row["finding"] != "correct")
-assert found == expected, (list(found - expected)[:5], list(expected - found)[:5])
+def check(*options):
+    start = time.monotonic()
+    run = subprocess.run([os.environ["PROGRAM"], "--csv", *options, "streets.csv", "addresses.csv"], capture_output=True, text=True)
+    print(f"{len(addresses) - 1} addresses in {time.monotonic() - start:.1f} s", *options)
+    assert (run.returncode, run.stderr) == (1, ""), (run.returncode, run.stderr)
+
+    rows = csv.DictReader(io.StringIO(run.stdout))
+    found = collections.Counter((row["street"], row["finding"], row["block"]) for row in rows if row["finding"] != "correct")
+    assert found == expected, (list(found - expected)[:5], list(expected - found)[:5])
+
+
+check()
+
+# Each street but the one that starts there gets an address that was left at (0, 0).
+with open("addresses.csv", "a") as file:
+    for street in range(1, STREETS):
+        addresses.append(f"98,Street {street},0,0")
+        print(addresses[-1], file=file)
+        expected[f"Street {street}", "too far", "0"] += 1
+
+check("--within", "50")
