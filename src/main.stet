@@ -16,13 +16,13 @@ import ./sheet
 // Finds houses that are on the wrong side of their street, out of order or on the wrong block.
 // Exits with 0 if every address is correct, 1 if not, 2 for bad input and 3 if output was lost.
 data Options {
-  streets: cli.File,  // CSV of street, block, left_from, left_to, right_from, right_to, line
+  streets: cli.File,    // CSV of street, block, left_from, left_to, right_from, right_to, line
   addresses: cli.File,  // CSV of number, street, x, y, and optionally id
-  csv: Bool,  // write the list as CSV
-  all: Bool,  // list the correct addresses too
-  as_drawn: Bool,  // judge the lines as they are, and suggest no reversals
-  repair: cli.File?,  // repair the ranges too, and write the corrected streets to a new FILE
-  within: Radius?,  // list an address as "too far" if it's more than D grid units from its street
+  csv: Bool,            // write the list as CSV
+  all: Bool,            // list the correct addresses too
+  as_drawn: Bool,       // judge the lines as they are, and suggest no reversals
+  repair: cli.File?,    // repair the ranges too, and write the corrected streets to a new FILE
+  within: Radius?,      // list an address as "too far" if it's over D units from its street
 } where repair is none or not as_drawn, "--repair can't be used with --as-drawn"
 
 Options is cli.Cli {
