@@ -2,6 +2,7 @@
 import ./advice { Scope }
 import ./geometry { Radius }
 import ./input { Address }
+import ./placing
 import ./repairs { Repair, repaired }
 import ./streets { Street }
 import ./verdicts { Finding, Verdict }
@@ -32,6 +33,16 @@ pub spec fn Checked.has_own_findings(self, radius: Radius?) -> Bool {
         and verdicts.check(mended, houses, radius) returns _
         and verdicts.check(mended, houses, radius) == @entries.map(entry => entry.finding)
     }
+}
+
+// Whether just the addresses that are too far from the street as it's drawn are called so, both
+// before and after the repairs, unless they're ambiguous.
+pub spec fn Checked.fits_distances(self, radius: Radius?) -> Bool {
+  opaque
+  every entry in @entries {
+    verdicts.fits_distance(@street, entry.address.house, radius, entry.as_drawn)
+      and verdicts.fits_distance(@street, entry.address.house, radius, entry.finding.verdict)
+  }
 }
 
 // Whether any repairs leave at least two fewer errors.
@@ -107,11 +118,23 @@ pub fn compile(
 
   claim every checked in result.streets {
     checked.has_own_findings(radius)
+      and checked.fits_distances(radius)
       and checked.is_worthwhile()
       and checked.helps_several_houses()
       and checked.helps_each_run(radius)
       and checked.keeps_numbers()
       and checked.repairs.all(repair => scope.allows(repair))
+  }
+
+  // No far address passes, and no near one is called too far.
+  claim every checked in result.streets {
+    every entry in checked.entries {
+      if placing.is_too_far(checked.street, entry.address.house.point, radius) {
+        entry.outcome() is :error | :undecided
+      } else {
+        entry.finding.verdict != :too_far and entry.as_drawn != :too_far
+      }
+    }
   }
 
   var by_street = addresses.group_by(address => address.key())
@@ -146,6 +169,7 @@ pub fn compile(
 
     invariant every checked in corrections.streets {
       checked.has_own_findings(radius)
+        and checked.fits_distances(radius)
         and checked.is_worthwhile()
         and checked.helps_several_houses()
         and checked.helps_each_run(radius)
@@ -186,6 +210,7 @@ fn check_street(street: Street, addresses: [Address], scope: Scope, radius: Radi
   claim result.street == street and result.entries.map(entry => entry.address) == addresses
   claim result.repairs.all(repair => scope.allows(repair))
   claim result.has_own_findings(radius) and result.is_worthwhile()
+  claim result.fits_distances(radius)
   claim result.helps_several_houses() and result.helps_each_run(radius) and result.keeps_numbers()
 
   houses = addresses.map(address => address.house)
@@ -215,6 +240,13 @@ fn check_street(street: Street, addresses: [Address], scope: Scope, radius: Radi
     and verdicts.check(mended, houses, radius) == findings
   prove if review.plan is some(plan) {
     plan.helps_each_run(street, houses, verdicts.check(street, houses, radius))
+  }
+
+  prove every house in houses {
+    placing.is_too_far(mended, house.point, radius)
+      == placing.is_too_far(street, house.point, radius)
+  } by {
+    repairs.repairs_keep_distances(mended, street, checked.repairs, house.point, radius)
   }
 
   prove checked.entries.count(entry => entry.as_drawn.is_error())

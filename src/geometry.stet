@@ -81,8 +81,13 @@ pub fn Distance.compare(self, other: Distance) -> Int {
 }
 
 // Whether the segment's nearest place is at most `radius` from `point`.
+pub spec fn Segment.reaches(self, radius: Radius, point: Point) -> Bool {
+  opaque
+  scaled_distance(self, point) <= radius * radius * @squared_length()
+}
+
 pub fn Segment.is_within(self, radius: Radius, point: Point) -> Bool {
-  claim result == (scaled_distance(self, point) <= radius * radius * @squared_length())
+  claim result == @reaches(radius, point)
 
   limit = Distance {
     scaled: big.Integer.from_i128(i128(radius) * radius),
@@ -130,6 +135,14 @@ pub proof fn no_place_is_nearer(segment: Segment, point: Point, step: Int, steps
   clamping_is_nearest(along, segment.squared_length(), segment.foot(point), step, steps)
 }
 
+pub proof fn reach_is_to_foot(segment: Segment, radius: Radius, point: Point) {
+  spec length = segment.squared_length()
+  claim segment.reaches(radius, point)
+    == (gap(segment, point, segment.foot(point), length) <= radius * radius * length * length)
+
+  distance_is_to_foot(segment, point)
+}
+
 // An end is farther away than its segment, unless it's the nearest place.
 pub proof fn end_is_no_nearer(segment: Segment, point: Point, end: Point) {
   require end == segment.from or end == segment.to
@@ -149,6 +162,31 @@ pub proof fn reversing_keeps_nearest_end(segment: Segment, other: Segment, point
   require other.joins(segment.from, segment.to)
 
   claim other.nearest_end(point) == segment.nearest_end(point)
+}
+
+pub proof fn reversing_keeps_reach(segment: Segment, other: Segment, radius: Radius, point: Point) {
+  require other.from == segment.to and other.to == segment.from
+
+  claim other.reaches(radius, point) == segment.reaches(radius, point)
+
+  // Seen from the other end, the part across changes its sign, and so does the part beyond.
+  length = segment.squared_length()
+  prove other.squared_length() == length
+  prove cross(other.from, other.to, point) == -cross(segment.from, segment.to, point)
+  prove dot(other.from, other.to, point) == length - dot(segment.from, segment.to, point)
+  prove other.foot(point) == length - segment.foot(point)
+  signs_square_away(cross(segment.from, segment.to, point), cross(other.from, other.to, point))
+  signs_square_away(
+    dot(segment.from, segment.to, point) - segment.foot(point),
+    dot(other.from, other.to, point) - other.foot(point),
+  )
+  prove scaled_distance(other, point) == scaled_distance(segment, point)
+}
+
+proof fn signs_square_away(a: Int, b: Int) {
+  require a == -b
+
+  claim a * a == b * b
 }
 
 // A segment is at least as far away as the box around it.

@@ -1,5 +1,5 @@
 // Finds the segments of a street that are nearest to a house.
-import ./geometry { Point, Segment, scaled_distance }
+import ./geometry { Point, Radius, Segment, scaled_distance }
 
 // Whether `a` is at least as near to the house as `b`.
 pub spec fn is_as_near(a: Segment, b: Segment, house: Point) -> Bool {
@@ -128,6 +128,21 @@ pub proof fn places_follow_segments(
     other.squared_length(),
     geometry.gap(other, house, step, steps),
     steps * steps,
+  )
+}
+
+pub proof fn nearer_segment_reaches(near: Segment, other: Segment, radius: Radius, house: Point) {
+  require is_as_near(near, other, house), other.reaches(radius, house)
+
+  claim near.reaches(radius, house)
+
+  fractions_keep_order(
+    scaled_distance(near, house),
+    near.squared_length(),
+    scaled_distance(other, house),
+    other.squared_length(),
+    radius * radius,
+    1,
   )
 }
 

@@ -5,7 +5,7 @@ part placing_rules, proofs/placing
 import ./geometry { Point, Radius, Segment }
 import ./nearest { is_as_near }
 import ./sides { Side }
-import ./streets { Street }
+import ./streets { Block, Street }
 
 // How far along a block's line a place is: a segment's index, and then the foot on that segment.
 // A corner is always the start of the segment after it, so equal places have equal stations.
@@ -135,11 +135,11 @@ spec fn are_parted(street: Street, houses: [Point], house: Point, a: Spot, b: Sp
 // Whether there's a radius, and every segment of every block is more than that from the house.
 pub spec fn is_too_far(street: Street, house: Point, radius: Radius?) -> Bool {
   opaque
-  radius is some(limit) and every block in street.blocks {
-    every segment in block.line {
-      geometry.scaled_distance(segment, house) > limit * limit * segment.squared_length()
-    }
-  }
+  radius is some(limit) and every block in street.blocks { is_beyond(block.line, house, limit) }
+}
+
+pub spec fn is_beyond(line: [Segment], house: Point, radius: Radius) -> Bool {
+  every segment in line { not segment.reaches(radius, house) }
 }
 
 // All of a street's segments in one list, with the block that each is in and its index there.
@@ -196,6 +196,12 @@ pub fn place(street: Street, houses: [Point], radius: Radius? = none) -> List<Pl
       == (not agree(spots[at]) or has_mark_between(spots[at], house, marks))
   } by {
     marks_show_conflicts(street, houses, spots, marks, at)
+  }
+
+  prove every at, house in houses {
+    is_too_far(street, house, radius) == is_far_from(spots[at][0], house, radius)
+  } by {
+    nearest_spot_shows_distance(street, house, spots[at][0], radius)
   }
 
   placements

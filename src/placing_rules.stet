@@ -44,6 +44,25 @@ pub proof fn no_place_on_the_street_is_nearer(
   if to_spot == to_place { prove is_nearest(street, other, house) }
 }
 
+// A house is too far just when the place that's shown for it is more than the radius away, by
+// Pythagoras. By the lemma above, every other place on its street then is too.
+pub proof fn too_far_is_by_the_straight_distance(
+  street: Street,
+  house: Point,
+  spot: Spot,
+  radius: Radius,
+) {
+  require is_nearest_spot(street, house, spot)
+
+  spec length = spot.segment.squared_length()
+  claim is_too_far(street, house, radius)
+    == (geometry.gap(spot.segment, house, spot.foot, length) > radius * radius * length * length)
+
+  prove spot.foot == spot.segment.foot(house)
+  nearest_spot_shows_distance(street, house, spot, radius)
+  geometry.reach_is_to_foot(spot.segment, radius, house)
+}
+
 // Where the street doesn't turn, a spot has the side of its segment's line. That's beside the
 // segment, at a joint where the street runs straight on, and past a dead end. Which side of a line
 // is its left is `sides.left_is_counterclockwise`.

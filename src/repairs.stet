@@ -1,4 +1,6 @@
 // The ways to repair a block's record, and what each does to it.
+import ./geometry { Point, Radius, Segment }
+import ./placing
 import ./sides { Side }
 import ./streets { Block, BlockSide, HouseNumber, Range, Street }
 
@@ -105,5 +107,29 @@ pub fn repaired(street: Street, repairs: [Repair]) -> Street {
   Street {
     name: street.name,
     blocks: List.filled_by(repairs.size, at => repairs[at].applied_to(street.blocks[at])),
+  }
+}
+
+// No repair brings a street nearer to a house, or takes it farther away.
+pub proof fn repairs_keep_distances(
+  mended: Street,
+  street: Street,
+  repairs: [Repair],
+  house: Point,
+  radius: Radius?,
+) {
+  require is_repaired(mended, street, repairs)
+
+  claim placing.is_too_far(mended, house, radius) == placing.is_too_far(street, house, radius)
+
+  if radius is some(limit) {
+    prove every at, block in street.blocks {
+      placing.is_beyond(mended.blocks[at].line, house, limit)
+        == placing.is_beyond(block.line, house, limit)
+    } by {
+      if repairs[at].flip == :reverse_line {
+        placing.reversing_keeps_distance(flipped(block, :reverse_line), block, house, limit)
+      }
+    }
   }
 }

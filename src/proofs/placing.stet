@@ -277,3 +277,40 @@ proof fn arm_ends_at_the_corner(
     }
   }
 }
+
+// If any segment is within the radius, a nearest one is.
+proof fn nearest_spot_shows_distance(street: Street, house: Point, spot: Spot, radius: Radius?) {
+  require is_nearest_spot(street, house, spot)
+
+  claim is_too_far(street, house, radius)
+    == (radius is some(limit) and not spot.segment.reaches(limit, house))
+
+  prove street.has_segment(spot.segment) and is_nearest(street, spot.segment, house)
+
+  if radius is some(limit) {
+    prove every other: Segment {
+      if is_as_near(spot.segment, other, house) and other.reaches(limit, house) {
+        spot.segment.reaches(limit, house)
+      }
+    } by {
+      nearest.nearer_segment_reaches(spot.segment, other, limit, house)
+    }
+  }
+}
+
+pub proof fn reversing_keeps_distance(turned: Block, drawn: Block, house: Point, radius: Radius) {
+  require turned.is_reverse_of(drawn)
+
+  claim is_beyond(turned.line, house, radius) == is_beyond(drawn.line, house, radius)
+
+  last = drawn.line.size - 1
+  prove every at, segment in turned.line {
+    segment.reaches(radius, house) == drawn.line[last - at].reaches(radius, house)
+  } by {
+    geometry.reversing_keeps_reach(drawn.line[last - at], segment, radius, house)
+  }
+
+  prove every at, segment in drawn.line {
+    segment.reaches(radius, house) == turned.line[last - at].reaches(radius, house)
+  }
+}
