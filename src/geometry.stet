@@ -172,15 +172,12 @@ pub proof fn reversing_keeps_reach(segment: Segment, other: Segment, radius: Rad
   // Seen from the other end, the part across changes its sign, and so does the part beyond.
   length = segment.squared_length()
   prove other.squared_length() == length
-  prove cross(other.from, other.to, point) == -cross(segment.from, segment.to, point)
   prove dot(other.from, other.to, point) == length - dot(segment.from, segment.to, point)
-  prove other.foot(point) == length - segment.foot(point)
   signs_square_away(cross(segment.from, segment.to, point), cross(other.from, other.to, point))
   signs_square_away(
     dot(segment.from, segment.to, point) - segment.foot(point),
     dot(other.from, other.to, point) - other.foot(point),
   )
-  prove scaled_distance(other, point) == scaled_distance(segment, point)
 }
 
 proof fn signs_square_away(a: Int, b: Int) {

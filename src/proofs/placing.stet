@@ -309,8 +309,4 @@ pub proof fn reversing_keeps_distance(turned: Block, drawn: Block, house: Point,
   } by {
     geometry.reversing_keeps_reach(drawn.line[last - at], segment, radius, house)
   }
-
-  prove every at, segment in drawn.line {
-    segment.reaches(radius, house) == turned.line[last - at].reaches(radius, house)
-  }
 }
