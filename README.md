@@ -3,7 +3,8 @@
 Compares address points with street lines and their number ranges, and lists the houses that are on
 the wrong side, out of order or on the wrong block. When a street drawn backward explains many of
 them, it says to reverse the street instead. With `--repair`, it also finds ranges that are swapped or
-too short, and writes the corrected streets to a new file.
+too short, and writes the corrected streets to a new file. With `--within`, it lists the addresses that
+stand too far from their street.
 
     stet build -o tmp/wrongside
     tmp/wrongside sample/streets.csv sample/addresses.csv
@@ -20,6 +21,7 @@ The list begins:
 | `--all` | Lists the correct houses too |
 | `--as-drawn` | Suggests no reversals. Otherwise, a street's findings are those that remain after its reversal |
 | `--repair FILE` | Lists the repairs under Repairs and the findings that remain after them, and writes the corrected streets to FILE. It can't go with `--as-drawn` |
+| `--within D` | Lists an address as too far if it's more than D grid units from its street. D is a whole number, from 0 up to 18 digits. It goes with every other option |
 
 It exits with 0 if every address is correct, 1 if not, 2 for bad input and 3 if output was lost. A
 closed pipe ends it with 141. It changes no file that exists. If FILE exists it exits with 2, and if
@@ -52,6 +54,7 @@ The addresses file has a row for each point, and may have an `id` column:
 | wrong block | Only another block has its number |
 | out of range | No block of its street has its number |
 | out of order | It breaks the order of its side, by the rule below |
+| too far | With `--within D`, it's more than D from its street, whatever its number |
 | unknown street | Its street has no record |
 | ambiguous | It's equally near places that differ in block, side or neighbors. This isn't counted as an error |
 | no side | It's on its own block's line, or straight past a dead end. Nor is this |
@@ -60,6 +63,12 @@ On each side of a block, take every set of addresses that is in order and has th
 house numbers. An address is out of order exactly when it stands in the wrong order with an address
 in any such set. So a stray is listed alone, and a building counts as one house. Nothing breaks a tie:
 when a building and one neighbor have swapped, the neighbor and all the units are listed.
+
+The distance to a street is the straight one to its nearest place, and exactly D is near enough. An
+address that's too far is left out of the check of order. It's an error both before and after a reversal
+or a repair, so none explains it, and no range is extended for its sake.
+
+    103 (line 3): too far. It stands left of block O1 at (20, 0). Its number belongs left of block O1.
 
 ## Reversals
 Take the blocks that each have fewer errors when reversed, and at fewer houses. Two of them are joined
@@ -109,8 +118,9 @@ byte, except that a repaired row may be quoted differently, and its `line` space
 - A house abreast of the joint between two blocks is ambiguous, even if one of them has its number.
 - Blocks that nearly meet make no bend. If they miss by one unit at a sharp one, a correct house past
   the tip can be listed as on the wrong side.
-- No house is too far from its street. One that's miles off passes if its nearest place has the right
-  block, side and order.
+- Without `--within`, no house is too far from its street. One that's miles off passes if its nearest
+  place has the right block, side and order.
+- With it, an ambiguous house is still listed as ambiguous, however far off it is.
 - A reversal changes only the direction of lines. Ranges that were dealt out from the wrong end are
   listed house by house, and a middle block may be named for reversal by itself.
 - A few strays can mislead a repair, so read the list before you use FILE.
@@ -130,13 +140,17 @@ Proved, for every input:
   or a dead end, all that's proved is that it follows the rule in NOTES.md.
 - **Ties.** It's called ambiguous exactly when its nearest places differ in block, side or neighbors.
   It then keeps all of those places, and isn't an error.
-- **Ranges.** A house that isn't ambiguous is called correct or out of order exactly when its side's
-  range has its number. Each other finding on a known street means what the table says of the ranges.
+- **Distance.** With `--within D`, a house that isn't ambiguous is called too far exactly when it's
+  more than D from every place on its street, both before and after any reversal or repair. So none
+  that's farther passes or is explained, and none within D is called too far, at any coordinates.
+- **Ranges.** A house that isn't ambiguous or too far is called correct or out of order exactly when its
+  side's range has its number. Each other finding on a known street means what the table says of the
+  ranges.
 - **Order.** The houses that are called correct are in order along their side of the block, whichever
   way its range runs. That goes by their nearest places, so houses past the same end or corner pass
   in any order. One that's called out of order really is, with a house of the number that's named.
 - **Blame.** An address is called out of order exactly when the rule under Findings says so, with a
-  building counted once.
+  building counted once, and those that are too far left out.
 - **The list.** Every address is in it once, with its own finding. It's checked against the street
   that it names, together with every other address that names it, or else that street has no record.
   The four counts add up to the addresses that are listed.
@@ -151,8 +165,8 @@ Checked on every run, with a proof that the check can't be skipped:
   least two fewer errors, and at least two fewer house numbers with an error. That also goes for each
   run of joined blocks that are reversed, or have the same kind of swap.
 - FILE is saved only after its text has been read back, and has given every street that has addresses
-  exactly as the list describes it. That's why `--as-drawn` finds in FILE what the list said would
-  remain.
+  exactly as the list describes it. That's why `--as-drawn`, with the same `--within`, finds in FILE
+  what the list said would remain.
 
 Only tested:
 - That a reversal is suggested whenever the rule under Reversals calls for one, and takes just those
@@ -160,8 +174,8 @@ Only tested:
   sound one that's joined to a backward one. It's compared with a slow model of the rule, on
   generated streets.
 - That the repairs are just those under Repairs. The proofs would allow making none, taking a worse
-  swap, or an extension that's too long, gains its side nothing or costs a correct address. They're
-  compared with a slow model too.
+  swap, or an extension that's too long, gains its side nothing, costs a correct address or is made
+  for one that's too far. They're compared with a slow model too.
 - That the rest of FILE is copied byte for byte, and that it's written whole or not at all, even with a
   failing disk, a power cut or another run. test/repaired_file.py follows generated files through to the
   list and FILE, and then checks FILE with `--as-drawn`.
@@ -169,10 +183,11 @@ Only tested:
 - That the order of the rows changes no repair or verdict, by shuffling both files.
 - Reading the files, which spellings of a name match, the options, the order of the list, printing
   and exit codes. test/whole_list.py follows generated files through to both outputs, and then takes
-  the advice and runs again. test/model.py compares the printed places with plain fractions.
+  the advice and runs again. test/model.py compares the printed places with plain fractions, and
+  test/too_far.py does the same for distances.
 
 The main claims are on `place`, `check`, `review`, `compile` and `with_repairs`.
-src/placing_rules.stet says what a nearest place and its side are in plain geometry, and
+src/placing_rules.stet says what a nearest place, its side and its distance are in plain geometry, and
 src/proofs/ has only supporting lemmas.
 
 A made-up county of 510,000 addresses takes about 4 seconds and 400 MB. A street's time grows with
