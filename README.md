@@ -135,11 +135,11 @@ it's printed. They're about runs that finish, and don't rule out a crash.
 Proved, for every input:
 - **Places.** A house is put at the nearest place on its whole street. No place on any block is
   nearer, and no segment that's just as near is overlooked.
-- **Sides.** It's given that place's side. The side is exact beside a straight stretch, and at a bend
+- **Sides.** A house has the side of its place. That's exact beside a straight stretch, and at a bend
   of two segments, however sharp, even between blocks that are drawn against each other. At a fork
   or a dead end, all that's proved is that it follows the rule in NOTES.md.
-- **Ties.** It's called ambiguous exactly when its nearest places differ in block, side or neighbors.
-  It then keeps all of those places, and isn't an error.
+- **Ties.** A house is called ambiguous exactly when its nearest places differ in block, side or
+  neighbors. It then keeps all of those places, and isn't an error, however far off it is.
 - **Distance.** With `--within D`, a house that isn't ambiguous is called too far exactly when it's
   more than D from every place on its street, both before and after any reversal or repair. So none
   that's farther passes or is explained, and none within D is called too far, at any coordinates.
@@ -154,19 +154,19 @@ Proved, for every input:
 - **The list.** Every address is in it once, with its own finding. It's checked against the street
   that it names, together with every other address that names it, or else that street has no record.
   The four counts add up to the addresses that are listed.
-- **Reversals and repairs.** The findings are just those of the street that's left by each block's
-  reversal or repair, and no two blocks in a street share an id. Unless repairs are asked for, no
-  range is changed.
+- **Reversals and repairs.** A street's findings are exactly those that remain once its reversals or
+  repairs are made. No two of its blocks share an id. Unless repairs are asked for, no range is changed.
 - **Numbers.** No repair drops a number from a block, or makes a new overlap. A number that a street
   had stays in just as many ranges of each block, and one that's added is in only one range.
 
 Checked on every run, with a proof that the check can't be skipped:
 - A street is reversed or repaired only after making the changes and checking it again has left at
   least two fewer errors, and at least two fewer house numbers with an error. That also goes for each
-  run of joined blocks that are reversed, or have the same kind of swap.
-- FILE is saved only after its text has been read back, and has given every street that has addresses
-  exactly as the list describes it. That's why `--as-drawn`, with the same `--within`, finds in FILE
-  what the list said would remain.
+  run of joined blocks that are reversed, or have the same kind of swap. With `--repair`, this check
+  counts what a run's extensions gain too. That its reversal or swap gains two without them is only tested.
+- FILE is saved only after its text has been read back and compared with the repaired streets. That the
+  comparison covers every street in the list is only tested. So is the promise that rests on it:
+  `--as-drawn`, with the same `--within`, finds in FILE what the list said would remain.
 
 Only tested:
 - That a reversal is suggested whenever the rule under Reversals calls for one, and takes just those
