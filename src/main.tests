@@ -457,6 +457,91 @@ test "a run has just one kind of repair" with scenarios {
   })
 }
 
+test "swapped ranges with one house on each side get no line reversed" with scenarios {
+  with_tool(() => {
+    blocks = [
+      `Oak Street,O1,1,99,2,98,"0 0, 100 0"`,
+      `Oak Street,O2,102,198,101,199,"100 0, 200 0"`,
+      `Oak Street,O3,201,299,200,298,"200 0, 300 0"`,
+    ]
+    listed = """
+      Oak Street
+        Swap the left and right ranges of block O2.
+        The street's errors fall from 2 to 0.
+        That explains 105, 106.
+
+      2 addresses: 0 correct, 2 explained by a repair, 0 to correct, 0 undecided.
+
+      """
+    expect repair(blocks, ["105,Oak Street,105,5", "106,Oak Street,105,-5"])
+      == CommandResult { exit_code: 1, stdout: listed }
+
+    remaining = """
+      Oak Street
+        105 (line 2): correct. It stands left of block O2 at (105, 0).
+        106 (line 3): correct. It stands right of block O2 at (105, 0).
+
+      2 addresses: 2 correct, 0 explained by a reversal, 0 to correct, 0 undecided.
+
+      """
+    expect run_command("--as-drawn --all fixed addresses") == CommandResult { stdout: remaining }
+
+    // Without --repair, a reversal is the only advice that there is.
+    expect run_command("streets addresses").stdout.contains("Reverse the line of block O2.")
+  })
+}
+
+test "a tie goes to the swap only if the block's numbers follow on" with scenarios {
+  with_tool(() => {
+    blocks = [
+      `Ash Lane,A1,2,98,1,99,"0 900, 100 900"`,
+      `Bay Street,B1,1,99,2,98,"0 700, 100 700"`,
+      `Bay Street,B2,202,298,201,299,"100 700, 200 700"`,
+      `Bay Street,B3,101,199,102,198,"200 700, 300 700"`,
+      `Mill Road,M1,298,202,299,201,"0 0, 100 0"`,
+      `Mill Road,M2,198,102,199,101,"100 0, 200 0"`,
+      `Pine Road,P1,1,99,2,98,"0 500, 100 500"`,
+      `Pine Road,P2,101,199,102,198,"200 500, 100 500"`,
+    ]
+    addresses = [
+      "51,Ash Lane,50,908",
+      "52,Ash Lane,50,892",
+      "251,Bay Street,150,708",
+      "252,Bay Street,150,692",
+      "251,Mill Road,50,8",
+      "152,Mill Road,150,-8",
+      "105,Pine Road,105,508",
+      "106,Pine Road,105,492",
+    ]
+    stdout = """
+      Ash Lane
+        Reverse the line of block A1.
+        The street's errors fall from 2 to 0.
+        That explains 51, 52.
+
+      Bay Street
+        Reverse the line of block B2.
+        The street's errors fall from 2 to 0.
+        That explains 251, 252.
+
+      Mill Road
+        Swap the left and right ranges of block M1.
+        Swap the left and right ranges of block M2.
+        The street's errors fall from 2 to 0.
+        That explains 152, 251.
+
+      Pine Road
+        Reverse the line of block P2.
+        The street's errors fall from 2 to 0.
+        That explains 105, 106.
+
+      8 addresses: 0 correct, 8 explained by a repair, 0 to correct, 0 undecided.
+
+      """
+    expect repair(blocks, addresses) == CommandResult { exit_code: 1, stdout }
+  })
+}
+
 test "a falling range is extended both ways, and not to a stray" with scenarios {
   with_tool(() => {
     blocks = [`Ash Lane,A1,49,21,48,20,"0 0, 100 0"`]
