@@ -294,6 +294,31 @@ fn numbered_flips(block: Block) -> List<(Int, Flip)> {
   [(1, Flip.reverse_line), (2, Flip.swap_sides)] + third
 }
 
+fn model_follows_on(street: Street, block: Block) -> Bool {
+  ranges = [block.left, block.right].filter_map(range => range)
+  falling = ranges.count(range => range.to < range.from)
+  if 0 < falling < ranges.size { return false }
+
+  (first, last) = (block.line[0].from, block.line[block.line.size - 1].to)
+  (low_end, high_end) = if falling == 0 { (first, last) } else { (last, first) }
+  own = ranges.flat_map(range => [range.from, range.to]).min() else return false
+  var is_for = false, is_against = false
+  for other in street.blocks {
+    theirs = [other.left?.from, other.left?.to, other.right?.from, other.right?.to]
+        .filter_map(number => number)
+        .min()
+      else continue
+    for end in [other.line[0].from, other.line[other.line.size - 1].to] {
+      if (theirs < own and end == low_end) or (theirs > own and end == high_end) { is_for = true }
+      if (theirs < own and end == high_end) or (theirs > own and end == low_end) {
+        is_against = true
+      }
+    }
+  }
+
+  is_for and not is_against
+}
+
 // Each block's flip, the slow way: every flip and every run is made and checked by itself.
 fn model_flips(street: Street, houses: [House], radius: Radius?) -> List<Flip?> {
   as_drawn = verdicts.check(street, houses, radius)
@@ -304,10 +329,14 @@ fn model_flips(street: Street, houses: [House], radius: Radius?) -> List<Flip?> 
     })
 
     helpful = tried.filter(it => falls_by(1, tally(houses, as_drawn, [at]), it.2))
-    helpful
-      .sorted_by(((_, _, (errors, numbers))) => (numbers, errors))
-      .first()
-      .map(it => (it.0, it.1))
+    ranked = helpful.sorted_by(((_, _, (errors, numbers))) => (numbers, errors))
+    taken = ranked.first() else return none
+    is_tie = taken.1 == :reverse_line and tried[1].2 == taken.2
+    if is_tie and model_follows_on(street, street.blocks[at]) {
+      (2, Flip.swap_sides)
+    } else {
+      (taken.0, taken.1)
+    }
   })
 
   chosen = best.map(taken => taken.map(it => it.1))
@@ -489,6 +518,60 @@ test "the repairs are the model's, where ranges are short and may be flipped" (
   street = Street { name: "Oak", blocks }
   expect_the_repairs(street, houses)
   expect_the_repairs(street, set_back(houses, is_far), 1)
+}
+
+// A block between two junctions. It has a house on the wrong side for each range that it has.
+data Link { junctions: (Step, Step), left: (Low, Low)?, right: (Low, Low)? }
+
+test "the repairs are the model's, where a reversal and a swap tie" (links: [Link; 4]) {
+  var blocks = List<Block>(), houses = List<House>()
+  for at, link in links {
+    (x, (start, end)) = (100 * at, link.junctions)
+    line = helpers.points([(start, 0), (x, 900), (x + 50, 900), (end, 0)])
+    left = link.left.map(((from, to)) => Range { from: 2 * from + 1, to: 2 * to + 1 })
+    right = link.right.map(((from, to)) => Range { from: 2 * from, to: 2 * to })
+    blocks.push(Block { ..helpers.block(at, line), left, right })
+    if left is some(range) { houses += helpers.houses([(range.from, x + 20, 899)]) }
+    if right is some(range) { houses += helpers.houses([(range.to, x + 20, 901)]) }
+  }
+
+  expect_the_repairs(Street { name: "Oak", blocks }, houses)
+}
+
+type Mistake = no_mistake | line_backward | sides_swapped
+type Length = Int where 2 <= it <= 5
+
+// A block of a road whose numbers rise to the east. Its record may rightly start at either end.
+data CountryBlock { starts_in_the_east: Bool, mistake: Mistake, odd_at: Low, even_at: Low }
+
+test "a road with one house on each side of each block is repaired to what it really is" (
+  drawn: [CountryBlock; 5],
+  length: Length,
+) {
+  var sound = List<Block>(), faulty = List<Block>(), houses = List<House>()
+  for at, it in drawn[..length] {
+    var block = helpers.block(at, helpers.points([(10 * at, 0), (10 * at + 10, 0)]))
+    if it.starts_in_the_east {
+      (left, right) = (block.right?.reversed(), block.left?.reversed())
+      block = Block { ..block.reversed(), left, right }
+    }
+
+    sound.push(block)
+    faulty.push(match it.mistake {
+      :no_mistake => block
+      :line_backward => block.reversed()
+      :sides_swapped => Block { ..block, left: block.right, right: block.left }
+    })
+
+    houses += helpers.houses([
+      (100 * at + 10 * it.odd_at + 1, 10 * at + it.odd_at, 1),
+      (100 * at + 10 * it.even_at, 10 * at + it.even_at, -1),
+    ])
+  }
+
+  street = Street { name: "Oak", blocks: faulty }
+  plan = review(street, houses, :repairs).plan
+  expect (if plan is some(it) { repaired(street, it.repairs) } else { street }).blocks == sound
 }
 
 test "an extension doesn't count if its houses stay wrong elsewhere on the street" {
