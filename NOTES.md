@@ -28,6 +28,8 @@
 11. With `--within D`, no address that's more than D from its street passes as correct. No reversal or
     repair explains it, and no range is extended for its sake.
 12. No address within D of its street is called too far, however large the coordinates.
+13. When a reversal and a swap of left and right tie, `--repair` never reverses the line of a block whose
+    numbers follow on.
 
 ## Other rules
 - Street names match whatever their case and spacing. "St" and "Street" are different, and two
@@ -60,6 +62,11 @@
 - In CSV, a cell that a spreadsheet would run as a formula gets a ' before it.
 - A range of one number rises in every repair. So if the block's other range falls, swapping from and
   to names that side. A block with only one range has no side named.
+- A reversal and a swap tie if they leave the block as many errors, at as many house numbers. The tie is
+  settled for each block before runs are formed, so two joined blocks that gain one each get no repair if
+  just one's numbers follow on.
+- Whether numbers follow on goes by the ranges as they're given, before any is extended. A block with only
+  one range rises or falls with it. The numbers of a block that ends where it starts never follow on.
 - An extension is judged by the addresses that stand on its side of its block, and "correct" means
   correct once the other repairs are made. It names the side that the range is on by then.
 - An even range may be extended down to 0.

@@ -90,8 +90,17 @@ an error. `--repair` first tries each of these on each block:
    alone are tried instead.
 
 Of those that leave the block fewer errors, at fewer houses, it takes the one that leaves the fewest
-house numbers with an error, then the fewest errors, then the first. Joined blocks that take the same
-kind form a run, which is repaired only if it gains two.
+house numbers with an error, then the fewest errors, then the first. But if that's the reversal, and
+swapping left and right ties with it, it takes the swap if the block's numbers *follow on*:
+
+- A block's low end is its first point if its ranges rise, and its last if they fall. The other is its
+  high end. If one range rises and the other falls, its numbers don't follow on.
+- A joined block is lower or higher by its smallest number. One with no range, or with the same smallest
+  number, is ignored.
+- The numbers follow on if a lower block meets the low end or a higher one meets the high end, and no
+  lower block meets the high end and no higher one meets the low end.
+
+Joined blocks that take the same kind form a run, which is repaired only if it gains two.
 
 Then each range that's all odd or all even is stretched both ways, as far as it can go without gaining
 a number that another range has. Its extension is the smallest range that holds the old one and each
@@ -124,6 +133,10 @@ byte, except that a repaired row may be quoted differently, and its `line` space
 - A reversal changes only the direction of lines. Ranges that were dealt out from the wrong end are
   listed house by house, and a middle block may be named for reversal by itself.
 - A few strays can mislead a repair, so read the list before you use FILE.
+- With one house on each side, the houses can't tell swapped ranges from a backward line, so `--repair`
+  goes by the joined blocks. If those don't show that the numbers follow on, as on a street of one block,
+  it reverses the line, which may be sound. If they do, it swaps the ranges, even if the line is backward
+  and the ranges were dealt out from the wrong end. Without `--repair`, the advice is always to reverse.
 - One house never extends a range, since its side has to gain two. The second may be a neighbor that
   it shows to be in order.
 - Other columns, such as a left ZIP code, aren't swapped.

@@ -23,7 +23,8 @@ pub spec fn Scope.allows(self, repair: Repair) -> Bool {
   }
 }
 
-// The flips to try. Of two that do equally well, the first is taken.
+// The flips to try. Of two that do equally well, the first is taken, except that swapping
+// sides beats reversing a block whose numbers follow on.
 fn Scope.flips(self) -> List<Flip> {
   match self {
     :nothing => []
@@ -229,7 +230,14 @@ fn best_flips(
     findings = recheck(trial, flip == :reverse_line, houses, as_drawn, radius)
     after = errors_by_block(street, houses, findings)
     for at in candidates {
-      if gain([at], before, after) > 0 and severity(after[at]) < severity(best.errors[at]) {
+      is_better = gain([at], before, after) > 0 and severity(after[at]) < severity(best.errors[at])
+
+      // The houses can't always tell a backward line from swapped ranges, but the next blocks may.
+      wins_tie = flip == :swap_sides
+        and best.flips[at] == :reverse_line
+        and severity(after[at]) == severity(best.errors[at])
+        and street.numbers_follow_on(street.blocks[at])
+      if is_better or wins_tie {
         best.flips[at] = flip
         best.errors[at] = after[at]
       }

@@ -225,8 +225,11 @@ test "each flip is found by the order and the sides of the houses" {
   expect flips(straight(), [(1, 20, 5), (3, 10, 5)]) == [:swap_from_and_to(none), none]
 }
 
-test "of flips that do equally well, the first is taken" {
-  expect flips(straight(), [(1, 10, -5), (2, 10, 5)]) == [:reverse_line, none]
+test "a reversal wins a tie with a swap, unless the block's numbers follow on" {
+  strays: List<(HouseNumber, Coordinate, Coordinate)> = [(1, 10, -5), (2, 10, 5)]
+  apart = helpers.street([[(0, 0), (100, 0)], [(101, 0), (200, 0)]])
+  expect flips(apart, strays) == [:reverse_line, none]
+  expect flips(straight(), strays) == [:swap_sides, none]
 }
 
 test "the fewest houses with an error count for more than the fewest errors" {
@@ -256,7 +259,11 @@ test "a range of one number rises, and a missing one doesn't" {
 
 test "joined blocks form a run only if they take the same kind of flip" {
   swapped: List<(HouseNumber, Coordinate, Coordinate)> = [(101, 110, -5), (103, 120, -5)]
-  expect flips(straight(), swapped + [(1, 10, -5)]) == [none, :swap_sides]
+  expect flips(straight(), swapped + [(1, 10, -5)]) == [:swap_sides, :swap_sides]
+
+  // Now the first block's numbers don't follow on, so it takes the reversal, and gains only one.
+  backward = helpers.street([[(100, 0), (0, 0)], [(100, 0), (200, 0)]])
+  expect flips(backward, swapped + [(1, 10, 5)]) == [none, :swap_sides]
 
   // Each block gains one house, since its last is then out of order.
   var oak = straight()

@@ -20,9 +20,7 @@ pub table kind_of(flip: Flip) -> Kind {
 // From and to are swapped on one side alone just when one range rises and the other falls.
 pub fn Flip.suits(self, block: Block) -> Bool {
   :swap_from_and_to(side) = self else return true
-  are_opposed =
-    block.left is some(left) and block.right is some(right) and left.rises() != right.rises()
-  are_opposed == (side is not none)
+  block.has_opposed_ranges() == (side is not none)
 }
 
 // What's done to one block, which may be nothing. `left` and `right` are what its ranges are

@@ -93,6 +93,16 @@ pub spec fn Block.ranges_with(self, number: HouseNumber) -> Int {
   Int(@has_on(:left, number)) + Int(@has_on(:right, number))
 }
 
+// Whether one of its ranges rises and the other falls.
+pub fn Block.has_opposed_ranges(self) -> Bool {
+  @left is some(left) and @right is some(right) and left.rises() != right.rises()
+}
+
+fn Block.smallest_number(self) -> HouseNumber? {
+  if @left is some(left) and @right is some(right) { return min(left.low(), right.low()) }
+  (@left else @right)?.low()
+}
+
 // The first and the last point of its line.
 pub fn Block.ends(self) -> [Point; 2] { [@line[0].from, @line[@line.size - 1].to] }
 
@@ -150,6 +160,26 @@ pub spec fn Street.joins(self, a: Int, b: Int) -> Bool {
   opaque
   (some(first), some(second)) = (@blocks.get(a), @blocks.get(b)) else return false
   any end in first.ends() { second.ends().has(end) }
+}
+
+// Whether the blocks that are joined to this one show that its numbers run the right way: a lower
+// one meets its low end or a higher one its high end, and none meets it the other way round.
+pub fn Street.numbers_follow_on(self, block: Block) -> Bool {
+  if block.has_opposed_ranges() { return false }
+  (some(range), some(own)) =
+    (block.left else block.right, block.smallest_number()) else return false
+
+  [first, last] = block.ends()
+  (low_end, high_end) = if range.rises() { (first, last) } else { (last, first) }
+  (before, after) = (@smallest_numbers_at(low_end), @smallest_numbers_at(high_end))
+  (before.any(other => other < own) or after.any(other => other > own))
+    and before.all(other => other <= own)
+    and after.all(other => other >= own)
+}
+
+// The smallest number of each block that has a range, and an end at the point.
+fn Street.smallest_numbers_at(self, point: Point) -> List<HouseNumber> {
+  @blocks.filter_map(block => if block.ends().has(point) { block.smallest_number() } else { none })
 }
 
 // Whether these are some of the chosen blocks, all linked by joins, and joined to no other of them.
