@@ -1,5 +1,6 @@
 // These tests run the real main on a simulated machine.
 import csv
+import sim
 import server/scenarios {
   CommandResult, main_host, read_file, run_command, start_command, write_file,
 }
@@ -690,6 +691,27 @@ test "of two runs that write one file, the second is refused" with scenarios {
   with_faulty_streets(() => {
     write_file("empty", "number,street,x,y\n")
     scenarios.check_concurrent("--repair fixed streets addresses", "--repair fixed streets empty")
+  })
+}
+
+// A run with --repair makes fewer file operations than this.
+const operation_limit = 40
+
+test "a run that has no room leaves the file that another has just written" with scenarios {
+  with_faulty_streets(() => {
+    (command, operation) = ("--repair fixed streets addresses", each(1..=operation_limit))
+    (_, other) = sim.pause_at_file_operation(
+      operation,
+      1m,
+      () => run_command(command),
+      _ => {
+        _ = run_command(command)
+        scenarios.set_disk_fault(:full, optional: true)
+      },
+    )
+
+    if operation == operation_limit { expect other is none }
+    expect read_file("fixed") == fixed_streets
   })
 }
 
