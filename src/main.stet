@@ -65,8 +65,10 @@ fn save(path: Path, text: Str) {
 }
 
 fn run(options: Options) -> u8 {
+  // No file is removed or changed, since another run may have written it. One may be created.
+  claim never uses files except [io.read_text, io.exists, io.save_new]
+
   // Only --repair writes, and only a text that has been read back and checked.
-  claim never uses files except [io.read_text, io.exists, save]
   claim if options.repair is none { save never called }
   claim before save(_, text) { rewriting.with_repairs returned text }
 

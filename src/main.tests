@@ -715,6 +715,30 @@ test "a run that has no room leaves the file that another has just written" with
   })
 }
 
+test "a file that appears during a run is left alone, whatever then fails" with scenarios {
+  with_faulty_streets(() => {
+    (command, operation) = ("--repair fixed streets addresses", each(1..=operation_limit))
+    theirs = each(fixed_streets, "")
+    fault: scenarios.DiskFault = each(:ok, :full, :error, :error_after(1))
+    (ran, has_appeared) = sim.pause_at_file_operation(
+      operation,
+      1m,
+      () => run_command(command),
+      _ => {
+        if read_file("fixed") is not none { return false }
+        write_file("fixed", theirs)
+        scenarios.set_disk_fault(fault, optional: true)
+        true
+      },
+    )
+
+    if has_appeared == true {
+      expect read_file("fixed") == theirs
+      expect ran.stdout == "" and ran.exit_code == if ran.stderr.contains("exists") { 2 } else { 3 }
+    }
+  })
+}
+
 test "an address beyond --within is too far, whatever its number" with scenarios {
   with_tool(() => {
     blocks = [`Oak Street,O1,101,199,100,198,"0 0, 100 0"`]
