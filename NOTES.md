@@ -24,7 +24,8 @@
 8. No repair drops a number from its block's ranges, or makes a new overlap.
 9. Checking the repaired file with `--as-drawn`, and the same `--within`, gives exactly the findings that
    the list said would remain. Apart from the repairs, it's the streets file byte for byte.
-10. No file that exists is ever changed, and the repaired file is written whole or not at all.
+10. No run removes or changes a file that exists, or that another run writes meanwhile. The repaired file
+    is written whole or not at all.
 11. With `--within D`, no address that's more than D from its street passes as correct. No reversal or
     repair explains it, and no range is extended for its sake.
 12. No address within D of its street is called too far, however large the coordinates.
@@ -75,3 +76,5 @@
   only the end that moves.
 - The repaired file is written before the list is printed, and stays if the list is then lost. Anything
   with its name counts as existing, even a folder or a broken link, and that's said before any bad input.
+- A run that's killed while it saves may leave a hidden, unfinished file beside FILE. That isn't a file in
+  the sense of rule 10, and the next save of FILE clears it away.

@@ -24,9 +24,10 @@ The list begins:
 | `--within D` | Lists an address as too far if it's more than D grid units from its street. D is a whole number, from 0 up to 18 digits. It goes with every other option |
 
 It exits with 0 if every address is correct, 1 if not, 2 for bad input and 3 if output was lost. A
-closed pipe ends it with 141. It changes no file that exists. If FILE exists it exits with 2, and if
-FILE can't be written it exits with 3 and leaves no part of it. Neither prints a list, and bad input
-writes nothing.
+closed pipe ends it with 141. It removes or changes no file that exists. If FILE exists it exits with 2,
+and if FILE can't be written it exits with 3 and leaves no part of it. But if it fails only once its FILE
+is whole and in place, as when the disk can't confirm the new name, it exits with 3 and that FILE stays.
+None of these prints a list, and bad input writes nothing.
 
 ## Input
 Both files are UTF-8 CSV with a header. Columns may be in any order, and others are ignored.
@@ -140,6 +141,8 @@ byte, except that a repaired row may be quoted differently, and its `line` space
 - One house never extends a range, since its side has to gain two. The second may be a neighbor that
   it shows to be in order.
 - Other columns, such as a left ZIP code, aren't swapped.
+- On a disk that has neither hard links nor a rename that refuses to replace, as with some shared folders,
+  FILE could replace a file that another program creates at the same moment.
 
 ## What's proved, and what's tested
 The proofs start from the streets and addresses once they've been read, and end at the list before
@@ -171,6 +174,9 @@ Proved, for every input:
   repairs are made. No two of its blocks share an id. Unless repairs are asked for, no range is changed.
 - **Numbers.** No repair drops a number from a block, or makes a new overlap. A number that a street
   had stays in just as many ranges of each block, and one that's added is in only one range.
+- **Files.** It only reads files and, with `--repair`, asks Stet's library to save one under a name that's
+  free. It makes no call that removes, renames or overwrites one. That the library's save leaves another
+  run's file alone is only tested.
 
 Checked on every run, with a proof that the check can't be skipped:
 - A street is reversed or repaired only after making the changes and checking it again has left at

@@ -51,26 +51,15 @@ fn refuse_existing(path: Path) {
   if io.exists(path) { fail io.error(path, :exists) }
 }
 
-fn save(path: Path, text: Str) {
-  io.save_new(path, text) catch e {
-    // If only the last sync failed, the file has its name already. Usually there's none to remove.
-    if e.reason != :exists {
-      {
-        if io.read_text(path) == text { io.remove(path, durable: false) }
-      } catch _ {}
-    }
-
-    fail e
-  }
-}
-
 fn run(options: Options) -> u8 {
   // No file is removed or changed, since another run may have written it. One may be created.
   claim never uses files except [io.read_text, io.exists, io.save_new]
 
   // Only --repair writes, and only a text that has been read back and checked.
-  claim if options.repair is none { save never called }
-  claim before save(_, text) { rewriting.with_repairs returned text }
+  claim if options.repair is none { io.save_new never called }
+  claim before io.save_new(_, bytes, _) {
+    any rewriting.with_repairs returned text { text.bytes == bytes }
+  }
 
   if options.repair is some(file) {
     refuse_existing(file.path()) catch e { fail write_failure(e) }
@@ -81,7 +70,7 @@ fn run(options: Options) -> u8 {
   list = corrections.compile(streets, addresses, options.scope(), options.within)
   if options.repair is some(file) {
     repaired = rewriting.with_repairs(streets_text, list.streets)
-    save(file.path(), repaired) catch e { fail write_failure(e) }
+    io.save_new(file.path(), repaired) catch e { fail write_failure(e) }
   }
 
   output = if options.csv {

@@ -673,10 +673,23 @@ test "bad input, or --repair with --as-drawn, writes nothing" with scenarios {
 
 test "a file that can't be written exits with 3, and leaves nothing" with scenarios {
   with_faulty_streets(() => {
-    scenarios.set_disk_fault(each(:full, :error, :error_after(1)))
+    scenarios.set_disk_fault(each(:full, :error))
     ran = run_command("--repair fixed streets addresses")
     expect ran.exit_code == 3 and ran.stdout == "" and ran.stderr.starts_with("wrongside: fixed")
     main_host().edit_disk(disk => { expect disk.files.keys() == ["streets", "addresses"] })
+  })
+}
+
+test "if only the last sync fails, it exits with 3, and the whole file stays" with scenarios {
+  with_faulty_streets(() => {
+    scenarios.set_disk_fault(:error_after(1))
+    ran = run_command("--repair fixed streets addresses")
+    expect ran.exit_code == 3 and ran.stdout == "" and ran.stderr.starts_with("wrongside: fixed")
+    main_host().edit_disk(disk => {
+      expect disk.files.keys() == ["streets", "addresses", "fixed"]
+    })
+
+    expect read_file("fixed") == fixed_streets
   })
 }
 

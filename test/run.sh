@@ -41,6 +41,15 @@ if [ -c /dev/full ]; then
   expect_text err 'the output is incomplete'
 fi
 
+# Of two runs at once, the one that has no room leaves the other's file whole.
+for _ in $(seq 100); do
+  rm -f fixed.csv
+  expect_exit 1 "$PROGRAM" --repair fixed.csv streets.csv addresses.csv &
+  (ulimit -f 0; "$PROGRAM" --repair fixed.csv streets.csv addresses.csv > /dev/null 2>&1) || true
+  wait $!
+  cmp fixed.csv mended.csv
+done
+
 expect_exit 2 "$PROGRAM" missing addresses.csv
 expect_text err 'no such file or folder'
 
