@@ -959,6 +959,46 @@ test "a far address that's equally near two blocks is ambiguous, and doesn't pas
   })
 }
 
+const corner_blocks = [
+  `Oak Street,O1,1,99,2,98,"5100 5000, 5000 5000"`,
+  `Oak Street,O2,101,199,100,198,"5000 5000, 5000 5100"`,
+]
+
+test "an ambiguous address beyond --within is too far as well, and undecided" with scenarios {
+  with_tool(() => {
+    addresses = [
+      "7,Oak Street,0,0",
+      "99,Oak Street,4970,4960",
+      "101,Oak Street,4970,4959",
+      "103,Oak Street,0,5010",
+    ]
+    stdout = """
+      Oak Street
+        7 (line 2): ambiguous and too far. It stands left of block O1 at (5000, 5000) or left of block O2 at (5000, 5000). Its number belongs left of block O1.
+        99 (line 3): ambiguous. It stands left of block O1 at (5000, 5000) or left of block O2 at (5000, 5000). Its number belongs left of block O1.
+        101 (line 4): ambiguous and too far. It stands left of block O1 at (5000, 5000) or left of block O2 at (5000, 5000). Its number belongs left of block O2.
+        103 (line 5): too far. It stands left of block O2 at (5000, 5010). Its number belongs left of block O2.
+
+      4 addresses: 0 correct, 0 explained by a reversal, 1 to correct, 3 undecided.
+
+      """
+    expect run_on(corner_blocks, addresses, "--within 50") == CommandResult { exit_code: 1, stdout }
+  })
+}
+
+test "both of CSV's findings say that an ambiguous address is too far" with scenarios {
+  with_tool(() => {
+    stdout = """
+      street,number,id,line,finding,as_drawn,block,side,nearest,belongs,out_of_order_with
+      "Oak Street","7","","2","ambiguous and too far","ambiguous and too far","O1","left","(5000 5000)","O1 left",""
+      "Oak Street","7","","2","ambiguous and too far","ambiguous and too far","O2","left","(5000 5000)","O1 left",""
+
+      """
+    expect run_on(corner_blocks, ["7,Oak Street,0,0"], "--within 50 --csv")
+      == CommandResult { exit_code: 1, stdout }
+  })
+}
+
 test "the help has --within and its finding" with scenarios {
   with_tool(() => {
     help = run_command("--help").stdout
