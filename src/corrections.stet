@@ -36,7 +36,7 @@ pub spec fn Checked.has_own_findings(self, radius: Radius?) -> Bool {
 }
 
 // Whether just the addresses that are too far from the street as it's drawn are called so, both
-// before and after the repairs, unless they're ambiguous.
+// before and after the repairs.
 pub spec fn Checked.fits_distances(self, radius: Radius?) -> Bool {
   opaque
   every entry in @entries {
@@ -132,7 +132,7 @@ pub fn compile(
       if placing.is_too_far(checked.street, entry.address.house.point, radius) {
         entry.outcome() is :error | :undecided
       } else {
-        entry.finding.verdict != :too_far and entry.as_drawn != :too_far
+        not entry.finding.verdict.says_too_far() and not entry.as_drawn.says_too_far()
       }
     }
   }

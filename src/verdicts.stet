@@ -28,6 +28,8 @@ pub fn Verdict.is_error(self) -> Bool {
   }
 }
 
+pub spec fn Verdict.says_too_far(self) -> Bool { self == :too_far }
+
 pub table title(verdict: Verdict) -> Str {
   :correct         => "correct"
   :wrong_side      => "wrong side"
@@ -38,6 +40,9 @@ pub table title(verdict: Verdict) -> Str {
   :ambiguous       => "ambiguous"
   :no_side         => "no side"
 }
+
+// A search of the list for these words finds just those verdicts.
+claim every verdict: Verdict { title(verdict).contains("too far") == verdict.says_too_far() }
 
 pub data Finding { placement: Placement, verdict: Verdict }
 
@@ -131,9 +136,9 @@ spec fn is_to_blame(street: Street, houses: [House], placements: [Placement], at
     and order.is_to_blame(stops_on(street, houses, placements, key), stop)
 }
 
-// Whether the verdict is "too far" just if the house is. An ambiguous one isn't judged.
+// Whether the verdict says "too far" just if the house is.
 pub spec fn fits_distance(street: Street, house: House, radius: Radius?, verdict: Verdict) -> Bool {
-  verdict == :ambiguous or (verdict == :too_far) == placing.is_too_far(street, house.point, radius)
+  verdict.says_too_far() == placing.is_too_far(street, house.point, radius)
 }
 
 // Returns a finding for each house, in the same order.
@@ -162,7 +167,7 @@ pub fn check(street: Street, houses: [House], radius: Radius? = none) -> List<Fi
         == placing.has_conflict(street, houses.map(house => house.point), houses[at].point)
   }
 
-  // Any other is called too far just when it is, whatever its number.
+  // A house is called too far just when it is, whatever its number and however many its places.
   claim every at, finding in result { fits_distance(street, houses[at], radius, finding.verdict) }
 
   // The houses that pass are in order.

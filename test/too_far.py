@@ -68,13 +68,13 @@ def check(step):
         tied = {id for id, own in plain.items() if own[0]["finding"] == "ambiguous"}
         assert len(far & tied) >= 10 and len(far - tied) >= 100
 
-        # Just the far ones are too far, before and after any advice, unless they're ambiguous.
+        # Just the far ones are too far, before and after any advice, and just the tied ones ambiguous.
         for options in (["--as-drawn"], [], ["--repair", f"fixed-{radius}.csv"]):
             advice, rows = sheet(*within, *options, "streets.csv")
             assert rows.keys() == plain.keys() and bool(advice) == (options != ["--as-drawn"])
             for column in ("finding", "as_drawn"):
-                assert {id for id, own in rows.items() if own[0][column] == "too far"} == far - tied
-                assert {id for id, own in rows.items() if own[0][column] == "ambiguous"} == tied
+                for finding, ids in (("too far", far - tied), ("ambiguous and too far", far & tied), ("ambiguous", tied - far)):
+                    assert {id for id, own in rows.items() if any(row[column] == finding for row in own)} == ids, finding
 
         # An extension ends at its old end, or at a house that's near and is then correct.
         passed = {(row["street"], row["block"], row["side"], row["number"]) for [row, *_] in rows.values() if row["finding"] == "correct"}
