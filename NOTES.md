@@ -1,11 +1,7 @@
 # Notes
 
 ## Open questions about the spec
-- Should an ambiguous address that's more than D from its street be "too far"? The ticket for `--within`
-  makes every address that far off an error, and doesn't mention ties. Rule 3 and SPEC.md call a house
-  that's equally near two conflicting stretches ambiguous, and rule 3 never counts it as an error. They
-  disagree when, say, the nearest place to (0, 0) is the joint between two blocks. The program keeps
-  rule 3: the address is listed as ambiguous, so it doesn't pass, but its line doesn't say that it's far.
+None.
 
 ## Rules that must always hold
 1. A house is matched to the nearest place on its own street. Nothing is rounded, and no place that
@@ -28,7 +24,8 @@
     is written whole or not at all.
 11. With `--within D`, no address that's more than D from its street passes as correct. No reversal or
     repair explains it, and no range is extended for its sake.
-12. No address within D of its street is called too far, however large the coordinates.
+12. With `--within D`, the finding of an address on a known street says "too far" exactly when it's more
+    than D from that street, even if it's ambiguous, and however large the coordinates.
 13. When a reversal and a swap of left and right tie, `--repair` never reverses the line of a block whose
     numbers follow on.
 
@@ -45,9 +42,10 @@
 - D is read as a coordinate is, so +5 and 005 are 5.
 - Order is compared within one side of one block, among the houses whose numbers belong there and that
   aren't too far. Houses with the same nearest place may be in any order.
-- An address that's too far still stands on the block and side of its nearest place, as one on the wrong
-  block does. So it's among the errors of that side, block and run, and mending another address with its
-  number doesn't clear that number. It's also a neighbor that can make another house's tie ambiguous.
+- An address that's too far, and isn't ambiguous, still stands on the block and side of its nearest place,
+  as one on the wrong block does. So it's among the errors of that side, block and run, and mending another
+  address with its number doesn't clear that number. Any far address is also a neighbor that can make
+  another house's tie ambiguous.
 - The number that's named beside "out of order" is that of the first house along the line that should
   come after it but stands before it. If there's none, it's that of the last that should come before
   it but stands after it. That house may be listed too.

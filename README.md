@@ -58,7 +58,8 @@ The addresses file has a row for each point, and may have an `id` column:
 | too far | With `--within D`, it's more than D from its street, whatever its number |
 | unknown street | Its street has no record |
 | ambiguous | It's equally near places that differ in block, side or neighbors. This isn't counted as an error |
-| no side | It's on its own block's line, or straight past a dead end. Nor is this |
+| ambiguous and too far | With `--within D`, it's ambiguous, and more than D from its street. In every other way it's just ambiguous |
+| no side | It's on its own block's line, or straight past a dead end. This isn't counted as an error either |
 
 On each side of a block, take every set of addresses that is in order and has the most different
 house numbers. An address is out of order exactly when it stands in the wrong order with an address
@@ -67,7 +68,8 @@ when a building and one neighbor have swapped, the neighbor and all the units ar
 
 The distance to a street is the straight one to its nearest place, and exactly D is near enough. An
 address that's too far is left out of the check of order. It's an error both before and after a reversal
-or a repair, so none explains it, and no range is extended for its sake.
+or a repair, so none explains it, and no range is extended for its sake. One that's ambiguous too keeps all
+its places, and counts as undecided. A search for "too far" finds both kinds.
 
     103 (line 3): too far. It stands left of block O1 at (20, 0). Its number belongs left of block O1.
 
@@ -130,7 +132,7 @@ byte, except that a repaired row may be quoted differently, and its `line` space
   the tip can be listed as on the wrong side.
 - Without `--within`, no house is too far from its street. One that's miles off passes if its nearest
   place has the right block, side and order.
-- With it, an ambiguous house is still listed as ambiguous, however far off it is.
+- With it, an ambiguous house is never counted among those to correct, however far off it is.
 - A reversal changes only the direction of lines. Ranges that were dealt out from the wrong end are
   listed house by house, and a middle block may be named for reversal by itself.
 - A few strays can mislead a repair, so read the list before you use FILE.
@@ -156,9 +158,9 @@ Proved, for every input:
   or a dead end, all that's proved is that it follows the rule in NOTES.md.
 - **Ties.** A house is called ambiguous exactly when its nearest places differ in block, side or
   neighbors. It then keeps all of those places, and isn't an error, however far off it is.
-- **Distance.** With `--within D`, a house that isn't ambiguous is called too far exactly when it's
-  more than D from every place on its street, both before and after any reversal or repair. So none
-  that's farther passes or is explained, and none within D is called too far, at any coordinates.
+- **Distance.** With `--within D`, a house's finding says "too far" exactly when it's more than D from
+  every place on its street, whether or not it's ambiguous, both before and after any reversal or repair.
+  So none that's farther passes or is explained, and none within D is called too far, at any coordinates.
 - **Ranges.** A house that isn't ambiguous or too far is called correct or out of order exactly when its
   side's range has its number. Each other finding on a known street means what the table says of the
   ranges.

@@ -261,7 +261,8 @@ pub type Outcome = correct | explained | error | undecided
 
 pub fn Entry.outcome(self) -> Outcome {
   claim (result == :error) == @finding.verdict.is_error()
-  claim (result == :undecided) == (@finding.verdict is :ambiguous | :no_side)
+  claim (result == :undecided)
+    == (@finding.verdict is :ambiguous | :ambiguous_and_too_far | :no_side)
   claim (result == :explained) == (@finding.verdict == :correct and @as_drawn.is_error())
 
   if @finding.verdict.is_error() { return :error }

@@ -949,7 +949,7 @@ test "a far address that's equally near two blocks is ambiguous, and doesn't pas
     blocks = [`Oak,O1,1,99,2,98,"0 0, 100 0"`, `Oak,O2,101,199,102,198,"100 0, 200 0"`]
     stdout = """
       Oak
-        99 (line 2): ambiguous. It stands left of block O1 at (100, 0) or left of block O2 at (100, 0). Its number belongs left of block O1.
+        99 (line 2): ambiguous and too far. It stands left of block O1 at (100, 0) or left of block O2 at (100, 0). Its number belongs left of block O1.
 
       1 address: 0 correct, 0 explained by a reversal, 0 to correct, 1 undecided.
 

@@ -16,8 +16,10 @@ pub data Spot { block: Size, side: Side?, station: Station, segment: Segment, fo
 
 pub type Placement =
   | sure(Spot)
-  | far(Spot)              // It has one place, but stands too far from it.
-  | ambiguous(List<Spot>)  // It has conflicting places, however far they are.
+  | far(Spot)                                   // It has one place, but stands too far from it.
+  | ambiguous(spots: List<Spot>, is_far: Bool)  // It has conflicting places.
+
+pub spec fn Placement.is_far(self) -> Bool { self is :far(_) | :ambiguous(_, true) }
 
 // The house's one place, if it has just one.
 pub fn Placement.spot(self) -> Spot? {
@@ -28,7 +30,7 @@ pub fn Placement.spot(self) -> Spot? {
 pub fn Placement.distinct_spots(self) -> List<Spot> {
   match self {
     :sure(spot) | :far(spot) => [spot]
-    :ambiguous(spots) => {
+    :ambiguous(spots, _) => {
       var distinct = copy spots
       distinct.dedup_by(spot => (spot.block, spot.side, spot.station))
       distinct
@@ -104,7 +106,7 @@ pub spec fn is_placed(street: Street, house: Point, placement: Placement) -> Boo
         other.block == spot.block and other.side == spot.side
       }
     }
-    :ambiguous(spots) => are_nearest_spots(street, house, spots)
+    :ambiguous(spots, _) => are_nearest_spots(street, house, spots)
   }
 }
 
@@ -172,11 +174,11 @@ pub fn place(street: Street, houses: [Point], radius: Radius? = none) -> List<Pl
   claim result.size == houses.size
   claim every at, placement in result { is_placed(street, houses[at], placement) }
   claim every at, placement in result {
-    (placement is :ambiguous(_)) == has_conflict(street, houses, houses[at])
+    (placement is :ambiguous(_, _)) == has_conflict(street, houses, houses[at])
   }
 
   claim every at, placement in result {
-    placement is :ambiguous(_) or (placement is :far(_)) == is_too_far(street, houses[at], radius)
+    placement.is_far() == is_too_far(street, houses[at], radius)
   }
 
   layout = lay_out(street)
@@ -352,13 +354,13 @@ spec fn agree(spots: [Spot]) -> Bool {
 fn settle(spots: [Spot], has_neighbor_between: Bool, is_far: Bool) -> Placement {
   require spots.size > 0
 
-  claim (result is not :ambiguous(_)) == (agree(spots) and not has_neighbor_between)
+  claim (result is not :ambiguous(_, _)) == (agree(spots) and not has_neighbor_between)
   claim if result is :sure(spot) { spots.has(spot) and not is_far }
   claim if result is :far(spot) { spots.has(spot) and is_far }
-  claim if result is :ambiguous(all) { all == spots }
+  claim if result is :ambiguous(all, far) { all == spots and far == is_far }
 
   first = spots[0]
   is_conflict = spots.any(spot => spot.block != first.block or spot.side != first.side)
-  if is_conflict or has_neighbor_between { return :ambiguous(copy spots) }
+  if is_conflict or has_neighbor_between { return :ambiguous(copy spots, is_far) }
   if is_far { :far(first) } else { :sure(first) }
 }

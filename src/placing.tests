@@ -8,7 +8,7 @@ fn placed(oak: Street, houses: [(Coordinate, Coordinate)], radius: Radius? = non
   place(oak, points(houses), radius).map(placement => match placement {
     :sure(spot) => label(spot)
     :far(spot) => "far {label(spot)}"
-    :ambiguous(spots) => spots.map(label).join(" or ")
+    :ambiguous(spots, is_far) => "{if is_far { "far " } else { "" }}{spots.map(label).join(" or ")}"
   })
 }
 
@@ -69,9 +69,9 @@ test "a house is far only if every block is" {
     == ["0 left", "far 0 left", "1 left", "far 0 none"]
 }
 
-test "a far house with conflicting places is ambiguous, and one whose places agree is far" {
+test "a far house with conflicting places keeps them all, and one whose places agree has one" {
   expect placed(street([[(0, 0), (10, 0)], [(10, 0), (20, 0)]]), [(10, 900)], 5)
-    == ["0 left or 1 left"]
+    == ["far 0 left or 1 left"]
   expect placed(street([[(0, 0), (100, 0), (0, 10)]]), [(900, 8)], 5) == ["far 0 right"]
 }
 

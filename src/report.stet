@@ -108,7 +108,7 @@ fn entry_line(street: Street, entry: Entry, wording: Wording) -> Text {
   var line = "{name(entry.address)}: {verdicts.title(verdict)}. It stands {places.join(" or ")}."
 
   if verdict is :out_of_order(other) { line += " It and {other} stand in the wrong order." }
-  if verdict is :wrong_side | :wrong_block | :out_of_range | :too_far | :ambiguous {
+  if verdict is :wrong_side | :wrong_block | :out_of_range | :too_far or verdict.is_ambiguous() {
     homes = street.homes_of(entry.address.house.number)
       .map(((block, side)) => position(street, block, side))
     line += if homes.is_empty() {

@@ -17,28 +17,32 @@ pub type Verdict =
   | out_of_order(HouseNumber)  // It and that number stand in the wrong order.
   | too_far                    // It's farther from its street than the radius.
   | ambiguous
+  | ambiguous_and_too_far
   | no_side  // It's in its block, but on the line or straight past a dead end.
 
 pub fn Verdict.is_error(self) -> Bool {
-  claim result == (self is not :correct | :ambiguous | :no_side)
+  claim result == (self is not :correct | :ambiguous | :ambiguous_and_too_far | :no_side)
 
   match self {
     :wrong_side | :wrong_block | :out_of_range | :out_of_order(_) | :too_far => true
-    :correct | :ambiguous | :no_side => false
+    :correct | :ambiguous | :ambiguous_and_too_far | :no_side => false
   }
 }
 
-pub spec fn Verdict.says_too_far(self) -> Bool { self == :too_far }
+pub fn Verdict.is_ambiguous(self) -> Bool { self is :ambiguous | :ambiguous_and_too_far }
+
+pub spec fn Verdict.says_too_far(self) -> Bool { self is :too_far | :ambiguous_and_too_far }
 
 pub table title(verdict: Verdict) -> Str {
-  :correct         => "correct"
-  :wrong_side      => "wrong side"
-  :wrong_block     => "wrong block"
-  :out_of_range    => "out of range"
-  :out_of_order(_) => "out of order"
-  :too_far         => "too far"
-  :ambiguous       => "ambiguous"
-  :no_side         => "no side"
+  :correct               => "correct"
+  :wrong_side            => "wrong side"
+  :wrong_block           => "wrong block"
+  :out_of_range          => "out of range"
+  :out_of_order(_)       => "out of order"
+  :too_far               => "too far"
+  :ambiguous             => "ambiguous"
+  :ambiguous_and_too_far => "ambiguous and too far"
+  :no_side               => "no side"
 }
 
 // A search of the list for these words finds just those verdicts.
@@ -62,6 +66,7 @@ pub spec fn has_grounds(
   verdict: Verdict,
 ) -> Bool {
   if placement is :far(_) { return verdict == :too_far }
+  if placement is :ambiguous(_, true) { return verdict == :ambiguous_and_too_far }
   :sure(spot) = placement else return verdict == :ambiguous
   block = street.blocks.get(spot.block) else return false
   match verdict {
@@ -72,7 +77,7 @@ pub spec fn has_grounds(
     :wrong_block => not block.has(number) and any other in street.blocks { other.has(number) }
     :out_of_range => every other in street.blocks { not other.has(number) }
     :no_side => spot.side is none and block.has(number)
-    :too_far | :ambiguous => false
+    :too_far | :ambiguous | :ambiguous_and_too_far => false
   }
 }
 
@@ -155,15 +160,15 @@ pub fn check(street: Street, houses: [House], radius: Radius? = none) -> List<Fi
 
   // An ambiguous house is never passed, and never held against its street.
   claim every finding in result {
-    if finding.placement is :ambiguous(_) {
-      finding.verdict == :ambiguous and not finding.verdict.is_error()
+    if finding.placement is :ambiguous(_, _) {
+      finding.verdict.is_ambiguous() and not finding.verdict.is_error()
     }
   }
 
   // Each finding has the place of its own house.
   claim every at, finding in result {
     placing.is_placed(street, houses[at].point, finding.placement)
-      and (finding.verdict == :ambiguous)
+      and finding.verdict.is_ambiguous()
         == placing.has_conflict(street, houses.map(house => house.point), houses[at].point)
   }
 
@@ -235,6 +240,7 @@ fn judge(
   claim has_grounds(street, placement, number, result)
 
   if placement is :far(_) { return :too_far }
+  if placement is :ambiguous(_, true) { return :ambiguous_and_too_far }
   :sure(spot) = placement else return :ambiguous
   block = street.blocks[spot.block]
   if not block.has(number) {

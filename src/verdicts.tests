@@ -42,10 +42,10 @@ test "a house from elsewhere doesn't put its neighbors out of order" {
     == [:wrong_side, :wrong_block, :correct]
 }
 
-test "a far house is too far whatever its number or side, unless it's ambiguous" {
+test "a far house is too far whatever its number or side, and may be ambiguous too" {
   number = each(1, 2, 101, 999)
   expect verdicts(two_blocks(), [(number, 10, 6), (number, -6, 0), (number, 100, 6)], 5)
-    == [:too_far, :too_far, :ambiguous]
+    == [:too_far, :too_far, :ambiguous_and_too_far]
 }
 
 test "a far house doesn't put its neighbors out of order" {
