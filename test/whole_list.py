@@ -5,6 +5,7 @@ The streets are small and tangled, with ranges that rise, fall, overlap or are m
 """
 import collections, csv, io, os, random, re, subprocess
 from fractions import Fraction
+import plain
 
 random.seed(2)
 ERRORS = {"wrong side", "wrong block", "out of range", "out of order", "unknown street"}
@@ -98,6 +99,16 @@ def homes(address):
     return {f"{block.id} {side}" for block, side in sides if has(getattr(block, side), address.number)}
 
 
+def passes(address):
+    """Its nearest places once the advice is taken, each as often as a line passes there."""
+    backward = to_reverse.get(address.street, [])
+    return plain.passes([it.line[::-1] if it.id in backward else it.line for it in blocks_of[address.street]], address.point)
+
+
+def has_repeated_place(address):
+    return len(set(passes(address))) < len(passes(address))
+
+
 lines = write_files(blocks)
 rows, to_reverse = sheet("--all")
 first = {id: own[0] for id, own in rows.items()}
@@ -111,7 +122,7 @@ for address in addresses:
         assert set(filter(None, row["belongs"].split(" or "))) == belongs, (row, belongs)
         if not blocks_of[address.street]:
             allowed = {"unknown street"}
-        elif len(own) > 1:
+        elif len(own) > 1 or (row["finding"] == "ambiguous" and has_repeated_place(address)):
             allowed = {"ambiguous"}
         elif f"{row['block']} {row['side']}" in belongs:
             allowed = {"correct", "out of order"}
@@ -154,6 +165,8 @@ def sentence(own):
     relation = {"left": "left of", "right": "right of", "": "in line with"}
     places = [f"{relation[it['side']]} block {it['block']} at {rounded(it['nearest'])}" for it in own]
     text += f"{row['finding']}. It stands {' or '.join(places)}."
+    if row["finding"] == "ambiguous" and has_repeated_place(by_id[row["id"]]):
+        text += " The line passes there more than once."
     if row["finding"] == "out of order":
         text += f" It and {row['out_of_order_with']} stand in the wrong order."
     elif row["finding"] not in ("correct", "no side"):
