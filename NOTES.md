@@ -53,6 +53,7 @@ None.
   one with others on both sides of it does the same, and one with others on just one side puts the
   house on its other side.
 - If a house's nearest places tie without conflict, the first along the line is the one that's shown.
+- Two places that differ by less than the text shows are both given, though they then read alike.
 - A block that ends where it starts has both of its ends at that point. So a house that's nearest
   there is ambiguous if another stands on its side of the block.
 - Ranges may overlap. A house is at home on any side whose range has its number.

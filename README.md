@@ -73,6 +73,11 @@ its places, and counts as undecided. A search for "too far" finds both kinds.
 
     103 (line 3): too far. It stands left of block O1 at (20, 0). Its number belongs left of block O1.
 
+An ambiguous house is given each place once, even if its block's line passes that point on that side more
+than once, as at the seam of a loop. It may then have just one place, and the text says why:
+
+    2 (line 2): ambiguous. It stands right of block L1 at (0, 0). The line passes there more than once. Its number belongs right of block L1.
+
 ## Reversals
 Take the blocks that each have fewer errors when reversed, and at fewer houses. Two of them are joined
 if an end of one line is exactly an end of the other. A run is all those that are linked by such
@@ -200,6 +205,8 @@ Only tested:
 - That the rest of FILE is copied byte for byte, and that it's written whole or not at all, even with a
   failing disk, a power cut or another run. test/repaired_file.py follows generated files through to the
   list and FILE, and then checks FILE with `--as-drawn`.
+- That a place is printed just once, and when the line is said to pass there more than once.
+  test/repeated_places.py compares both with plain fractions.
 - Which number is named, when a house is out of order with several.
 - That the order of the rows changes no repair or verdict, by shuffling both files.
 - Reading the files, which spellings of a name match, the options, the order of the list, printing

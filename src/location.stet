@@ -2,6 +2,7 @@
 import big { Integer }
 import ./geometry { Coordinate }
 import ./placing { Spot }
+import ./sides { Side }
 
 // The denominator is positive.
 data Fraction { numerator: Integer, denominator: Integer }
@@ -26,6 +27,14 @@ pub fn for_people(spot: Spot) -> Text {
 
 // In lowest terms, as in "(9/13 -6/13)". The parentheses stop a spreadsheet from converting it.
 pub fn exact(spot: Spot) -> Text { "({x_of(spot).reduced()} {y_of(spot).reduced()})" }
+
+// Of the spots that have exactly the same block, side and point, keeps just the first.
+pub fn distinct(spots: [Spot]) -> List<Spot> {
+  if spots.size == 1 { return copy spots }  // As most houses have, and fractions are slow.
+
+  var seen = Set<(Size, Side?, Text)>()
+  spots.filter(spot => seen.add((spot.block, spot.side, exact(spot))))
+}
 
 fn Fraction.reduced(self) -> Text {
   common = @numerator.magnitude.gcd(@denominator.magnitude).to_integer()

@@ -18,3 +18,12 @@ test "an exact place is in lowest terms" {
   expect exact(spot([(0, 0), (100, 0)], -40, 7)) == "(0 0)"
   expect exact(spot([(0, 0), (3, -2)], 1, 0)) == "(9/13 -6/13)"
 }
+
+test "places are the same only if they're exactly so" {
+  // These are one point, on two segments of different lengths.
+  (a, b) = (spot([(0, 0), (3, -2)], 1, 0), spot([(-3, 2), (6, -4)], 1, 0))
+  expect distinct([a, b]) == [a]
+
+  (c, d) = (spot([(0, 0), (-1, 1000)], -1, 1), spot([(0, 0), (-1, 2000)], -1, 1))
+  expect for_people(c) == for_people(d) and distinct([c, d, c]) == [c, d]
+}

@@ -26,8 +26,9 @@ pub fn Placement.spot(self) -> Spot? {
   if self is :sure(spot) | :far(spot) { spot } else { none }
 }
 
-// Both segments of a corner give a spot, which is only worth showing once.
-pub fn Placement.distinct_spots(self) -> List<Spot> {
+// A spot for each time that a line passes one of the house's places. Both segments of a corner give
+// a spot, but the line only passes there once.
+pub fn Placement.passes(self) -> List<Spot> {
   match self {
     :sure(spot) | :far(spot) => [spot]
     :ambiguous(spots, _) => {
