@@ -46,7 +46,11 @@ pub table title(verdict: Verdict) -> Str {
 }
 
 // A search of the list for these words finds just those verdicts.
-claim every verdict: Verdict { title(verdict).contains("too far") == verdict.says_too_far() }
+pub proof fn titles_say_too_far(verdict: Verdict) {
+  claim title(verdict).contains("too far") == verdict.says_too_far()
+
+  prove title(:too_far).contains("too far") and title(:ambiguous_and_too_far).contains("too far")
+}
 
 pub data Finding { placement: Placement, verdict: Verdict }
 
