@@ -181,6 +181,9 @@ Proved, for every input:
   repairs are made. No two of its blocks share an id. Unless repairs are asked for, no range is changed.
 - **Numbers.** No repair drops a number from a block, or makes a new overlap. A number that a street
   had stays in just as many ranges of each block, and one that's added is in only one range.
+- **A reversal or a swap.** If its trials of the two leave a block as many errors, at as many houses, and it
+  finds that the block's numbers follow on, `--repair` doesn't reverse that line. That the trials count
+  rightly, and whether numbers follow on, are only tested.
 - **Files.** It only reads files and, with `--repair`, asks Stet's library to save one under a name that's
   free. It makes no call that removes, renames or overwrites one. That the library's save leaves another
   run's file alone is only tested.
@@ -201,7 +204,8 @@ Only tested:
   generated streets.
 - That the repairs are just those under Repairs. The proofs would allow making none, taking a worse
   swap, or an extension that's too long, gains its side nothing, costs a correct address or is made
-  for one that's too far. They're compared with a slow model too.
+  for one that's too far. They're compared with a slow model too, and roads with one house on each side of
+  each block are spoiled and must be repaired to what they were.
 - That the rest of FILE is copied byte for byte, and that it's written whole or not at all, even with a
   failing disk, a power cut or another run. test/repaired_file.py follows generated files through to the
   list and FILE, and then checks FILE with `--as-drawn`.

@@ -141,6 +141,24 @@ pub spec fn Plan.helps_each_run(
   }
 }
 
+// Whether the block's numbers follow on, and yet the trials of reversing it and of swapping its
+// sides leave it as many errors, at as many houses.
+spec fn is_tie_for_the_swap(
+  street: Street,
+  at: Int,
+  houses: [House],
+  as_drawn: [Finding],
+  radius: Radius?,
+) -> Bool {
+  street.blocks.get(at) is some(block)
+    and street.numbers_follow_on(block) returns _
+    and street.numbers_follow_on(block)
+    and errors_after(:reverse_line, street, houses, as_drawn, radius) returns _
+    and errors_after(:swap_sides, street, houses, as_drawn, radius) returns _
+    and severity(errors_after(:reverse_line, street, houses, as_drawn, radius)[at])
+      == severity(errors_after(:swap_sides, street, houses, as_drawn, radius)[at])
+}
+
 pub fn review(
   street: Street,
   houses: [House],
@@ -163,6 +181,13 @@ pub fn review(
   claim if result.plan is some(plan) { plan.repairs.all(repair => scope.allows(repair)) }
   claim if result.plan is some(plan) { repaired(street, plan.repairs).keeps_numbers_of(street) }
   claim if result.plan is some(plan) { plan.helps_each_run(street, houses, result.as_drawn) }
+  claim if scope == :repairs and result.plan is some(plan) {
+    every at, repair in plan.repairs {
+      if is_tie_for_the_swap(street, at, houses, result.as_drawn, radius) {
+        repair.flip != :reverse_line
+      }
+    }
+  }
 
   as_drawn = verdicts.check(street, houses, radius)
   if error_count(as_drawn) < least_gain { return Review { as_drawn, plan: none } }
@@ -207,8 +232,6 @@ pub fn review(
 // For each block, the flip that suits it best if any helps, and the errors that it's left with.
 data Trials { flips: List<Flip?>, errors: ErrorsByBlock }
 
-// A flip only affects the houses that stand on its block, so one trial with every block flipped
-// settles each of them.
 fn best_flips(
   street: Street,
   houses: [House],
@@ -217,19 +240,48 @@ fn best_flips(
   scope: Scope,
   radius: Radius?,
 ) -> Trials {
+  require before.size == street.blocks.size
+
   claim result.flips.size == street.blocks.size
   claim every flip in result.flips { scope.allows(Repair { flip }) }
+  claim every at, flip in result.flips {
+    if scope == :repairs and is_tie_for_the_swap(street, at, houses, as_drawn, radius) {
+      flip != :reverse_line
+    }
+  }
 
   indexes = List.filled_by(street.blocks.size, at => Int(at))
   var best = Trials { flips: List.filled(indexes.size, none), errors: copy before }
-  for flip in scope.flips() {
+  for done, flip in scope.flips() {
+    invariant best.flips.size == best.errors.size == street.blocks.size
+    invariant every at, taken in best.flips {
+      if taken == :reverse_line {
+        done > 0
+          and not before[at].is_empty()
+          and errors_after(:reverse_line, street, houses, as_drawn, radius) returns _
+          and best.errors[at] == errors_after(:reverse_line, street, houses, as_drawn, radius)[at]
+          and not (done > 1 and is_tie_for_the_swap(street, at, houses, as_drawn, radius))
+      }
+    }
+
     candidates = indexes.filter(at => not before[at].is_empty() and flip.suits(street.blocks[at]))
     if candidates.is_empty() { continue }
 
-    trial = repaired(street, List.filled(indexes.size, Repair { flip }))
-    findings = recheck(trial, flip == :reverse_line, houses, as_drawn, radius)
-    after = errors_by_block(street, houses, findings)
-    for at in candidates {
+    after = errors_after(flip, street, houses, as_drawn, radius)
+    for tried, at in candidates {
+      invariant best.flips.size == best.errors.size == street.blocks.size
+      invariant every own, taken in best.flips {
+        if taken == :reverse_line {
+          not before[own].is_empty()
+            and errors_after(:reverse_line, street, houses, as_drawn, radius) returns _
+            and best.errors[own]
+              == errors_after(:reverse_line, street, houses, as_drawn, radius)[own]
+            and if done > 1 or (done == 1 and candidates[..tried].has(own)) {
+              not is_tie_for_the_swap(street, own, houses, as_drawn, radius)
+            }
+        }
+      }
+
       is_better = gain([at], before, after) > 0 and severity(after[at]) < severity(best.errors[at])
 
       // The houses can't always tell a backward line from swapped ranges, but the next blocks may.
@@ -245,6 +297,21 @@ fn best_flips(
   }
 
   best
+}
+
+// A flip only affects the houses that stand on its block, so one trial with every block flipped
+// settles each of them.
+fn errors_after(
+  flip: Flip,
+  street: Street,
+  houses: [House],
+  as_drawn: [Finding],
+  radius: Radius?,
+) -> ErrorsByBlock {
+  claim result.size == street.blocks.size
+
+  trial = repaired(street, List.filled(street.blocks.size, Repair { flip }))
+  errors_by_block(street, houses, recheck(trial, flip == :reverse_line, houses, as_drawn, radius))
 }
 
 // The houses only have to be placed again if a line was reversed.
