@@ -196,6 +196,10 @@ pub fn review(
   trials = best_flips(street, houses, as_drawn, before, scope, radius)
   runs = gaining_runs(street, before, trials)
   chosen = Set.of(runs.flat_map(run => run))
+  prove every at: Int {
+    chosen.has(at) == any run in runs { run.has(at) }
+  }
+
   flips =
     List.filled_by(street.blocks.size, at => if chosen.has(at) { trials.flips[at] } else { none })
   extended = if scope == :repairs {
@@ -205,6 +209,7 @@ pub fn review(
   }
 
   repairs = combined(flips, extended)
+  prove every at, repair in repairs { repair.flip == flips[at] }
   if repairs.all(repair => repair.is_empty()) { return Review { as_drawn, plan: none } }
 
   findings = verdicts.check(repaired(street, repairs), houses, radius)
