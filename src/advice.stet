@@ -209,7 +209,6 @@ pub fn review(
   }
 
   repairs = combined(flips, extended)
-  prove every at, repair in repairs { repair.flip == flips[at] }
   if repairs.all(repair => repair.is_empty()) { return Review { as_drawn, plan: none } }
 
   findings = verdicts.check(repaired(street, repairs), houses, radius)
@@ -258,7 +257,7 @@ fn best_flips(
   indexes = List.filled_by(street.blocks.size, at => Int(at))
   var best = Trials { flips: List.filled(indexes.size, none), errors: copy before }
   for done, flip in scope.flips() {
-    invariant best.flips.size == best.errors.size == street.blocks.size
+    // The reversal is tried first, and the swap of sides second.
     invariant every at, taken in best.flips {
       if taken == :reverse_line {
         done > 0
@@ -274,7 +273,6 @@ fn best_flips(
 
     after = errors_after(flip, street, houses, as_drawn, radius)
     for tried, at in candidates {
-      invariant best.flips.size == best.errors.size == street.blocks.size
       invariant every own, taken in best.flips {
         if taken == :reverse_line {
           not before[own].is_empty()

@@ -23,7 +23,9 @@ proof fn counts_numbers(set: Set<HouseNumber>, numbers: [HouseNumber]) {
 
   claim set.size == SpecSet.of(numbers).size()
 
-  // Each has no more than the other.
+  // The set has no more than the list's numbers.
   pigeonhole(set.keys(), number => number, SpecSet.of(numbers).keys())
+
+  // Nor has it fewer.
   pigeonhole(SpecSet.of(numbers).keys(), number => number, set.keys())
 }

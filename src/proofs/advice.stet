@@ -63,8 +63,8 @@ proof fn gain_shows_in_findings(
   // Both counts are the same by blocks as by addresses, before the repairs and after them.
   errors_add_up(run, houses, as_drawn, before)
   errors_add_up(run, houses, findings, after)
-  same_numbers_count_alike(errors_on(run, houses, as_drawn), was)
-  same_numbers_count_alike(errors_on(run, houses, findings), now)
+  same_numbers_count_alike(errors_on(run, houses, as_drawn), was)  // Before
+  same_numbers_count_alike(errors_on(run, houses, findings), now)  // After
 }
 
 // Leaving out whole runs changes none of the others.
