@@ -133,6 +133,8 @@ byte, except that a repaired row may be quoted differently, and its `line` space
   alone.
 - Each unit of a building is an error of its own, so a large building can hide a backward block.
 - A house abreast of the joint between two blocks is ambiguous, even if one of them has its number.
+- Ranges that overlap aren't reported, so a house whose number is in both of a block's ranges can pass on
+  either side.
 - Blocks that nearly meet make no bend. If they miss by one unit at a sharp one, a correct house past
   the tip can be listed as on the wrong side.
 - Without `--within`, no house is too far from its street. One that's miles off passes if its nearest

@@ -1,4 +1,6 @@
 # Reviews
+Each review describes the commit that it names. The deleted FILE, and gaps 1 and 8, have since been dealt
+with as README.md says. The other gaps remain.
 
 ## 2027-01-09, of 799e66b
 No bug found.
