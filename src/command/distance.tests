@@ -238,3 +238,20 @@ test "no range is extended for an address that's too far" with scenarios {
     expect read_file("fixed") == read_file("streets")?.replace("101,149", "101,155")
   })
 }
+
+test "a far unit can keep a backward line from being reversed" with scenarios {
+  with_tool(() => {
+    blocks = [`Oak Street,O1,1,99,2,98,"5100 5000, 5000 5000"`]
+    addresses = ["1,Oak Street,5010,5005", "2,Oak Street,5010,4995", "1A,Oak Street,0,0"]
+    stdout = """
+      Oak Street
+        1 (line 2): wrong side. It stands right of block O1 at (5010, 5000). Its number belongs left of block O1.
+        1A (line 4): too far. It stands left of block O1 at (5000, 5000). Its number belongs left of block O1.
+        2 (line 3): wrong side. It stands left of block O1 at (5010, 5000). Its number belongs right of block O1.
+
+      3 addresses: 0 correct, 0 explained by a reversal, 3 to correct, 0 undecided.
+
+      """
+    expect run_on(blocks, addresses, "--within 50") == CommandResult { exit_code: 1, stdout }
+  })
+}

@@ -1,7 +1,7 @@
 // What the list shows, as text and as CSV.
 import csv
 import server/scenarios { CommandResult, run_command, write_file }
-import ../main { run_on, with_tool }
+import ../main { with_tool }
 
 const sample_report = """
   Elm Avenue
@@ -87,5 +87,25 @@ test "ids are shown, without their control characters" with scenarios {
       "  101A (P\u{fffd}7, line 2): no side. It stands in line with block O1 at (10, 0).",
       "  999 (P8, line 3): out of range. It stands left of block O1 at (10, 0). No range has its number.",
     ]
+  })
+}
+
+test "a number that both ranges have belongs on either side" with scenarios {
+  with_tool(() => {
+    streets = """
+      street,block,left_from,left_to,right_from,right_to,line
+      Oak Street,O1,1,100,2,98,"0 0, 100 0"
+      Oak Street,O2,101,199,102,198,"100 0, 200 0"
+
+      """
+    write_file("streets", streets)
+    write_file("addresses", "id,number,street,x,y\n=A1,2,Oak Street,10,8\nP2,4,Oak Street,150,8\n")
+    stdout = """
+      street,number,id,line,finding,as_drawn,block,side,nearest,belongs,out_of_order_with
+      "Oak Street","2","'=A1","2","correct","correct","O1","left","(10 0)","O1 left or O1 right",""
+      "Oak Street","4","P2","3","wrong block","wrong block","O2","left","(150 0)","O1 left or O1 right",""
+
+      """
+    expect run_command("--csv --all streets addresses") == CommandResult { exit_code: 1, stdout }
   })
 }

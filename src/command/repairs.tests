@@ -1,5 +1,5 @@
 // Which repairs --repair makes, and how it lists them.
-import server/scenarios { CommandResult, run_command }
+import server/scenarios { CommandResult, read_file, run_command }
 import ../main { repair, with_tool }
 
 test "from and to are swapped on both sides, or on one" with scenarios {
@@ -250,5 +250,22 @@ test "each repair has a row in the CSV" with scenarios {
 
       """
     expect repair(blocks, addresses, "--csv") == CommandResult { exit_code: 1, stdout }
+  })
+}
+
+test "joined blocks that gain one each by different flips get no repair" with scenarios {
+  with_tool(() => {
+    blocks = [`Mill Road,M1,1,99,2,98,"100 0, 0 0"`, `Mill Road,M2,102,198,101,199,"100 0, 200 0"`]
+    addresses = ["51,Mill Road,50,8", "151,Mill Road,150,8"]
+    stdout = """
+      Mill Road
+        51 (line 2): wrong side. It stands right of block M1 at (50, 0). Its number belongs left of block M1.
+        151 (line 3): wrong side. It stands left of block M2 at (150, 0). Its number belongs right of block M2.
+
+      2 addresses: 0 correct, 0 explained by a repair, 2 to correct, 0 undecided.
+
+      """
+    expect repair(blocks, addresses) == CommandResult { exit_code: 1, stdout }
+    expect read_file("fixed") == read_file("streets")
   })
 }

@@ -95,3 +95,24 @@ test "strays on blocks that nearly meet get no line reversed" with scenarios {
     expect run_on(blocks, addresses, "--csv") == CommandResult { exit_code: 1, stdout }
   })
 }
+
+test "a reversal can uncover a house that only looked right" with scenarios {
+  with_tool(() => {
+    blocks = [`Elm Avenue,E1,1,49,2,48,"100 0, 0 0"`]
+    addresses = [
+      "1,Elm Avenue,10,8", "3,Elm Avenue,30,8", "2,Elm Avenue,10,-8", "4,Elm Avenue,30,-8",
+      "6,Elm Avenue,50,8",
+    ]
+    stdout = """
+      Elm Avenue
+        Reverse the line of block E1. The street's errors fall from 4 to 1.
+        That explains 1, 2, 3, 4.
+        Once it's reversed, with left and right as they are then:
+        6 (line 6): wrong side. It stands left of block E1 at (50, 0). Its number belongs right of block E1. The backward line was hiding this.
+
+      5 addresses: 0 correct, 4 explained by a reversal, 1 to correct, 0 undecided.
+
+      """
+    expect run_on(blocks, addresses) == CommandResult { exit_code: 1, stdout }
+  })
+}
