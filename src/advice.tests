@@ -1,5 +1,4 @@
-import ./geometry { Coordinate }
-import ./helpers { Dot }
+import ./helpers { Dot, HouseRows, straight }
 import ./sides { Side }
 import ./streets { Block, HouseNumber, Line, Range }
 
@@ -17,7 +16,7 @@ fn with_reversed(street: Street, blocks: [Int]) -> Street {
   redrawn
 }
 
-fn suggested(rows: [(HouseNumber, Coordinate, Coordinate)]) -> (List<Int>, Int)? {
+fn suggested(rows: HouseRows) -> (List<Int>, Int)? {
   plan = try review(half_backward(), helpers.houses(rows)).plan
   (plan.blocks(), error_count(plan.findings))
 }
@@ -42,7 +41,7 @@ test "one house that's listed twice is still one house" {
 
 test "the units of one misplaced building don't outvote its neighbors" {
   spacing = each(0, 1)
-  neighbors: List<(HouseNumber, Coordinate, Coordinate)> = [(1, 10, 5), (2, 10, -5), (3, 20, 5)]
+  neighbors: HouseRows = [(1, 10, 5), (2, 10, -5), (3, 20, 5)]
   expect suggested(neighbors + List.filled_by(6, unit => (51, 50 + unit * spacing, -5))) is none
 }
 
@@ -52,11 +51,7 @@ test "a building on a sound block isn't taken into another block's reversal" {
 }
 
 test "a reversal that mends more houses but adds errors isn't suggested" {
-  backward: List<(HouseNumber, Coordinate, Coordinate)> = [
-    (101, 110, 5),
-    (102, 110, -5),
-    (103, 120, 5),
-  ]
+  backward: HouseRows = [(101, 110, 5), (102, 110, -5), (103, 120, 5)]
   expect suggested(backward + [(151, 150, -5)]) == ([1], 1)
   expect suggested(backward + List.filled_by(6, _ => (151, 150, -5))) is none
 }
@@ -212,12 +207,10 @@ test "reversing a line swaps sides, and hides no house as ambiguous" (
   }
 }
 
-fn flips(street: Street, rows: [(HouseNumber, Coordinate, Coordinate)]) -> List<Flip?> {
+fn flips(street: Street, rows: HouseRows) -> List<Flip?> {
   plan = review(street, helpers.houses(rows), :repairs).plan else return []
   plan.repairs.map(repair => repair.flip)
 }
-
-fn straight() -> Street { helpers.street([[(0, 0), (100, 0)], [(100, 0), (200, 0)]]) }
 
 test "each flip is found by the order and the sides of the houses" {
   expect flips(straight(), [(1, 20, -5), (3, 10, -5)]) == [:reverse_line, none]
@@ -226,7 +219,7 @@ test "each flip is found by the order and the sides of the houses" {
 }
 
 test "a reversal wins a tie with a swap, unless the block's numbers follow on" {
-  strays: List<(HouseNumber, Coordinate, Coordinate)> = [(1, 10, -5), (2, 10, 5)]
+  strays: HouseRows = [(1, 10, -5), (2, 10, 5)]
   apart = helpers.street([[(0, 0), (100, 0)], [(101, 0), (200, 0)]])
   expect flips(apart, strays) == [:reverse_line, none]
   expect flips(straight(), strays) == [:swap_sides, none]
@@ -234,7 +227,7 @@ test "a reversal wins a tie with a swap, unless the block's numbers follow on" {
 
 test "the fewest houses with an error count for more than the fewest errors" {
   // Reversing would leave 2 and 4 out of order, and swapping sides leaves the units of 9.
-  units: List<(HouseNumber, Coordinate, Coordinate)> = List.filled(3, (9, 5, -5))
+  units: HouseRows = List.filled(3, (9, 5, -5))
   expect flips(straight(), units + [(2, 10, 5), (4, 20, 5), (1, 50, -5), (3, 50, -5)])
     == [:swap_sides, none]
 }
@@ -258,7 +251,7 @@ test "a range of one number rises, and a missing one doesn't" {
 }
 
 test "joined blocks form a run only if they take the same kind of flip" {
-  swapped: List<(HouseNumber, Coordinate, Coordinate)> = [(101, 110, -5), (103, 120, -5)]
+  swapped: HouseRows = [(101, 110, -5), (103, 120, -5)]
   expect flips(straight(), swapped + [(1, 10, -5)]) == [:swap_sides, :swap_sides]
 
   // Now the first block's numbers don't follow on, so it takes the reversal, and gains only one.
@@ -268,7 +261,7 @@ test "joined blocks form a run only if they take the same kind of flip" {
   // Each block gains one house, since its last is then out of order.
   var oak = straight()
   oak.blocks[1].right = Range { from: 198, to: 102 }
-  first: List<(HouseNumber, Coordinate, Coordinate)> = [(1, 20, 5), (3, 10, 5), (5, 30, 5)]
+  first: HouseRows = [(1, 20, 5), (3, 10, 5), (5, 30, 5)]
   expect flips(oak, first).is_empty()
   expect flips(oak, first + [(101, 120, 5), (103, 110, 5), (105, 130, 5)])
     == [:swap_from_and_to(none), :swap_from_and_to(:left)]
@@ -582,7 +575,7 @@ test "a road with one house on each side of each block is repaired to what it re
 }
 
 test "an extension doesn't count if its houses stay wrong elsewhere on the street" {
-  beyond: List<(HouseNumber, Coordinate, Coordinate)> = [(201, 110, 5), (203, 120, 5)]
+  beyond: HouseRows = [(201, 110, 5), (203, 120, 5)]
   expect review(straight(), helpers.houses(beyond), :repairs).plan?.repairs
     == [Repair {}, Repair { left: Range { from: 101, to: 203 } }]
   expect review(straight(), helpers.houses(beyond + [(201, 10, -5)]), :repairs).plan is none

@@ -1,11 +1,9 @@
-import ./geometry { Coordinate, Radius }
-import ./helpers
-
-type Rows = List<(HouseNumber, Coordinate, Coordinate)>
+import ./geometry { Radius }
+import ./helpers { HouseRows }
 
 // Two blocks in a row, with these left ranges and no right ones.
 fn with_left(first: (HouseNumber, HouseNumber), second: (HouseNumber, HouseNumber)) -> Street {
-  var oak = helpers.street([[(0, 0), (100, 0)], [(100, 0), (200, 0)]])
+  var oak = helpers.straight()
   for at, (from, to) in [first, second] {
     oak.blocks[at].left = Range { from, to }
     oak.blocks[at].right = none
@@ -14,7 +12,7 @@ fn with_left(first: (HouseNumber, HouseNumber), second: (HouseNumber, HouseNumbe
   oak
 }
 
-fn found(street: Street, rows: Rows, radius: Radius? = none) -> List<Text> {
+fn found(street: Street, rows: HouseRows, radius: Radius? = none) -> List<Text> {
   houses = helpers.houses(rows)
   find(street, houses, verdicts.check(street, houses, radius))
     .map(((block, side), range) => "{block} {side.name} {range.from} to {range.to}")
@@ -42,7 +40,7 @@ test "one house is enough if it clears a neighbor too" {
 }
 
 test "a range stops before another's numbers, but passes those of the other parity" {
-  rows: Rows = [(51, 10, 5), (59, 20, 5), (61, 30, 5), (71, 40, 5)]
+  rows: HouseRows = [(51, 10, 5), (59, 20, 5), (61, 30, 5), (71, 40, 5)]
   expect found(with_left((1, 49), each((61, 61), (60, 63), (65, 60))), rows) == ["0 left 1 to 59"]
   expect found(with_left((1, 49), (50, 98)), rows) == ["0 left 1 to 71"]
   expect found(with_left((1, 49), (41, 51)), rows).is_empty()
@@ -60,14 +58,14 @@ test "a range reaches the lowest and the highest house numbers" {
 
 test "no correct address is given up for an extension" {
   oak = with_left((1, 49), (101, 199))
-  beyond: Rows = [(51, 20, 5), (53, 30, 5), (55, 40, 5), (57, 50, 5)]
+  beyond: HouseRows = [(51, 20, 5), (53, 30, 5), (55, 40, 5), (57, 50, 5)]
   expect found(oak, beyond + [(1, 10, 5)]) == ["0 left 1 to 57"]
   expect found(oak, beyond + [(1, 60, 5)]).is_empty()
 }
 
 test "two extensions that would add the same number cancel, even if no house has it" {
   oak = with_left((1, 49), (101, 199))
-  first: Rows = [(51, 10, 5), (71, 20, 5)]
+  first: HouseRows = [(51, 10, 5), (71, 20, 5)]
   expect found(oak, first + [(each(61, 71), 110, 5), (99, 120, 5)]).is_empty()
   expect found(oak, first + [(73, 110, 5), (99, 120, 5)]) == ["0 left 1 to 71", "1 left 73 to 199"]
 }
@@ -82,7 +80,7 @@ test "an extension that isn't made contests no other" {
 }
 
 test "ranges that overlap already may grow apart" {
-  rows: Rows = [(1, 10, 5), (3, 20, 5), (51, 110, 5), (53, 120, 5)]
+  rows: HouseRows = [(1, 10, 5), (3, 20, 5), (51, 110, 5), (53, 120, 5)]
   expect found(with_left((11, 49), (11, 49)), rows) == ["0 left 1 to 49", "1 left 11 to 53"]
 }
 

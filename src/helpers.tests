@@ -28,6 +28,12 @@ pub fn street(lines: [List<(Coordinate, Coordinate)>]) -> Street {
   Street { name: "Oak", blocks: List.filled_by(lines.size, at => block(at, points(lines[at]))) }
 }
 
-pub fn houses(rows: [(HouseNumber, Coordinate, Coordinate)]) -> List<House> {
+// Two joined blocks, both drawn to the east.
+pub fn straight() -> Street { street([[(0, 0), (100, 0)], [(100, 0), (200, 0)]]) }
+
+// Each house's number, x and y.
+pub type HouseRows = List<(HouseNumber, Coordinate, Coordinate)>
+
+pub fn houses(rows: HouseRows) -> List<House> {
   rows.map(((number, x, y)) => House { number, point: Point { x, y } })
 }

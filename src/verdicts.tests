@@ -1,19 +1,12 @@
-import ./geometry { Coordinate }
-import ./helpers
+import ./helpers { HouseRows, straight }
 import ./streets { Range }
 
-fn two_blocks() -> Street { helpers.street([[(0, 0), (100, 0)], [(100, 0), (200, 0)]]) }
-
-fn verdicts(
-  street: Street,
-  rows: [(HouseNumber, Coordinate, Coordinate)],
-  radius: Radius? = none,
-) -> List<Verdict> {
+fn verdicts(street: Street, rows: HouseRows, radius: Radius? = none) -> List<Verdict> {
   check(street, helpers.houses(rows), radius).map(finding => finding.verdict)
 }
 
 test "each way to be misplaced" {
-  oak = two_blocks()
+  oak = straight()
   expect verdicts(oak, [(1, 10, 5), (2, 10, -5), (3, 20, -5)]) == [:correct, :correct, :wrong_side]
   expect verdicts(oak, [(101, 10, 5), (101, 10, -5), (101, 10, 0)]).all(it => it == :wrong_block)
   expect verdicts(oak, [(100, 10, 5), (1, 10, 0)]) == [:out_of_range, :no_side]
@@ -21,37 +14,32 @@ test "each way to be misplaced" {
 }
 
 test "order is checked along each side by itself" {
-  rows: List<(HouseNumber, Coordinate, Coordinate)> = [
-    (1, 50, 5),
-    (3, 40, 5),
-    (2, 10, -5),
-    (4, 20, -5),
-  ]
-  expect verdicts(two_blocks(), rows) == [:out_of_order(3), :out_of_order(1), :correct, :correct]
+  rows: HouseRows = [(1, 50, 5), (3, 40, 5), (2, 10, -5), (4, 20, -5)]
+  expect verdicts(straight(), rows) == [:out_of_order(3), :out_of_order(1), :correct, :correct]
 }
 
 test "a falling range wants falling numbers" {
-  var oak = two_blocks()
+  var oak = straight()
   oak.blocks[0].left = Range { from: 99, to: 1 }
   expect verdicts(oak, [(3, 10, 5), (1, 20, 5)]) == [:correct, :correct]
   expect verdicts(oak, [(1, 10, 5), (3, 20, 5)]) == [:out_of_order(3), :out_of_order(1)]
 }
 
 test "a house from elsewhere doesn't put its neighbors out of order" {
-  expect verdicts(two_blocks(), [(98, 10, 5), (199, 15, 5), (1, 20, 5)])
+  expect verdicts(straight(), [(98, 10, 5), (199, 15, 5), (1, 20, 5)])
     == [:wrong_side, :wrong_block, :correct]
 }
 
 test "a far house is too far whatever its number or side, and may be ambiguous too" {
   number = each(1, 2, 101, 999)
-  expect verdicts(two_blocks(), [(number, 10, 6), (number, -6, 0), (number, 100, 6)], 5)
+  expect verdicts(straight(), [(number, 10, 6), (number, -6, 0), (number, 100, 6)], 5)
     == [:too_far, :too_far, :ambiguous_and_too_far]
 }
 
 test "a far house doesn't put its neighbors out of order" {
-  rows: List<(HouseNumber, Coordinate, Coordinate)> = [(3, 10, 6), (1, 20, 5)]
-  expect verdicts(two_blocks(), rows, 5) == [:too_far, :correct]
-  expect verdicts(two_blocks(), rows, 6) == [:out_of_order(1), :out_of_order(3)]
+  rows: HouseRows = [(3, 10, 6), (1, 20, 5)]
+  expect verdicts(straight(), rows, 5) == [:too_far, :correct]
+  expect verdicts(straight(), rows, 6) == [:out_of_order(1), :out_of_order(3)]
 }
 
 test "order follows the line round a hairpin, and houses off one corner may be in any order" {
@@ -65,7 +53,7 @@ type Units = Int where 0 <= it <= 4
 
 test "more units beside a house change no verdict" (drawn: [(Place, Place, Units); 6]) {
   // Each house has a stretch of the block to itself, and its units stand in a row there.
-  var houses = List<(HouseNumber, Coordinate, Coordinate)>(), units = copy houses
+  var houses = HouseRows(), units = copy houses
   for at, (number, place, more) in drawn {
     x = 60 * place + 10 * at + 1
     houses.push((2 * number + 1, x, 5))
