@@ -45,7 +45,7 @@ fn blocks_by_end(street: Street, chosen: Set<Int>) -> ByEnd {
   by_end
 }
 
-// The block at `first`, and every other that a chain of joins leads to.
+// The block at `first`, and every other that joins lead to.
 fn run_from(street: Street, first: Int, by_end: ByEnd) -> List<Int> {
   claim result.has(first) and result.all_distinct(at => at)
   claim every chosen: Set<Int> {

@@ -170,8 +170,8 @@ fn distinct_by_rank(stops: [Stop]) -> List<Stop> {
 
 // The stops that are in at least one best set.
 //
-// A run is a subsequence that never falls. With each rank's stops lined up from the farthest back,
-// a run can take only one of them, so its length counts houses.
+// A chain is a subsequence that never falls. With each rank's stops lined up from the farthest
+// back, a chain can take only one of them, so its length counts houses.
 fn in_best_sets(ranked: [Stop]) -> Set<Stop> {
   proved require are_ranked(ranked)
   claim every stop in ranked { result.has(stop) == is_in_a_best_set(ranked, stop) }
@@ -182,15 +182,15 @@ fn in_best_sets(ranked: [Stop]) -> Set<Stop> {
   prove lined_up.all_distinct(stop => stop)
   prove are_lined_up(lined_up)
   stations = lined_up.map(stop => stop.station)
-  ending = run_lengths(stations)
-  starting = run_lengths(stations.reversed().map(((index, foot)) => (-index, -foot))).reversed()
+  ending = chain_lengths(stations)
+  starting = chain_lengths(stations.reversed().map(((index, foot)) => (-index, -foot))).reversed()
   prove are_starting_lengths(stations, starting)
   longest = ending.max() else return Set()
 
   prove every at, stop in lined_up {
     is_in_a_best_set(ranked, stop) == (ending[at] + starting[at] - 1 == longest)
   } by {
-    longest_runs_are_best(ranked, lined_up, ending, starting, longest, at)
+    longest_chains_are_best(ranked, lined_up, ending, starting, longest, at)
   }
 
   var best = Set<Stop>()
@@ -206,8 +206,8 @@ fn in_best_sets(ranked: [Stop]) -> Set<Stop> {
   best
 }
 
-// The length of the longest run that ends at each station.
-fn run_lengths(stations: [Station]) -> List<Int> {
+// The length of the longest chain that ends at each station.
+fn chain_lengths(stations: [Station]) -> List<Int> {
   claim are_ending_lengths(stations, result)
 
   var lowest_ends = List<Station>(), lengths = List<Int>()

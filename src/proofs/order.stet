@@ -20,7 +20,7 @@ spec fn are_lined_up(stops: [Stop]) -> Bool {
   }
 }
 
-// The longest run that ends at a station is one longer than the longest that it could continue.
+// The longest chain that ends at a station is one longer than the longest that it could continue.
 spec fn is_ending_length(stations: [Station], lengths: [Int], at: Int) -> Bool {
   require 0 <= at < lengths.size <= stations.size
 
@@ -38,7 +38,7 @@ spec fn are_ending_lengths(stations: [Station], lengths: [Int]) -> Bool {
     and every at in 0..lengths.size { is_ending_length(stations, lengths, at) }
 }
 
-// The same, for the runs that start at each station.
+// The same, for the chains that start at each station.
 spec fn is_starting_length(stations: [Station], lengths: [Int], at: Int) -> Bool {
   require 0 <= at < lengths.size == stations.size
 
@@ -56,20 +56,25 @@ spec fn are_starting_lengths(stations: [Station], lengths: [Int]) -> Bool {
     and every at in 0..lengths.size { is_starting_length(stations, lengths, at) }
 }
 
-spec fn are_run_lengths(stations: [Station], ending: [Int], starting: [Int], longest: Int) -> Bool {
+spec fn are_chain_lengths(
+  stations: [Station],
+  ending: [Int],
+  starting: [Int],
+  longest: Int,
+) -> Bool {
   are_ending_lengths(stations, ending)
     and are_starting_lengths(stations, starting)
     and every length in ending { length <= longest }
 }
 
-proof fn no_run_is_longer(
+proof fn no_chain_is_longer(
   stations: [Station],
   ending: [Int],
   starting: [Int],
   longest: Int,
   at: Int,
 ) {
-  require are_run_lengths(stations, ending, starting, longest), 0 <= at < stations.size
+  require are_chain_lengths(stations, ending, starting, longest), 0 <= at < stations.size
   decreases stations.size - at
 
   claim ending[at] + starting[at] - 1 <= longest
@@ -77,46 +82,46 @@ proof fn no_run_is_longer(
   prove every later in at + 1..stations.size {
     if stations[at] <= stations[later] { ending[at] + starting[later] <= longest }
   } by {
-    no_run_is_longer(stations, ending, starting, longest, later)
+    no_chain_is_longer(stations, ending, starting, longest, later)
   }
 }
 
 // Whether these are some of the stops, in order, with one for each house.
-spec fn is_run(stops: [Stop], run: [Stop]) -> Bool {
-  (every stop in run { stops.has(stop) }) and every later in 0..run.size {
+spec fn is_chain(stops: [Stop], chain: [Stop]) -> Bool {
+  (every stop in chain { stops.has(stop) }) and every later in 0..chain.size {
     every earlier in 0..later {
-      run[earlier].rank < run[later].rank and run[earlier].station <= run[later].station
+      chain[earlier].rank < chain[later].rank and chain[earlier].station <= chain[later].station
     }
   }
 }
 
 spec fn stations_of(stops: [Stop]) -> [Station] { stops.map(stop => stop.station) }
 
-spec fn run_ending(stops: [Stop], ending: [Int], at: Int) -> [Stop] {
+spec fn chain_ending(stops: [Stop], ending: [Int], at: Int) -> [Stop] {
   require are_lined_up(stops), are_ending_lengths(stations_of(stops), ending), 0 <= at < stops.size
   decreases at
 
   claim result.size == ending[at] >= 1 and result[result.size - 1] == stops[at]
-  claim is_run(stops, result)
+  claim is_chain(stops, result)
 
   previous = range_list(0, at).first_where(
     earlier => stops[earlier].station <= stops[at].station and ending[earlier] == ending[at] - 1
   )
   if previous is some(earlier) {
-    run_ending(stops, ending, earlier) + [stops[at]]
+    chain_ending(stops, ending, earlier) + [stops[at]]
   } else {
     [stops[at]]
   }
 }
 
-spec fn run_starting(stops: [Stop], starting: [Int], at: Int) -> [Stop] {
+spec fn chain_starting(stops: [Stop], starting: [Int], at: Int) -> [Stop] {
   require are_lined_up(stops),
     are_starting_lengths(stations_of(stops), starting),
     0 <= at < stops.size
   decreases stops.size - at
 
   claim result.size == starting[at] >= 1 and result[0] == stops[at]
-  claim is_run(stops, result)
+  claim is_chain(stops, result)
 
   prove is_starting_length(stations_of(stops), starting, at)
 
@@ -124,11 +129,15 @@ spec fn run_starting(stops: [Stop], starting: [Int], at: Int) -> [Stop] {
     later > at and stops[at].station <= stops[later].station and starting[later] == starting[at] - 1
   })
 
-  if next is some(later) { [stops[at]] + run_starting(stops, starting, later) } else { [stops[at]] }
+  if next is some(later) {
+    [stops[at]] + chain_starting(stops, starting, later)
+  } else {
+    [stops[at]]
+  }
 }
 
-// The longest run through a stop is a set in order, with a house for each of its stops.
-spec fn run_through(stops: [Stop], ending: [Int], starting: [Int], at: Int) -> Choice {
+// The longest chain through a stop is a set in order, with a house for each of its stops.
+spec fn chain_through(stops: [Stop], ending: [Int], starting: [Int], at: Int) -> Choice {
   opaque
 
   require are_lined_up(stops), 0 <= at < stops.size
@@ -138,10 +147,10 @@ spec fn run_through(stops: [Stop], ending: [Int], starting: [Int], at: Int) -> C
   claim is_in_order(stops, result.stops) and result.stops.has(stops[at])
   claim house_count(result.stops) >= ending[at] + starting[at] - 1
 
-  run = run_ending(stops, ending, at) + run_starting(stops, starting, at)[1..]
-  prove is_run(stops, run)
-  proof pigeonhole(run, stop => stop.rank, SpecSet.of(run.map(stop => stop.rank)).keys())
-  Choice { stops: run }
+  chain = chain_ending(stops, ending, at) + chain_starting(stops, starting, at)[1..]
+  prove is_chain(stops, chain)
+  proof pigeonhole(chain, stop => stop.rank, SpecSet.of(chain.map(stop => stop.rank)).keys())
+  Choice { stops: chain }
 }
 
 // The index of a stop in the set that has the rank. It's `at` if that will do.
@@ -158,7 +167,8 @@ spec fn member_with(stops: [Stop], set: [Stop], at: Int, rank: Int) -> Int {
   stops.find_where(stop => stop.rank == rank and set.has(stop)) else at
 }
 
-// Each house of a set in order has a depth of its own in the longest run through any of its stops.
+// Each house of a set in order has a depth of its own in the longest chain through any of its
+// stops.
 proof fn no_set_has_more(stops: [Stop], ending: [Int], starting: [Int], set: [Stop], at: Int) {
   require are_lined_up(stops), 0 <= at < stops.size, is_in_order(stops, set), set.has(stops[at])
   require are_ending_lengths(stations_of(stops), ending),
@@ -185,7 +195,7 @@ proof fn no_set_has_more(stops: [Stop], ending: [Int], starting: [Int], set: [St
   pigeonhole_in_range(depths, depth => depth, 1, length + 1)
 }
 
-proof fn longest_runs_are_best(
+proof fn longest_chains_are_best(
   ranked: [Stop],
   stops: [Stop],
   ending: [Int],
@@ -195,7 +205,7 @@ proof fn longest_runs_are_best(
 ) {
   require every stop: Stop { ranked.has(stop) == stops.has(stop) }
   require are_lined_up(stops), 0 <= at < stops.size
-  require are_run_lengths(stations_of(stops), ending, starting, longest), ending.has(longest)
+  require are_chain_lengths(stations_of(stops), ending, starting, longest), ending.has(longest)
 
   claim is_in_a_best_set(ranked, stops[at]) == (ending[at] + starting[at] - 1 == longest)
 
@@ -204,13 +214,13 @@ proof fn longest_runs_are_best(
   } by {
     if set.stops.size > 0 and stops.find(set.stops[0]) is some(member) {
       no_set_has_more(stops, ending, starting, set.stops, member)
-      no_run_is_longer(stations_of(stops), ending, starting, longest, member)
+      no_chain_is_longer(stations_of(stops), ending, starting, longest, member)
     }
   }
 
-  own = run_through(stops, ending, starting, at)
+  own = chain_through(stops, ending, starting, at)
   prove is_in_order(ranked, own.stops)
-  best = run_through(stops, ending, starting, ending.find(longest) else 0)
+  best = chain_through(stops, ending, starting, ending.find(longest) else 0)
   prove is_in_order(ranked, best.stops) and house_count(best.stops) >= longest
   prove if ending[at] + starting[at] - 1 == longest { is_best(ranked, own.stops) }
   prove every set: Choice {
@@ -219,7 +229,7 @@ proof fn longest_runs_are_best(
     }
   } by {
     no_set_has_more(stops, ending, starting, set.stops, at)
-    no_run_is_longer(stations_of(stops), ending, starting, longest, at)
+    no_chain_is_longer(stations_of(stops), ending, starting, longest, at)
   }
 }
 
