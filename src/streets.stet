@@ -195,14 +195,14 @@ pub spec fn Street.is_run(self, chosen: Set<Int>, run: [Int]) -> Bool {
 }
 
 // Each block index and side whose range has the number. There are several only if ranges overlap.
-pub fn Street.homes_of(self, number: HouseNumber) -> List<(Size, Side)> {
+pub fn Street.homes_of(self, number: HouseNumber) -> List<BlockSide> {
   claim every at: Size {
     every side: Side {
       result.has((at, side)) == (at < @blocks.size and @blocks[at].has_on(side, number))
     }
   }
 
-  var homes = List<(Size, Side)>()
+  var homes = List<BlockSide>()
   for at, block in @blocks {
     for side in Side.all {
       if block.has_on(side, number) { homes.push((at, side)) }

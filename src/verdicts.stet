@@ -4,8 +4,7 @@ part proofs/verdicts
 import ./geometry { Point, Radius }
 import ./order { Stop, are_out_of_order }
 import ./placing { Placement }
-import ./sides { Side }
-import ./streets { HouseNumber, Street }
+import ./streets { BlockSide, HouseNumber, Range, Street }
 
 pub data House { number: HouseNumber, point: Point }
 
@@ -117,7 +116,7 @@ spec fn stops_on(
   street: Street,
   houses: [House],
   placements: [Placement],
-  key: (Size, Side),
+  key: BlockSide,
 ) -> [Stop] {
   require placements.size == houses.size
   require every placement in placements { has_a_block(street, placement) }
@@ -309,7 +308,7 @@ fn order_clashes(
 
       if blamed.get(stop) is some(other) {
         proof blame_has_a_clash(street, houses, placements, rows, key, at, stop, other)
-        clashes[at] = other.rank.abs()
+        clashes[at] = number_of(other.rank)
       }
     }
   }
@@ -328,7 +327,7 @@ fn order_clashes(
 }
 
 // For each side of each block, the index and the stop of each house there.
-type Rows = Map<(Size, Side), List<(Int, Stop)>>
+type Rows = Map<BlockSide, List<(Int, Stop)>>
 
 fn rows_of(street: Street, houses: [House], placements: [Placement]) -> Rows {
   require placements.size == houses.size
@@ -349,7 +348,7 @@ fn rows_of(street: Street, houses: [House], placements: [Placement]) -> Rows {
 
 // A house's block and side, and its stop there. Only houses near their own block and side have
 // one, so that a misplaced one doesn't get its neighbors blamed.
-fn stop_of(street: Street, placement: Placement, number: HouseNumber) -> ((Size, Side), Stop)? {
+fn stop_of(street: Street, placement: Placement, number: HouseNumber) -> (BlockSide, Stop)? {
   proved require has_a_block(street, placement)
   claim never panics
 
@@ -358,6 +357,13 @@ fn stop_of(street: Street, placement: Placement, number: HouseNumber) -> ((Size,
   range = try street.blocks[spot.block].range(side)
   if not range.has(number) { return none }
 
-  rank = if range.from <= range.to { number } else { -number }
-  ((spot.block, side), Stop { rank, station: spot.station })
+  ((spot.block, side), Stop { rank: rank_in(range, number), station: spot.station })
 }
+
+// Ranks have to rise along the line, so the numbers of a range that falls are negated.
+fn rank_in(range: Range, number: HouseNumber) -> Int {
+  if range.rises() { number } else { -number }
+}
+
+// Undoes `rank_in`. It needs no range, since no house number is negative.
+fn number_of(rank: Int) -> HouseNumber { rank.abs() }

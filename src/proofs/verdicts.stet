@@ -79,7 +79,7 @@ proof fn blame_has_a_clash(
   houses: [House],
   placements: [Placement],
   rows: Rows,
-  key: (Size, Side),
+  key: BlockSide,
   at: Int,
   stop: Stop,
   other: Stop,
@@ -91,7 +91,7 @@ proof fn blame_has_a_clash(
     and any member in row { member.1 == other }
   require are_out_of_order(stop, other)
 
-  claim has_clash(street, houses, placements, at, other.rank.abs())
+  claim has_clash(street, houses, placements, at, number_of(other.rank))
 }
 
 // A row has just the stops of its side, so it blames the same ones.
@@ -100,7 +100,7 @@ proof fn row_shows_blame(
   houses: [House],
   placements: [Placement],
   rows: Rows,
-  key: (Size, Side),
+  key: BlockSide,
   row: [(Int, Stop)],
   member: (Int, Stop),
 ) {
