@@ -2,9 +2,8 @@ import ./geometry { Point }
 import ./helpers
 
 fn spot(line: List<(Coordinate, Coordinate)>, x: Coordinate, y: Coordinate) -> Spot {
-  :sure(found) =
-    placing.place(helpers.street([line]), [Point { x, y }])[0] else panic("there's one segment")
-  found
+  placement = placing.place(helpers.street([line]), [Point { x, y }])[0]
+  placement.spot() else panic("there's one segment")
 }
 
 test "a place is rounded only for show" {

@@ -14,24 +14,23 @@ pub type Station = (Int, i128)
 // A place on the street, and the side of it that a house is on. `block` is an index.
 pub data Spot { block: Size, side: Side?, station: Station, segment: Segment, foot: i128 }
 
-pub type Placement =
-  | sure(Spot)
-  | far(Spot)                                   // It has one place, but stands too far from it.
-  | ambiguous(spots: List<Spot>, is_far: Bool)  // It has conflicting places.
+// A house has one spot, unless its nearest ones conflict.
+pub type Position = sure(Spot) | ambiguous(List<Spot>)
 
-pub spec fn Placement.is_far(self) -> Bool { self is :far(_) | :ambiguous(_, true) }
+// `is_far` says that the house stands more than the radius from its street.
+pub data Placement { position: Position, is_far: Bool }
 
 // The house's one place, if it has just one.
 pub fn Placement.spot(self) -> Spot? {
-  if self is :sure(spot) | :far(spot) { spot } else { none }
+  if @position is :sure(spot) { spot } else { none }
 }
 
 // A spot for each time that a line passes one of the house's places. Both segments of a corner give
 // a spot, but the line only passes there once.
 pub fn Placement.passes(self) -> List<Spot> {
-  match self {
-    :sure(spot) | :far(spot) => [spot]
-    :ambiguous(spots, _) => {
+  match @position {
+    :sure(spot) => [spot]
+    :ambiguous(spots) => {
       var distinct = copy spots
       distinct.dedup_by(spot => (spot.block, spot.side, spot.station))
       distinct
@@ -97,17 +96,17 @@ pub spec fn are_nearest_spots(street: Street, house: Point, spots: [Spot]) -> Bo
   spots.size > 0 and every spot: Spot { spots.has(spot) == is_nearest_spot(street, house, spot) }
 }
 
-// A sure or far house is at a nearest spot, and no other would give it another block or side. An
+// A sure house is at a nearest spot, and no other would give it another block or side. An
 // ambiguous one has all of its nearest spots.
 pub spec fn is_placed(street: Street, house: Point, placement: Placement) -> Bool {
   opaque
-  match placement {
-    :sure(spot) | :far(spot) => is_nearest_spot(street, house, spot) and every other: Spot {
+  match placement.position {
+    :sure(spot) => is_nearest_spot(street, house, spot) and every other: Spot {
       if is_nearest_spot(street, house, other) {
         other.block == spot.block and other.side == spot.side
       }
     }
-    :ambiguous(spots, _) => are_nearest_spots(street, house, spots)
+    :ambiguous(spots) => are_nearest_spots(street, house, spots)
   }
 }
 
@@ -175,24 +174,18 @@ pub fn place(street: Street, houses: [Point], radius: Radius? = none) -> List<Pl
   claim result.size == houses.size
   claim every at, placement in result { is_placed(street, houses[at], placement) }
   claim every at, placement in result {
-    (placement is :ambiguous(_, _)) == has_conflict(street, houses, houses[at])
+    (placement.position is :ambiguous(_)) == has_conflict(street, houses, houses[at])
   }
 
-  claim every at, placement in result {
-    placement.is_far() == is_too_far(street, houses[at], radius)
-  }
+  claim every at, placement in result { placement.is_far == is_too_far(street, houses[at], radius) }
 
   layout = lay_out(street)
   spots = houses.map(house => nearest_spots(street, layout, house))
   marks = marks_of(houses, spots)
-  placements = List.filled_by(
-    houses.size,
-    at => settle(
-      spots[at],
-      has_neighbor_between(spots[at], houses[at], marks),
-      is_far_from(spots[at][0], houses[at], radius),
-    ),
-  )
+  placements = List.filled_by(houses.size, at => Placement {
+    position: settle(spots[at], has_neighbor_between(spots[at], houses[at], marks)),
+    is_far: is_far_from(spots[at][0], houses[at], radius),
+  })
 
   prove every at, house in houses {
     has_conflict(street, houses, house)
@@ -352,16 +345,14 @@ spec fn agree(spots: [Spot]) -> Bool {
   }
 }
 
-fn settle(spots: [Spot], has_neighbor_between: Bool, is_far: Bool) -> Placement {
+fn settle(spots: [Spot], has_neighbor_between: Bool) -> Position {
   require spots.size > 0
 
-  claim (result is not :ambiguous(_, _)) == (agree(spots) and not has_neighbor_between)
-  claim if result is :sure(spot) { spots.has(spot) and not is_far }
-  claim if result is :far(spot) { spots.has(spot) and is_far }
-  claim if result is :ambiguous(all, far) { all == spots and far == is_far }
+  claim (result is :sure(_)) == (agree(spots) and not has_neighbor_between)
+  claim if result is :sure(spot) { spots.has(spot) }
+  claim if result is :ambiguous(all) { all == spots }
 
   first = spots[0]
   is_conflict = spots.any(spot => spot.block != first.block or spot.side != first.side)
-  if is_conflict or has_neighbor_between { return :ambiguous(copy spots, is_far) }
-  if is_far { :far(first) } else { :sure(first) }
+  if is_conflict or has_neighbor_between { :ambiguous(copy spots) } else { :sure(first) }
 }

@@ -5,10 +5,13 @@ fn label(spot: Spot) -> Text { "{spot.block} {spot.side?.name else "none"}" }
 
 // Each house's block and side, with every candidate if it's ambiguous.
 fn placed(oak: Street, houses: [(Coordinate, Coordinate)], radius: Radius? = none) -> List<Text> {
-  place(oak, points(houses), radius).map(placement => match placement {
-    :sure(spot) => label(spot)
-    :far(spot) => "far {label(spot)}"
-    :ambiguous(spots, is_far) => "{if is_far { "far " } else { "" }}{spots.map(label).join(" or ")}"
+  place(oak, points(houses), radius).map(placement => {
+    labels = match placement.position {
+      :sure(spot) => label(spot)
+      :ambiguous(spots) => spots.map(label).join(" or ")
+    }
+
+    if placement.is_far { "far {labels}" } else { labels }
   })
 }
 
@@ -80,6 +83,13 @@ test "a far house is still a neighbor between the places of a tie" {
   expect placed(ring, [(-2, -1), (5, -900)], 5) == ["0 right or 0 right", "far 0 right"]
 }
 
+// The side of a house that has the street to itself, and has to have just one place.
+fn side_alone(oak: Street, house: Point) -> Side? {
+  placement = place(oak, [house])[0]
+  expect not placement.is_far
+  (placement.spot() else panic("the house is ambiguous")).side
+}
+
 fn twice_area(a: Point, b: Point, c: Point) -> Int {
   a.x * (b.y - c.y) + b.x * (c.y - a.y) + c.x * (a.y - b.y)
 }
@@ -98,7 +108,7 @@ test "round a counterclockwise triangle, left is inside" (first: Dot, second: Do
       parts = [twice_area(house, b, c), twice_area(a, house, c), twice_area(a, b, house)]
       is_outside = parts.sum(part => part.abs()) > whole.abs()
       expected: Side? = if is_outside { outer } else if parts.has(0) { none } else { inner }
-      expect place(oak, [house])[0] is :sure(spot) and spot.side == expected
+      expect side_alone(oak, house) == expected
     }
   }
 }
@@ -113,5 +123,5 @@ test "beside an eastward zigzag, left is north" (heights: [Small; 6], house: Dot
   level = 2 * (heights[(house.x + 5) / 2] + heights[(house.x + 6) / 2])
   y = house.y * 5
   expected: Side? = if y > level { :left } else if y < level { :right } else { none }
-  expect place(oak, [Point { x: house.x, y }])[0] is :sure(spot) and spot.side == expected
+  expect side_alone(oak, Point { x: house.x, y }) == expected
 }

@@ -55,7 +55,8 @@ pub data Finding { placement: Placement, verdict: Verdict }
 
 // Whether a house is near enough, and the range of its very block and side has its number.
 pub spec fn is_at_home(street: Street, placement: Placement, number: HouseNumber) -> Bool {
-  placement is :sure(spot)
+  not placement.is_far
+    and placement.position is :sure(spot)
     and spot.block < street.blocks.size
     and spot.side is some(side)
     and street.blocks[spot.block].has_on(side, number)
@@ -68,9 +69,11 @@ pub spec fn has_grounds(
   number: HouseNumber,
   verdict: Verdict,
 ) -> Bool {
-  if placement is :far(_) { return verdict == :too_far }
-  if placement is :ambiguous(_, true) { return verdict == :ambiguous_and_too_far }
-  :sure(spot) = placement else return verdict == :ambiguous
+  :sure(spot) = placement.position else {
+    return verdict == if placement.is_far { :ambiguous_and_too_far } else { :ambiguous }
+  }
+
+  if placement.is_far { return verdict == :too_far }
   block = street.blocks.get(spot.block) else return false
   match verdict {
     :correct | :out_of_order(_) => is_at_home(street, placement, number)
@@ -92,7 +95,7 @@ pub spec fn is_wrongly_before(
   second: (Placement, HouseNumber),
 ) -> Bool {
   opaque
-  (:sure(a), :sure(b)) = (first.0, second.0) else return false
+  (:sure(a), :sure(b)) = (first.0.position, second.0.position) else return false
   is_at_home(street, first.0, first.1)
     and is_at_home(street, second.0, second.1)
     and a.block == b.block
@@ -163,7 +166,7 @@ pub fn check(street: Street, houses: [House], radius: Radius? = none) -> List<Fi
 
   // An ambiguous house is never passed, and never held against its street.
   claim every finding in result {
-    if finding.placement is :ambiguous(_, _) {
+    if finding.placement.position is :ambiguous(_) {
       finding.verdict.is_ambiguous() and not finding.verdict.is_error()
     }
   }
@@ -218,7 +221,7 @@ pub fn check(street: Street, houses: [House], radius: Radius? = none) -> List<Fi
 pub fn check_placed(street: Street, houses: [House], placements: [Placement]) -> List<Finding> {
   require placements.size == houses.size
   require placements.all(
-    placement => placement is not :sure(spot) or spot.block < street.blocks.size
+    placement => placement.position is not :sure(spot) or spot.block < street.blocks.size
   )
 
   claim result.size == houses.size
@@ -242,9 +245,11 @@ fn judge(
 ) -> Verdict {
   claim has_grounds(street, placement, number, result)
 
-  if placement is :far(_) { return :too_far }
-  if placement is :ambiguous(_, true) { return :ambiguous_and_too_far }
-  :sure(spot) = placement else return :ambiguous
+  :sure(spot) = placement.position else {
+    return if placement.is_far { :ambiguous_and_too_far } else { :ambiguous }
+  }
+
+  if placement.is_far { return :too_far }
   block = street.blocks[spot.block]
   if not block.has(number) {
     return if street.blocks.any(other => other.has(number)) { :wrong_block } else { :out_of_range }
@@ -352,7 +357,8 @@ fn stop_of(street: Street, placement: Placement, number: HouseNumber) -> (BlockS
   proved require has_a_block(street, placement)
   claim never panics
 
-  :sure(spot) = placement else return none
+  if placement.is_far { return none }
+  spot = try placement.spot()
   side = try spot.side
   range = try street.blocks[spot.block].range(side)
   if not range.has(number) { return none }

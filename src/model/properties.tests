@@ -90,9 +90,13 @@ test "reversing a line swaps sides, and hides no house as ambiguous" (
   after = verdicts.check(with_reversed(street, [Int(block)]), houses)
   for at, finding in verdicts.check(street, houses) {
     expect (finding.verdict == :ambiguous) == (after[at].verdict == :ambiguous)
-    :sure(was) = finding.placement else continue
+    :sure(was) = finding.placement.position else continue
     side = if was.block == block { was.side?.opposite() } else { was.side }
-    expect after[at].placement is :sure(now) and now.block == was.block and now.side == side
+    placement = after[at].placement
+    expect not placement.is_far
+      and placement.position is :sure(now)
+      and now.block == was.block
+      and now.side == side
   }
 }
 

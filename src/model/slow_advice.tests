@@ -12,7 +12,7 @@ import ../verdicts { Finding, House }
 fn tally(houses: [House], findings: [Finding], blocks: [Int]) -> (Int, Int) {
   var numbers = List<HouseNumber>()
   for at, finding in findings {
-    :sure(spot) | :far(spot) = finding.placement else continue
+    :sure(spot) = finding.placement.position else continue
     if blocks.has(spot.block) and finding.verdict.is_error() { numbers.push(houses[at].number) }
   }
 
@@ -175,7 +175,7 @@ fn model_extension(
   before = verdicts.check(street, houses, radius)
   all = List.filled_by(houses.size, n => n)
   here = all.filter(n => {
-    before[n].placement is :sure(spot) | :far(spot) and spot.block == at and spot.side == side
+    before[n].placement.position is :sure(spot) and spot.block == at and spot.side == side
   })
 
   stretched = verdicts.check(with_range(street, at, side, widest), houses, radius)

@@ -2,7 +2,7 @@
 part of verdicts
 
 spec fn has_a_block(street: Street, placement: Placement) -> Bool {
-  if placement is :sure(spot) { spot.block < street.blocks.size } else { true }
+  if placement.position is :sure(spot) { spot.block < street.blocks.size } else { true }
 }
 
 // Whether the rows have the stops of the first `count` houses, and no others.
@@ -127,8 +127,8 @@ pub proof fn ranks_show_numbers(
   claim (stop_of(street, a, a_number) is not none) == is_at_home(street, a, a_number)
   claim if stop_of(street, a, a_number) is some(first)
       and stop_of(street, b, b_number) is some(second)
-      and a is :sure(here)
-      and b is :sure(there) {
+      and a.position is :sure(here)
+      and b.position is :sure(there) {
     (first.0 == second.0) == (here.block == there.block and here.side == there.side)
       and (first.0 != second.0 or (first.1.rank == second.1.rank) == (a_number == b_number))
   }
