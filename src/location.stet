@@ -1,7 +1,8 @@
-// Writes down where a nearest place is. It's usually between grid points, at an exact fraction.
+// Says which of a house's nearest places are shown, and writes down where each is. That's usually
+// between grid points, at an exact fraction.
 import big { Integer }
 import ./geometry { Coordinate }
-import ./placing { Spot }
+import ./placing { Position, Spot }
 import ./sides { Side }
 
 // The denominator is positive.
@@ -26,25 +27,47 @@ pub fn for_people(spot: Spot) -> Text {
 }
 
 // In lowest terms, as in "(9/13 -6/13)". The parentheses stop a spreadsheet from converting it.
-pub fn exact(spot: Spot) -> Text { "({x_of(spot).reduced()} {y_of(spot).reduced()})" }
-
-// Of the spots that have exactly the same block, side and point, keeps just the first.
-pub fn distinct(spots: [Spot]) -> List<Spot> {
-  if spots.size == 1 { return copy spots }  // As most houses have, and fractions are slow.
-
-  var seen = Set<(Size, Side?, Text)>()
-  spots.filter(spot => seen.add((spot.block, spot.side, exact(spot))))
+pub fn exact(spot: Spot) -> Text {
+  "({x_of(spot).reduced().written()} {y_of(spot).reduced().written()})"
 }
 
-fn Fraction.reduced(self) -> Text {
+// What's shown of a house: a spot for each different block, side and point, and whether its line
+// passes any of those more than once.
+pub data Places { spots: List<Spot>, has_repeat: Bool }
+
+pub fn places_of(position: Position) -> Places {
+  match position {
+    :sure(spot) => Places { spots: [spot], has_repeat: false }
+    :ambiguous(spots) => distinct(spots)
+  }
+}
+
+// Keeps the first spot at each place. The spots are in order along their lines.
+fn distinct(spots: [Spot]) -> Places {
+  // Both segments of a corner give a spot, but the line only passes there once.
+  var passes = copy spots
+  passes.dedup_by(spot => (spot.block, spot.side, spot.station))
+
+  var places = Places { spots: [], has_repeat: false }
+  var seen = Set<(Size, Side?, Fraction, Fraction)>()
+  for spot in passes {
+    is_new = seen.add((spot.block, spot.side, x_of(spot).reduced(), y_of(spot).reduced()))
+    if is_new { places.spots.push(spot) } else { places.has_repeat = true }
+  }
+
+  places
+}
+
+// In lowest terms, so that fractions with the same value are equal.
+fn Fraction.reduced(self) -> Fraction {
   common = @numerator.magnitude.gcd(@denominator.magnitude).to_integer()
   above = @numerator.div_rem_floor(common) else panic("a segment has a length")
   below = @denominator.div_rem_floor(common) else panic("a segment has a length")
-  if below.quotient.to_int() == 1 {
-    "{above.quotient}"
-  } else {
-    "{above.quotient}/{below.quotient}"
-  }
+  Fraction { numerator: above.quotient, denominator: below.quotient }
+}
+
+fn Fraction.written(self) -> Text {
+  if @denominator.to_int() == 1 { "{@numerator}" } else { "{@numerator}/{@denominator}" }
 }
 
 // Also says whether nothing was lost.

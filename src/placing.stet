@@ -25,19 +25,6 @@ pub fn Placement.spot(self) -> Spot? {
   if @position is :sure(spot) { spot } else { none }
 }
 
-// A spot for each time that a line passes one of the house's places. Both segments of a corner give
-// a spot, but the line only passes there once.
-pub fn Placement.passes(self) -> List<Spot> {
-  match @position {
-    :sure(spot) => [spot]
-    :ambiguous(spots) => {
-      var distinct = copy spots
-      distinct.dedup_by(spot => (spot.block, spot.side, spot.station))
-      distinct
-    }
-  }
-}
-
 // Whether no segment of any block is nearer to the house.
 pub spec fn is_nearest(street: Street, segment: Segment, house: Point) -> Bool {
   every block in street.blocks {

@@ -103,12 +103,13 @@ fn instruction(flip: Flip) -> Text {
 
 fn entry_line(street: Street, entry: Entry, wording: Wording) -> Text {
   verdict = entry.finding.verdict
-  passes = entry.finding.placement.passes()
-  places = location.distinct(passes)
-    .map(spot => "{position(street, spot.block, spot.side)} at {location.for_people(spot)}")
-  var line = "{name(entry.address)}: {verdicts.title(verdict)}. It stands {places.join(" or ")}."
+  places = location.places_of(entry.finding.placement.position)
+  stands = places.spots.map(
+    spot => "{position(street, spot.block, spot.side)} at {location.for_people(spot)}"
+  )
+  var line = "{name(entry.address)}: {verdicts.title(verdict)}. It stands {stands.join(" or ")}."
 
-  if places.size < passes.size { line += " The line passes there more than once." }
+  if places.has_repeat { line += " The line passes there more than once." }
   if verdict is :out_of_order(other) { line += " It and {other} stand in the wrong order." }
   if verdict is :wrong_side | :wrong_block | :out_of_range | :too_far or verdict.is_ambiguous() {
     homes = street.homes_of(entry.address.house.number)

@@ -83,7 +83,7 @@ fn entry_rows(street: Street, entry: Entry) -> List<Row> {
   verdict = entry.finding.verdict
   homes = street.homes_of(entry.address.house.number)
     .map(((block, side)) => "{street.blocks[block].id} {side.name}")
-  location.distinct(entry.finding.placement.passes()).map(spot => Row {
+  location.places_of(entry.finding.placement.position).spots.map(spot => Row {
     ..address_row(
       street.name,
       entry.address,
