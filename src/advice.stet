@@ -5,12 +5,12 @@
 part proofs/advice
 
 import ./extensions
-import ./gains { fall, least_gain }
+import ./gains { Errors, error_count, gains_two, least_gain, tally, wrong_numbers }
 import ./geometry { Radius }
 import ./joins
 import ./repairs { Extensions, Flip, Kind, Repair, combined, kind_of, repaired }
 import ./streets { BlockSide, HouseNumber, Street }
-import ./verdicts { Finding, House, Verdict }
+import ./verdicts { Finding, House }
 
 // What may be suggested.
 pub type Scope = nothing | reversals | repairs
@@ -43,71 +43,6 @@ fn Scope.flips(self) -> List<Flip> {
 pub data Plan { repairs: List<Repair>, findings: List<Finding> }
 
 pub data Review { as_drawn: List<Finding>, plan: Plan? }
-
-pub fn error_count(findings: [Finding]) -> Int {
-  findings.count(finding => finding.verdict.is_error())
-}
-
-// The numbers of the houses that have an error. The units of one building share a number, and so
-// count as one house.
-pub spec fn wrong_numbers(houses: [House], judged: [Verdict]) -> SpecSet<HouseNumber> {
-  require judged.size == houses.size
-
-  claim every number: HouseNumber {
-    result.has(number)
-      == any at, house in houses { house.number == number and judged[at].is_error() }
-  }
-
-  wrong = range_list(0, houses.size).filter(at => judged[at].is_error())
-  SpecSet.of(wrong.map(at => houses[at].number))
-}
-
-fn wrong_house_count(houses: [House], findings: [Finding]) -> Int {
-  require findings.size == houses.size
-
-  spec wrong = wrong_numbers(houses, findings.map(finding => finding.verdict))
-  claim result == wrong.size()
-
-  var numbers = Set<HouseNumber>()
-  for at, house in houses {
-    invariant every number: HouseNumber {
-      numbers.has(number) == any done in 0..at {
-        houses[done].number == number and findings[done].verdict.is_error()
-      }
-    }
-
-    if findings[at].verdict.is_error() { numbers.add(house.number) }
-  }
-
-  proof pigeonhole(numbers.keys(), number => number, wrong.keys())
-  proof pigeonhole(wrong.keys(), number => number, numbers.keys())
-  numbers.size
-}
-
-// The house number of each address that stands on one of the blocks and has an error.
-pub spec fn errors_on(blocks: [Int], houses: [House], findings: [Finding]) -> [HouseNumber] {
-  require findings.size == houses.size
-
-  last = houses.size - 1
-  if last < 0 { return [] }
-  rest = errors_on(blocks, houses[..last], findings[..last])
-  is_here = findings[last].placement.spot() is some(spot) and blocks.has(spot.block)
-  if is_here and findings[last].verdict.is_error() { rest + [houses[last].number] } else { rest }
-}
-
-// Whether the addresses on the run are left with two fewer errors, at two fewer houses.
-pub spec fn gains_two(
-  run: [Int],
-  houses: [House],
-  as_drawn: [Finding],
-  findings: [Finding],
-) -> Bool {
-  opaque
-  if not (houses.size == as_drawn.size == findings.size) { return false }
-
-  (before, after) = (errors_on(run, houses, as_drawn), errors_on(run, houses, findings))
-  after.size + 2 <= before.size and SpecSet.of(after).size() + 2 <= SpecSet.of(before).size()
-}
 
 // Whether these blocks take one kind of flip, are all linked by joins, and are joined to no other
 // that takes that kind.
@@ -155,8 +90,8 @@ spec fn is_tie_for_the_swap(
     and street.numbers_follow_on(block)
     and errors_after(:reverse_line, street, houses, as_drawn, radius) returns _
     and errors_after(:swap_sides, street, houses, as_drawn, radius) returns _
-    and severity(errors_after(:reverse_line, street, houses, as_drawn, radius)[at])
-      == severity(errors_after(:swap_sides, street, houses, as_drawn, radius)[at])
+    and tally(errors_after(:reverse_line, street, houses, as_drawn, radius).on_block(at))
+      == tally(errors_after(:swap_sides, street, houses, as_drawn, radius).on_block(at))
 }
 
 pub fn review(
@@ -190,9 +125,9 @@ pub fn review(
   }
 
   as_drawn = verdicts.check(street, houses, radius)
-  if error_count(as_drawn) < least_gain { return Review { as_drawn, plan: none } }
+  before = Errors(street, houses, as_drawn)
+  if before.on_street.size < least_gain { return Review { as_drawn, plan: none } }
 
-  before = errors_by_block(street, houses, as_drawn)
   trials = best_flips(street, houses, as_drawn, before, scope, radius)
   runs = gaining_runs(street, before, trials)
   chosen = Set.of(runs.flat_map(run => run))
@@ -214,14 +149,15 @@ pub fn review(
   findings = verdicts.check(repaired(street, repairs), houses, radius)
 
   // The runs were chosen by a trial, so each has to show its gain again in what will be listed.
-  after = errors_by_block(street, houses, findings)
-  is_worthwhile = error_count(as_drawn) - error_count(findings) >= least_gain
-    and wrong_house_count(houses, as_drawn) - wrong_house_count(houses, findings) >= least_gain
-    and runs.all(run => gain(run, before, after) >= least_gain)
+  after = Errors(street, houses, findings)
+  is_worthwhile = gains.is_enough(before.on_street, after.on_street)
+    and runs.all(run => gains.is_enough(before.on_run(run), after.on_run(run)))
+  proof gains.street_tally_shows_in_findings(houses, as_drawn, before)
+  proof gains.street_tally_shows_in_findings(houses, findings, after)
   prove every run in runs {
     if is_worthwhile { gains_two(run, houses, as_drawn, findings) }
   } by {
-    gain_shows_in_findings(run, houses, as_drawn, findings, before, after)
+    gains.gain_shows_in_findings(run, houses, as_drawn, findings, before, after)
   }
 
   prove if is_worthwhile {
@@ -234,18 +170,16 @@ pub fn review(
 }
 
 // For each block, the flip that suits it best if any helps, and the errors that it's left with.
-data Trials { flips: List<Flip?>, errors: ErrorsByBlock }
+data Trials { flips: List<Flip?>, errors: List<List<HouseNumber>> }
 
 fn best_flips(
   street: Street,
   houses: [House],
   as_drawn: [Finding],
-  before: ErrorsByBlock,
+  before: Errors,
   scope: Scope,
   radius: Radius?,
 ) -> Trials {
-  require before.size == street.blocks.size
-
   claim result.flips.size == street.blocks.size
   claim every flip in result.flips { scope.allows(Repair { flip }) }
   claim every at, flip in result.flips {
@@ -255,46 +189,53 @@ fn best_flips(
   }
 
   indexes = List.filled_by(street.blocks.size, at => Int(at))
-  var best = Trials { flips: List.filled(indexes.size, none), errors: copy before }
+  var best = Trials {
+    flips: List.filled(indexes.size, none),
+    errors: indexes.map(at => before.on_block(at)),
+  }
+
   for done, flip in scope.flips() {
     // The reversal is tried first, and the swap of sides second.
     invariant every at, taken in best.flips {
       if taken == :reverse_line {
         done > 0
-          and not before[at].is_empty()
+          and not before.on_block(at).is_empty()
           and errors_after(:reverse_line, street, houses, as_drawn, radius) returns _
-          and best.errors[at] == errors_after(:reverse_line, street, houses, as_drawn, radius)[at]
+          and best.errors[at]
+            == errors_after(:reverse_line, street, houses, as_drawn, radius).on_block(at)
           and not (done > 1 and is_tie_for_the_swap(street, at, houses, as_drawn, radius))
       }
     }
 
-    candidates = indexes.filter(at => not before[at].is_empty() and flip.suits(street.blocks[at]))
+    candidates =
+      indexes.filter(at => not before.on_block(at).is_empty() and flip.suits(street.blocks[at]))
     if candidates.is_empty() { continue }
 
     after = errors_after(flip, street, houses, as_drawn, radius)
     for tried, at in candidates {
       invariant every own, taken in best.flips {
         if taken == :reverse_line {
-          not before[own].is_empty()
+          not before.on_block(own).is_empty()
             and errors_after(:reverse_line, street, houses, as_drawn, radius) returns _
             and best.errors[own]
-              == errors_after(:reverse_line, street, houses, as_drawn, radius)[own]
+              == errors_after(:reverse_line, street, houses, as_drawn, radius).on_block(own)
             and if done > 1 or (done == 1 and candidates[..tried].has(own)) {
               not is_tie_for_the_swap(street, own, houses, as_drawn, radius)
             }
         }
       }
 
-      is_better = gain([at], before, after) > 0 and severity(after[at]) < severity(best.errors[at])
+      is_better = gains.between(before.on_block(at), after.on_block(at)) > 0
+        and tally(after.on_block(at)) < tally(best.errors[at])
 
       // The houses can't always tell a backward line from swapped ranges, but the next blocks may.
       wins_tie = flip == :swap_sides
         and best.flips[at] == :reverse_line
-        and severity(after[at]) == severity(best.errors[at])
+        and tally(after.on_block(at)) == tally(best.errors[at])
         and street.numbers_follow_on(street.blocks[at])
       if is_better or wins_tie {
         best.flips[at] = flip
-        best.errors[at] = after[at]
+        best.errors[at] = after.on_block(at)
       }
     }
   }
@@ -310,11 +251,9 @@ fn errors_after(
   houses: [House],
   as_drawn: [Finding],
   radius: Radius?,
-) -> ErrorsByBlock {
-  claim result.size == street.blocks.size
-
+) -> Errors {
   trial = repaired(street, List.filled(street.blocks.size, Repair { flip }))
-  errors_by_block(street, houses, recheck(trial, flip == :reverse_line, houses, as_drawn, radius))
+  Errors(street, houses, recheck(trial, flip == :reverse_line, houses, as_drawn, radius))
 }
 
 // The houses only have to be placed again if a line was reversed.
@@ -359,18 +298,15 @@ fn extensions_after(
   found
 }
 
-// Houses with an error count first, and then errors.
-fn severity(errors: [HouseNumber]) -> (Int, Int) { (Set.of(errors).size, errors.size) }
-
 // The runs that gain enough, among the blocks that take each kind of flip.
-fn gaining_runs(street: Street, before: ErrorsByBlock, trials: Trials) -> List<List<Int>> {
+fn gaining_runs(street: Street, before: Errors, trials: Trials) -> List<List<Int>> {
   claim every run in result {
     run.size > 0 and run.all_distinct(at => at) and is_run_of_flips(street, trials.flips, run)
   }
 
   var runs = List<List<Int>>()
   for kind in Kind.all { runs.append(runs_of_kind(street, trials.flips, kind)) }
-  runs.filter(run => gain(run, before, trials.errors) >= least_gain)
+  runs.filter(run => gains.is_enough(before.on_run(run), run.flat_map(at => trials.errors[at])))
 }
 
 fn runs_of_kind(street: Street, flips: [Flip?], kind: Kind) -> List<List<Int>> {
@@ -385,31 +321,4 @@ fn runs_of_kind(street: Street, flips: [Flip?], kind: Kind) -> List<List<Int>> {
   }
 
   joins.runs_of(street, alike)
-}
-
-// How many fewer errors some blocks have, or how many fewer houses with one, whichever is less.
-fn gain(blocks: [Int], before: ErrorsByBlock, after: ErrorsByBlock) -> Int {
-  require blocks.all(at => 0 <= at < before.size and at < after.size)
-  claim result == fall(blocks.flat_map(at => before[at]), blocks.flat_map(at => after[at]))
-
-  gains.between(blocks.flat_map(at => before[at]), blocks.flat_map(at => after[at]))
-}
-
-// For each block, the house number of each address there that has an error.
-type ErrorsByBlock = List<List<HouseNumber>>
-
-fn errors_by_block(street: Street, houses: [House], findings: [Finding]) -> ErrorsByBlock {
-  require findings.size == houses.size
-
-  claim result.size == street.blocks.size
-  claim are_errors_by_block(houses, findings, result)
-
-  var numbers = List.filled(street.blocks.size, List<HouseNumber>())
-  for at, finding in findings {
-    if finding.verdict.is_error() and finding.placement.spot() is some(spot) {
-      numbers[spot.block].push(houses[at].number)
-    }
-  }
-
-  numbers
 }

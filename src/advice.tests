@@ -16,7 +16,7 @@ pub fn blocks_to_reverse(street: Street, houses: [House], radius: Radius? = none
 
 fn suggested(rows: HouseRows) -> (List<Int>, Int)? {
   plan = try review(half_backward(), helpers.houses(rows)).plan
-  (plan.blocks(), error_count(plan.findings))
+  (plan.blocks(), plan.findings.count(finding => finding.verdict.is_error()))
 }
 
 fn flips(street: Street, rows: HouseRows) -> List<Flip?> {

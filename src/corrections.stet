@@ -1,5 +1,6 @@
 // Checks every address against its street, and arranges the results for a report.
 import ./advice { Scope }
+import ./gains
 import ./geometry { Radius }
 import ./input { Address }
 import ./placing
@@ -58,8 +59,8 @@ pub spec fn Checked.is_worthwhile(self) -> Bool {
 pub spec fn Checked.helps_several_houses(self) -> Bool {
   opaque
   houses = @entries.map(entry => entry.address.house)
-  before = advice.wrong_numbers(houses, @entries.map(entry => entry.as_drawn))
-  after = advice.wrong_numbers(houses, @entries.map(entry => entry.finding.verdict))
+  before = gains.wrong_numbers(houses, @entries.map(entry => entry.as_drawn))
+  after = gains.wrong_numbers(houses, @entries.map(entry => entry.finding.verdict))
   not @is_changed() or after.size() + 2 <= before.size()
 }
 
@@ -250,9 +251,9 @@ fn check_street(street: Street, addresses: [Address], scope: Scope, radius: Radi
   }
 
   prove checked.entries.count(entry => entry.as_drawn.is_error())
-    == advice.error_count(review.as_drawn)
+    == gains.error_count(review.as_drawn)
   prove checked.entries.count(entry => entry.finding.verdict.is_error())
-    == advice.error_count(findings)
+    == gains.error_count(findings)
 
   checked
 }

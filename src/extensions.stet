@@ -2,8 +2,9 @@
 //
 // Whether an address on a side is an error depends on that side's range alone. So one trial with
 // many ranges changed settles each of them, as if it were tried separately.
-import ./gains { least_gain }
+import ./gains { Errors, least_gain }
 import ./repairs { Extensions, repaired }
+import ./sides { Side }
 import ./streets { BlockSide, HouseNumber, Range, Street }
 import ./verdicts { Finding, House }
 
@@ -48,26 +49,38 @@ pub spec fn is_uncontested(
 pub fn find(street: Street, houses: [House], findings: [Finding]) -> Extensions {
   claim are_safe(street, result)
 
-  before = errors_by_side(houses, findings)
-  var widest = Extensions()
-  for key, errors in before {
-    invariant every own, range in widest { is_stretch(street, own, range) }
-
-    range = street.range_on(key) else continue
-    if errors.size >= least_gain and not range.is_mixed() { widest[key] = stretched(street, range) }
-  }
-
+  before = Errors(street, houses, findings)
+  widest = stretches(street, before)
   if widest.is_empty() { return widest }
 
   var proposed = fitted(street, widest, houses, check_with(street, widest, houses, findings))
   outcome = check_with(street, proposed, houses, findings)
-  after = errors_by_side(houses, outcome)
+  after = Errors(street, houses, outcome)
   harmed = harmed_sides(findings, outcome)
   proposed.retain((key, _) => {
-    not harmed.has(key) and gains.between(before[key], after.get(key) else []) >= least_gain
+    not harmed.has(key) and gains.is_enough(before.on_side(key), after.on_side(key))
   })
 
   uncontested(street, proposed)
+}
+
+// The widest that each range could be, on the sides that have enough errors to gain from it.
+fn stretches(street: Street, errors: Errors) -> Extensions {
+  claim every key, range in result { is_stretch(street, key, range) }
+
+  var widest = Extensions()
+  for at, block in street.blocks {
+    for side in Side.all {
+      invariant every own, range in widest { is_stretch(street, own, range) }
+
+      range = block.range(side) else continue
+      if errors.on_side((at, side)).size >= least_gain and not range.is_mixed() {
+        widest[(at, side)] = stretched(street, range)
+      }
+    }
+  }
+
+  widest
 }
 
 // Whether the houses that are correct on a side are in the range that's given for it, if any is.
@@ -97,18 +110,6 @@ fn check_with(
 fn side_of(finding: Finding) -> BlockSide? {
   spot = try finding.placement.spot()
   (spot.block, try spot.side)
-}
-
-// For each side with an error, the house number of each address there that has one.
-fn errors_by_side(houses: [House], findings: [Finding]) -> Map<BlockSide, List<HouseNumber>> {
-  var numbers = Map<BlockSide, List<HouseNumber>>()
-  for at, finding in findings {
-    if finding.verdict.is_error() and side_of(finding) is some(key) {
-      numbers.get_or_insert(key, []).push(houses[at].number)
-    }
-  }
-
-  numbers
 }
 
 // The sides where a correct address becomes an error.

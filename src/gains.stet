@@ -1,31 +1,72 @@
-// What a repair has to gain, and how that's counted.
-import ./streets { HouseNumber }
+// What a repair has to gain, and how that's counted. It's counted in the same way for a side, a
+// block, a run and a whole street.
+part gains_rules, proofs/gains
+
+import ./sides { Side }
+import ./streets { BlockSide, HouseNumber, Street }
+import ./verdicts { Finding, House, Verdict }
 
 // One misplaced house is more likely a mistake in that house than in its street.
 pub const least_gain = 2
 
-pub spec fn fall(was: [HouseNumber], now: [HouseNumber]) -> Int {
-  min(was.size - now.size, SpecSet.of(was).size() - SpecSet.of(now).size())
+// How bad some errors are. Houses count first, and the units of one building are one house.
+pub data Tally { houses: Int, errors: Int }
+
+pub Tally is Ordered
+
+// `errors` has the house number of every address with an error, as do the lists below.
+pub fn tally(errors: [HouseNumber]) -> Tally {
+  claim result.houses == SpecSet.of(errors).size() and result.errors == errors.size
+
+  proof counts_numbers(Set.of(errors), errors)
+  Tally { houses: Set.of(errors).size, errors: errors.size }
 }
 
-// How many fewer errors there are, or how many fewer houses with one, whichever is less. Each list
-// has the house number of every address with an error.
+// How many fewer errors there are, or how many fewer houses with one, whichever is less.
 pub fn between(was: [HouseNumber], now: [HouseNumber]) -> Int {
   claim result == fall(was, now)
 
-  proof counts_numbers(Set.of(was), was)
-  proof counts_numbers(Set.of(now), now)
-  min(was.size - now.size, Set.of(was).size - Set.of(now).size)
+  (before, after) = (tally(was), tally(now))
+  min(before.errors - after.errors, before.houses - after.houses)
 }
 
-proof fn counts_numbers(set: Set<HouseNumber>, numbers: [HouseNumber]) {
-  require every number: HouseNumber { set.has(number) == numbers.has(number) }
+// The rule that a repair has to gain two.
+pub fn is_enough(was: [HouseNumber], now: [HouseNumber]) -> Bool {
+  claim result == (fall(was, now) >= 2)
 
-  claim set.size == SpecSet.of(numbers).size()
+  between(was, now) >= least_gain
+}
 
-  // The set has no more than the list's numbers.
-  pigeonhole(set.keys(), number => number, SpecSet.of(numbers).keys())
+data Error { number: HouseNumber, side: Side? }
 
-  // Nor has it fewer.
-  pigeonhole(SpecSet.of(numbers).keys(), number => number, set.keys())
+// The errors of one street, by where their addresses stand.
+pub type Errors { pub readonly on_street: List<HouseNumber>, by_block: List<List<Error>> }
+
+pub fn Errors.new(street: Street, houses: [House], findings: [Finding]) -> Errors {
+  require findings.size == houses.size
+
+  claim result.are_those_of(houses, findings)
+
+  var on_street = List<HouseNumber>(), by_block = List.filled(street.blocks.size, List<Error>())
+  for at, finding in findings {
+    if not finding.verdict.is_error() { continue }
+
+    number = houses[at].number
+    on_street.push(number)
+    if finding.placement.spot() is some(spot) {
+      by_block[spot.block].push(Error { number, side: spot.side })
+    }
+  }
+
+  Errors { on_street, by_block }
+}
+
+pub fn Errors.on_block(self, at: Int) -> List<HouseNumber> {
+  @by_block[at].map(error => error.number)
+}
+
+pub fn Errors.on_run(self, run: [Int]) -> List<HouseNumber> { run.flat_map(at => @on_block(at)) }
+
+pub fn Errors.on_side(self, key: BlockSide) -> List<HouseNumber> {
+  @by_block[key.0].filter_map(error => if error.side == key.1 { error.number } else { none })
 }
