@@ -21,6 +21,17 @@ pub fn Checked.is_changed(self) -> Bool { @repairs.any(repair => not repair.is_e
 // The street that the findings describe.
 pub fn Checked.mended(self) -> Street { repaired(@street, @repairs) }
 
+// All that's promised of each street in the list.
+pub spec fn Checked.keeps_promises(self, scope: Scope, radius: Radius?) -> Bool {
+  @has_own_findings(radius)
+    and @fits_distances(radius)
+    and @is_worthwhile()
+    and @helps_several_houses()
+    and @helps_each_run(radius)
+    and @keeps_numbers()
+    and @repairs.all(repair => scope.allows(repair))
+}
+
 // Whether each entry has its own house's verdict on the street as it's drawn, and its own finding
 // on the street that's left by the repairs.
 pub spec fn Checked.has_own_findings(self, radius: Radius?) -> Bool {
@@ -117,15 +128,7 @@ pub fn compile(
     }
   }
 
-  claim every checked in result.streets {
-    checked.has_own_findings(radius)
-      and checked.fits_distances(radius)
-      and checked.is_worthwhile()
-      and checked.helps_several_houses()
-      and checked.helps_each_run(radius)
-      and checked.keeps_numbers()
-      and checked.repairs.all(repair => scope.allows(repair))
-  }
+  claim every checked in result.streets { checked.keeps_promises(scope, radius) }
 
   // No far address passes, and no near one is called too far.
   claim every checked in result.streets {
@@ -168,15 +171,7 @@ pub fn compile(
       }
     }
 
-    invariant every checked in corrections.streets {
-      checked.has_own_findings(radius)
-        and checked.fits_distances(radius)
-        and checked.is_worthwhile()
-        and checked.helps_several_houses()
-        and checked.helps_each_run(radius)
-        and checked.keeps_numbers()
-        and checked.repairs.all(repair => scope.allows(repair))
-    }
+    invariant every checked in corrections.streets { checked.keeps_promises(scope, radius) }
 
     edit group = by_street.get(key) else panic("it's one of the keys")
     prove has_just(group, addresses, key)
@@ -209,10 +204,7 @@ pub spec fn has_just(group: [Address], addresses: [Address], key: Text) -> Bool 
 
 fn check_street(street: Street, addresses: [Address], scope: Scope, radius: Radius?) -> Checked {
   claim result.street == street and result.entries.map(entry => entry.address) == addresses
-  claim result.repairs.all(repair => scope.allows(repair))
-  claim result.has_own_findings(radius) and result.is_worthwhile()
-  claim result.fits_distances(radius)
-  claim result.helps_several_houses() and result.helps_each_run(radius) and result.keeps_numbers()
+  claim result.keeps_promises(scope, radius)
 
   houses = addresses.map(address => address.house)
   review = advice.review(street, houses, scope, radius)
