@@ -5,11 +5,12 @@
 part proofs/advice
 
 import ./extensions
-import ./gains { Errors, error_count, gains_two, least_gain, tally, wrong_numbers }
+import ./gains { Errors, error_count, gains_two, least_gain, wrong_numbers }
 import ./geometry { Radius }
 import ./joins
 import ./repairs { Extensions, Flip, Kind, Repair, combined, kind_of, repaired }
 import ./streets { BlockSide, HouseNumber, Street }
+import ./trials { Trial, best_trials, is_tie_for_the_swap }
 import ./verdicts { Finding, House }
 
 // What may be suggested.
@@ -23,8 +24,7 @@ pub spec fn Scope.allows(self, repair: Repair) -> Bool {
   }
 }
 
-// The flips to try. Of two that do equally well, the first is taken, except that swapping
-// sides beats reversing a block whose numbers follow on.
+// The flips to try, in order of preference.
 fn Scope.flips(self) -> List<Flip> {
   match self {
     :nothing => []
@@ -76,24 +76,6 @@ pub spec fn Plan.helps_each_run(
   }
 }
 
-// Whether the block's numbers follow on, and yet the trials of reversing it and of swapping its
-// sides leave it as many errors, at as many houses.
-spec fn is_tie_for_the_swap(
-  street: Street,
-  at: Int,
-  houses: [House],
-  as_drawn: [Finding],
-  radius: Radius?,
-) -> Bool {
-  street.blocks.get(at) is some(block)
-    and street.numbers_follow_on(block) returns _
-    and street.numbers_follow_on(block)
-    and errors_after(:reverse_line, street, houses, as_drawn, radius) returns _
-    and errors_after(:swap_sides, street, houses, as_drawn, radius) returns _
-    and tally(errors_after(:reverse_line, street, houses, as_drawn, radius).on_block(at))
-      == tally(errors_after(:swap_sides, street, houses, as_drawn, radius).on_block(at))
-}
-
 pub fn review(
   street: Street,
   houses: [House],
@@ -128,15 +110,15 @@ pub fn review(
   before = Errors(street, houses, as_drawn)
   if before.on_street.size < least_gain { return Review { as_drawn, plan: none } }
 
-  trials = best_flips(street, houses, as_drawn, before, scope, radius)
-  runs = gaining_runs(street, before, trials)
+  best = best_trials(street, houses, as_drawn, before, scope.flips(), radius)
+  runs = gaining_runs(street, before, best)
   chosen = Set.of(runs.flat_map(run => run))
   prove every at: Int {
     chosen.has(at) == any run in runs { run.has(at) }
   }
 
   flips =
-    List.filled_by(street.blocks.size, at => if chosen.has(at) { trials.flips[at] } else { none })
+    List.filled_by(street.blocks.size, at => if chosen.has(at) { best[at]?.flip } else { none })
   extended = if scope == :repairs {
     extensions_after(street, flips, houses, as_drawn, radius)
   } else {
@@ -163,109 +145,10 @@ pub fn review(
   prove if is_worthwhile {
     Plan { repairs, findings }.helps_each_run(street, houses, as_drawn)
   } by {
-    chosen_runs_help(street, houses, as_drawn, Plan { repairs, findings }, trials.flips, runs)
+    chosen_runs_help(street, houses, as_drawn, Plan { repairs, findings }, flips_of(best), runs)
   }
 
   Review { as_drawn, plan: if is_worthwhile { Plan { repairs, findings } } else { none } }
-}
-
-// For each block, the flip that suits it best if any helps, and the errors that it's left with.
-data Trials { flips: List<Flip?>, errors: List<List<HouseNumber>> }
-
-fn best_flips(
-  street: Street,
-  houses: [House],
-  as_drawn: [Finding],
-  before: Errors,
-  scope: Scope,
-  radius: Radius?,
-) -> Trials {
-  claim result.flips.size == street.blocks.size
-  claim every flip in result.flips { scope.allows(Repair { flip }) }
-  claim every at, flip in result.flips {
-    if scope == :repairs and is_tie_for_the_swap(street, at, houses, as_drawn, radius) {
-      flip != :reverse_line
-    }
-  }
-
-  indexes = List.filled_by(street.blocks.size, at => Int(at))
-  var best = Trials {
-    flips: List.filled(indexes.size, none),
-    errors: indexes.map(at => before.on_block(at)),
-  }
-
-  for done, flip in scope.flips() {
-    // The reversal is tried first, and the swap of sides second.
-    invariant every at, taken in best.flips {
-      if taken == :reverse_line {
-        done > 0
-          and not before.on_block(at).is_empty()
-          and errors_after(:reverse_line, street, houses, as_drawn, radius) returns _
-          and best.errors[at]
-            == errors_after(:reverse_line, street, houses, as_drawn, radius).on_block(at)
-          and not (done > 1 and is_tie_for_the_swap(street, at, houses, as_drawn, radius))
-      }
-    }
-
-    candidates =
-      indexes.filter(at => not before.on_block(at).is_empty() and flip.suits(street.blocks[at]))
-    if candidates.is_empty() { continue }
-
-    after = errors_after(flip, street, houses, as_drawn, radius)
-    for tried, at in candidates {
-      invariant every own, taken in best.flips {
-        if taken == :reverse_line {
-          not before.on_block(own).is_empty()
-            and errors_after(:reverse_line, street, houses, as_drawn, radius) returns _
-            and best.errors[own]
-              == errors_after(:reverse_line, street, houses, as_drawn, radius).on_block(own)
-            and if done > 1 or (done == 1 and candidates[..tried].has(own)) {
-              not is_tie_for_the_swap(street, own, houses, as_drawn, radius)
-            }
-        }
-      }
-
-      is_better = gains.between(before.on_block(at), after.on_block(at)) > 0
-        and tally(after.on_block(at)) < tally(best.errors[at])
-
-      // The houses can't always tell a backward line from swapped ranges, but the next blocks may.
-      wins_tie = flip == :swap_sides
-        and best.flips[at] == :reverse_line
-        and tally(after.on_block(at)) == tally(best.errors[at])
-        and street.numbers_follow_on(street.blocks[at])
-      if is_better or wins_tie {
-        best.flips[at] = flip
-        best.errors[at] = after.on_block(at)
-      }
-    }
-  }
-
-  best
-}
-
-// A flip only affects the houses that stand on its block, so one trial with every block flipped
-// settles each of them.
-fn errors_after(
-  flip: Flip,
-  street: Street,
-  houses: [House],
-  as_drawn: [Finding],
-  radius: Radius?,
-) -> Errors {
-  trial = repaired(street, List.filled(street.blocks.size, Repair { flip }))
-  Errors(street, houses, recheck(trial, flip == :reverse_line, houses, as_drawn, radius))
-}
-
-// The houses only have to be placed again if a line was reversed.
-fn recheck(
-  trial: Street,
-  is_redrawn: Bool,
-  houses: [House],
-  as_drawn: [Finding],
-  radius: Radius?,
-) -> List<Finding> {
-  if is_redrawn { return verdicts.check(trial, houses, radius) }
-  verdicts.check_placed(trial, houses, as_drawn.map(finding => finding.placement))
 }
 
 // The extensions to make on the street that's left by the flips.
@@ -283,7 +166,7 @@ fn extensions_after(
   }
 
   trial = repaired(street, combined(flips, Extensions()))
-  findings = recheck(trial, flips.has(:reverse_line), houses, as_drawn, radius)
+  findings = verdicts.recheck(trial, flips.has(:reverse_line), houses, as_drawn, radius)
   found = extensions.find(trial, houses, findings)
   prove every mended: Street {
     if repairs.is_repaired(mended, street, combined(flips, found)) {
@@ -299,15 +182,23 @@ fn extensions_after(
 }
 
 // The runs that gain enough, among the blocks that take each kind of flip.
-fn gaining_runs(street: Street, before: Errors, trials: Trials) -> List<List<Int>> {
+fn gaining_runs(street: Street, before: Errors, best: [Trial?]) -> List<List<Int>> {
   claim every run in result {
-    run.size > 0 and run.all_distinct(at => at) and is_run_of_flips(street, trials.flips, run)
+    run.size > 0 and run.all_distinct(at => at) and is_run_of_flips(street, flips_of(best), run)
   }
 
+  flips = flips_of(best)
   var runs = List<List<Int>>()
-  for kind in Kind.all { runs.append(runs_of_kind(street, trials.flips, kind)) }
-  runs.filter(run => gains.is_enough(before.on_run(run), run.flat_map(at => trials.errors[at])))
+  for kind in Kind.all { runs.append(runs_of_kind(street, flips, kind)) }
+  runs.filter(
+    run => gains.is_enough(
+      before.on_run(run),
+      run.flat_map(at => (best[at] else panic("a run's blocks have flips")).errors),
+    )
+  )
 }
+
+fn flips_of(best: [Trial?]) -> List<Flip?> { best.map(trial => trial?.flip) }
 
 fn runs_of_kind(street: Street, flips: [Flip?], kind: Kind) -> List<List<Int>> {
   claim every run in result {

@@ -19,7 +19,7 @@ fn suggested(rows: HouseRows) -> (List<Int>, Int)? {
   (plan.blocks(), plan.findings.count(finding => finding.verdict.is_error()))
 }
 
-fn flips(street: Street, rows: HouseRows) -> List<Flip?> {
+pub fn flips_made(street: Street, rows: HouseRows) -> List<Flip?> {
   plan = review(street, helpers.houses(rows), :repairs).plan else return []
   plan.repairs.map(repair => repair.flip)
 }
@@ -95,44 +95,6 @@ test "a far unit keeps its number among the errors of its block" {
   expect blocks_to_reverse(oak, strays + helpers.houses([(1, 10, -6)]), 5) == [1]
 }
 
-test "each flip is found by the order and the sides of the houses" {
-  expect flips(straight(), [(1, 20, -5), (3, 10, -5)]) == [:reverse_line, none]
-  expect flips(straight(), [(1, 10, -5), (3, 20, -5)]) == [:swap_sides, none]
-  expect flips(straight(), [(1, 20, 5), (3, 10, 5)]) == [:swap_from_and_to(none), none]
-}
-
-test "a reversal wins a tie with a swap, unless the block's numbers follow on" {
-  strays: HouseRows = [(1, 10, -5), (2, 10, 5)]
-  apart = helpers.street([[(0, 0), (100, 0)], [(101, 0), (200, 0)]])
-  expect flips(apart, strays) == [:reverse_line, none]
-  expect flips(straight(), strays) == [:swap_sides, none]
-}
-
-test "the fewest houses with an error count for more than the fewest errors" {
-  // Reversing would leave 2 and 4 out of order, and swapping sides leaves the units of 9.
-  units: HouseRows = List.filled(3, (9, 5, -5))
-  expect flips(straight(), units + [(2, 10, 5), (4, 20, 5), (1, 50, -5), (3, 50, -5)])
-    == [:swap_sides, none]
-}
-
-test "if one range rises and the other falls, just one has from and to swapped" {
-  var oak = straight()
-  oak.blocks[0].left = Range { from: 99, to: 1 }
-  expect flips(oak, [(1, 10, 5), (3, 20, 5)]) == [:swap_from_and_to(:left), none]
-  expect flips(oak, [(2, 20, -5), (4, 10, -5)]) == [:swap_from_and_to(:right), none]
-  expect flips(oak, [(1, 10, 5), (3, 20, 5), (2, 20, -5), (4, 10, -5)])
-    == [:swap_from_and_to(:left), none]
-}
-
-test "a range of one number rises, and a missing one doesn't" {
-  var oak = straight()
-  oak.blocks[0].left = Range { from: 99, to: 1 }
-  oak.blocks[0].right = Range { from: 2, to: 2 }
-  expect flips(oak, [(1, 10, 5), (3, 20, 5)]) == [:swap_from_and_to(:left), none]
-  oak.blocks[0].right = none
-  expect flips(oak, [(1, 10, 5), (3, 20, 5)]) == [:swap_from_and_to(none), none]
-}
-
 test "blocks are joined by either end, and not by the middle of a line" {
   strays = helpers.houses([(1, 10, -5), (101, 105, 90)])
   expect blocks_to_reverse(helpers.street([[(0, 0), (100, 0)], [(100, 0), (100, 100)]]), strays)
@@ -164,17 +126,17 @@ test "one number on two joined blocks is one house, whatever another run gains" 
 
 test "joined blocks form a run only if they take the same kind of flip" {
   swapped: HouseRows = [(101, 110, -5), (103, 120, -5)]
-  expect flips(straight(), swapped + [(1, 10, -5)]) == [:swap_sides, :swap_sides]
+  expect flips_made(straight(), swapped + [(1, 10, -5)]) == [:swap_sides, :swap_sides]
 
   // Now the first block's numbers don't follow on, so it takes the reversal, and gains only one.
   backward = helpers.street([[(100, 0), (0, 0)], [(100, 0), (200, 0)]])
-  expect flips(backward, swapped + [(1, 10, 5)]) == [none, :swap_sides]
+  expect flips_made(backward, swapped + [(1, 10, 5)]) == [none, :swap_sides]
 
   // Each block gains one house, since its last is then out of order.
   var oak = straight()
   oak.blocks[1].right = Range { from: 198, to: 102 }
   first: HouseRows = [(1, 20, 5), (3, 10, 5), (5, 30, 5)]
-  expect flips(oak, first).is_empty()
-  expect flips(oak, first + [(101, 120, 5), (103, 110, 5), (105, 130, 5)])
+  expect flips_made(oak, first).is_empty()
+  expect flips_made(oak, first + [(101, 120, 5), (103, 110, 5), (105, 130, 5)])
     == [:swap_from_and_to(none), :swap_from_and_to(:left)]
 }

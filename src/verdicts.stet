@@ -236,6 +236,19 @@ pub fn check_placed(street: Street, houses: [House], placements: [Placement]) ->
   })
 }
 
+// Like `check`, for a street that had the findings `as_drawn` before it was changed. The houses
+// only have to be placed again if a line was redrawn.
+pub fn recheck(
+  street: Street,
+  is_redrawn: Bool,
+  houses: [House],
+  as_drawn: [Finding],
+  radius: Radius?,
+) -> List<Finding> {
+  if is_redrawn { return check(street, houses, radius) }
+  check_placed(street, houses, as_drawn.map(finding => finding.placement))
+}
+
 // `clash` is a number that the house is out of order with, if there is one.
 fn judge(
   street: Street,
