@@ -7,10 +7,10 @@ part proofs/advice
 import ./extensions
 import ./gains { Errors, error_count, gains_two, least_gain, wrong_numbers }
 import ./geometry { Radius }
-import ./joins
-import ./repairs { Extensions, Flip, Kind, Repair, combined, kind_of, repaired }
+import ./repairs { Extensions, Flip, Repair, combined, repaired }
+import ./runs { Flipping, gaining_runs, is_run_of_flips }
 import ./streets { BlockSide, HouseNumber, Street }
-import ./trials { Trial, best_trials, is_tie_for_the_swap }
+import ./trials { best_trials, is_tie_for_the_swap }
 import ./verdicts { Finding, House }
 
 // What may be suggested.
@@ -43,21 +43,6 @@ fn Scope.flips(self) -> List<Flip> {
 pub data Plan { repairs: List<Repair>, findings: List<Finding> }
 
 pub data Review { as_drawn: List<Finding>, plan: Plan? }
-
-// Whether these blocks take one kind of flip, are all linked by joins, and are joined to no other
-// that takes that kind.
-pub spec fn is_run_of_flips(street: Street, flips: [Flip?], run: [Int]) -> Bool {
-  (every at in run {
-    0 <= at < flips.size and every other in 0..flips.size {
-      is_alike = flips[at] is some(a) and flips[other] is some(b) and kind_of(a) == kind_of(b)
-      (if run.has(other) { is_alike })
-        and if is_alike and street.joins(at, other) { run.has(other) }
-    }
-  })
-    and every later in 1..run.size {
-      any earlier in 0..later { street.joins(run[earlier], run[later]) }
-    }
-}
 
 // Whether each block to flip is in a run that gains two by itself.
 pub spec fn Plan.helps_each_run(
@@ -111,14 +96,7 @@ pub fn review(
   if before.on_street.size < least_gain { return Review { as_drawn, plan: none } }
 
   best = best_trials(street, houses, as_drawn, before, scope.flips(), radius)
-  runs = gaining_runs(street, before, best)
-  chosen = Set.of(runs.flat_map(run => run))
-  prove every at: Int {
-    chosen.has(at) == any run in runs { run.has(at) }
-  }
-
-  flips =
-    List.filled_by(street.blocks.size, at => if chosen.has(at) { best[at]?.flip } else { none })
+  Flipping { runs, flips } = gaining_runs(street, before, best)
   extended = if scope == :repairs {
     extensions_after(street, flips, houses, as_drawn, radius)
   } else {
@@ -144,8 +122,6 @@ pub fn review(
 
   prove if is_worthwhile {
     Plan { repairs, findings }.helps_each_run(street, houses, as_drawn)
-  } by {
-    chosen_runs_help(street, houses, as_drawn, Plan { repairs, findings }, flips_of(best), runs)
   }
 
   Review { as_drawn, plan: if is_worthwhile { Plan { repairs, findings } } else { none } }
@@ -179,37 +155,4 @@ fn extensions_after(
   }
 
   found
-}
-
-// The runs that gain enough, among the blocks that take each kind of flip.
-fn gaining_runs(street: Street, before: Errors, best: [Trial?]) -> List<List<Int>> {
-  claim every run in result {
-    run.size > 0 and run.all_distinct(at => at) and is_run_of_flips(street, flips_of(best), run)
-  }
-
-  flips = flips_of(best)
-  var runs = List<List<Int>>()
-  for kind in Kind.all { runs.append(runs_of_kind(street, flips, kind)) }
-  runs.filter(
-    run => gains.is_enough(
-      before.on_run(run),
-      run.flat_map(at => (best[at] else panic("a run's blocks have flips")).errors),
-    )
-  )
-}
-
-fn flips_of(best: [Trial?]) -> List<Flip?> { best.map(trial => trial?.flip) }
-
-fn runs_of_kind(street: Street, flips: [Flip?], kind: Kind) -> List<List<Int>> {
-  claim every run in result {
-    run.size > 0 and run.all_distinct(at => at) and is_run_of_flips(street, flips, run)
-  }
-
-  indexes = List.filled_by(flips.size, at => Int(at))
-  alike = Set.of(indexes.filter(at => flips[at] is some(flip) and kind_of(flip) == kind))
-  prove every at: Int {
-    alike.has(at) == (0 <= at < flips.size and flips[at] is some(flip) and kind_of(flip) == kind)
-  }
-
-  joins.runs_of(street, alike)
 }

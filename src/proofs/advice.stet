@@ -1,26 +1,5 @@
-// The lemmas behind the claims on runs and on numbers in advice.stet.
+// The lemmas behind the claims on numbers in advice.stet.
 part of advice
-
-// Leaving out whole runs changes none of the others.
-proof fn chosen_runs_help(
-  street: Street,
-  houses: [House],
-  as_drawn: [Finding],
-  plan: Plan,
-  tried: [Flip?],
-  runs: [List<Int>],
-) {
-  require plan.repairs.size == tried.size
-  require every run in runs {
-    is_run_of_flips(street, tried, run) and gains_two(run, houses, as_drawn, plan.findings)
-  }
-
-  require every at, repair in plan.repairs {
-    repair.flip == if any run in runs { run.has(at) } { tried[at] } else { none }
-  }
-
-  claim plan.helps_each_run(street, houses, as_drawn)
-}
 
 // `turned` is the street after its flips, and `mended` is that after its extensions.
 proof fn extensions_keep_numbers(
