@@ -1,28 +1,21 @@
 // Recognizes the mistakes in a street's records, such as lines that were drawn backward.
 //
-// Nothing is inferred from symmetry: the repairs really are made and the houses checked again, so
-// what's promised is what the next run will find.
-part proofs/advice
+// trials.stet chooses each block's flip, runs.stet keeps those that gain enough, and
+// extensions.stet lengthens the ranges. The repairs are then really made and the houses checked
+// again, so what's promised is what a check of the repaired street will find.
+part advice_rules
 
 import ./extensions
 import ./gains { Errors, error_count, gains_two, least_gain, wrong_numbers }
 import ./geometry { Radius }
 import ./repairs { Extensions, Flip, Repair, combined, repaired }
 import ./runs { Flipping, gaining_runs, is_run_of_flips }
-import ./streets { BlockSide, HouseNumber, Street }
+import ./streets { Street }
 import ./trials { best_trials, is_tie_for_the_swap }
 import ./verdicts { Finding, House }
 
 // What may be suggested.
 pub type Scope = nothing | reversals | repairs
-
-pub spec fn Scope.allows(self, repair: Repair) -> Bool {
-  match self {
-    :nothing => repair.is_empty()
-    :reversals => repair.is_empty() or repair == Repair { flip: :reverse_line }
-    :repairs => true
-  }
-}
 
 // The flips to try, in order of preference.
 fn Scope.flips(self) -> List<Flip> {
@@ -43,23 +36,6 @@ fn Scope.flips(self) -> List<Flip> {
 pub data Plan { repairs: List<Repair>, findings: List<Finding> }
 
 pub data Review { as_drawn: List<Finding>, plan: Plan? }
-
-// Whether each block to flip is in a run that gains two by itself.
-pub spec fn Plan.helps_each_run(
-  self,
-  street: Street,
-  houses: [House],
-  as_drawn: [Finding],
-) -> Bool {
-  opaque
-  every at, repair in @repairs {
-    repair.flip is none or any run: List<Int> {
-      run.has(at)
-        and is_run_of_flips(street, @repairs.map(each => each.flip), run)
-        and gains_two(run, houses, as_drawn, @findings)
-    }
-  }
-}
 
 pub fn review(
   street: Street,
@@ -98,7 +74,7 @@ pub fn review(
   best = best_trials(street, houses, as_drawn, before, scope.flips(), radius)
   Flipping { runs, flips } = gaining_runs(street, before, best)
   extended = if scope == :repairs {
-    extensions_after(street, flips, houses, as_drawn, radius)
+    extensions.after_flips(street, flips, houses, as_drawn, radius)
   } else {
     Extensions()
   }
@@ -125,34 +101,4 @@ pub fn review(
   }
 
   Review { as_drawn, plan: if is_worthwhile { Plan { repairs, findings } } else { none } }
-}
-
-// The extensions to make on the street that's left by the flips.
-fn extensions_after(
-  street: Street,
-  flips: [Flip?],
-  houses: [House],
-  as_drawn: [Finding],
-  radius: Radius?,
-) -> Extensions {
-  claim every mended: Street {
-    if repairs.is_repaired(mended, street, combined(flips, result)) {
-      mended.keeps_numbers_of(street)
-    }
-  }
-
-  trial = repaired(street, combined(flips, Extensions()))
-  findings = verdicts.recheck(trial, flips.has(:reverse_line), houses, as_drawn, radius)
-  found = extensions.find(trial, houses, findings)
-  prove every mended: Street {
-    if repairs.is_repaired(mended, street, combined(flips, found)) {
-      mended.keeps_numbers_of(street)
-    }
-  } by {
-    if repairs.is_repaired(mended, street, combined(flips, found)) {
-      extensions_keep_numbers(street, trial, mended, found)
-    }
-  }
-
-  found
 }

@@ -2,8 +2,11 @@
 //
 // Whether an address on a side is an error depends on that side's range alone. So one trial with
 // many ranges changed settles each of them, as if it were tried separately.
+part proofs/extensions
+
 import ./gains { Errors, least_gain }
-import ./repairs { Extensions, repaired }
+import ./geometry { Radius }
+import ./repairs { Extensions, Flip, combined, repaired }
 import ./sides { Side }
 import ./streets { BlockSide, HouseNumber, Range, Street }
 import ./verdicts { Finding, House }
@@ -45,8 +48,39 @@ pub spec fn is_uncontested(
   }
 }
 
+// The extensions to make on the street that's left by the flips. `as_drawn` has its findings before
+// them.
+pub fn after_flips(
+  street: Street,
+  flips: [Flip?],
+  houses: [House],
+  as_drawn: [Finding],
+  radius: Radius?,
+) -> Extensions {
+  claim every mended: Street {
+    if repairs.is_repaired(mended, street, combined(flips, result)) {
+      mended.keeps_numbers_of(street)
+    }
+  }
+
+  trial = repaired(street, combined(flips, Extensions()))
+  findings = verdicts.recheck(trial, flips.has(:reverse_line), houses, as_drawn, radius)
+  found = find(trial, houses, findings)
+  prove every mended: Street {
+    if repairs.is_repaired(mended, street, combined(flips, found)) {
+      mended.keeps_numbers_of(street)
+    }
+  } by {
+    if repairs.is_repaired(mended, street, combined(flips, found)) {
+      extensions_keep_numbers(street, trial, mended, found)
+    }
+  }
+
+  found
+}
+
 // `findings` are those of the street as it's given.
-pub fn find(street: Street, houses: [House], findings: [Finding]) -> Extensions {
+fn find(street: Street, houses: [House], findings: [Finding]) -> Extensions {
   claim are_safe(street, result)
 
   before = Errors(street, houses, findings)
@@ -102,7 +136,7 @@ fn check_with(
 ) -> List<Finding> {
   claim are_within(ranges, houses, result)
 
-  trial = repaired(street, repairs.combined(List.filled(street.blocks.size, none), ranges))
+  trial = repaired(street, combined(List.filled(street.blocks.size, none), ranges))
   verdicts.check_placed(trial, houses, findings.map(finding => finding.placement))
 }
 

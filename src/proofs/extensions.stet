@@ -1,5 +1,5 @@
-// The lemmas behind the claims on numbers in advice.stet.
-part of advice
+// The lemma behind the claim on numbers in extensions.stet.
+part of extensions
 
 // `turned` is the street after its flips, and `mended` is that after its extensions.
 proof fn extensions_keep_numbers(
@@ -19,7 +19,7 @@ proof fn extensions_keep_numbers(
     mended.range_on(key) == (found.get(key) else turned.range_on(key))
   }
 
-  require extensions.are_safe(turned, found)
+  require are_safe(turned, found)
 
   claim mended.keeps_numbers_of(street)
 
