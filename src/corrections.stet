@@ -246,6 +246,8 @@ fn check_street(street: Street, addresses: [Address], scope: Scope, radius: Radi
     == gains.error_count(review.as_drawn)
   prove checked.entries.count(entry => entry.finding.verdict.is_error())
     == gains.error_count(findings)
+  prove checked.helps_several_houses()
+  prove checked.keeps_numbers()
 
   checked
 }

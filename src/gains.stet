@@ -46,6 +46,7 @@ pub fn Errors.new(street: Street, houses: [House], findings: [Finding]) -> Error
   require findings.size == houses.size
 
   claim result.are_those_of(houses, findings)
+  claim every at in 0..street.blocks.size { result.has_block(at) }
 
   var on_street = List<HouseNumber>(), by_block = List.filled(street.blocks.size, List<Error>())
   for at, finding in findings {
@@ -65,7 +66,13 @@ pub fn Errors.on_block(self, at: Int) -> List<HouseNumber> {
   @by_block[at].map(error => error.number)
 }
 
-pub fn Errors.on_run(self, run: [Int]) -> List<HouseNumber> { run.flat_map(at => @on_block(at)) }
+pub fn Errors.on_run(self, run: [Int]) -> List<HouseNumber> {
+  require run.all(at => 0 <= at < @by_block.size)
+
+  claim result == @of_blocks(run)
+
+  run.flat_map(at => @on_block(at))
+}
 
 pub fn Errors.on_side(self, key: BlockSide) -> List<HouseNumber> {
   @by_block[key.0].filter_map(error => if error.side == key.1 { error.number } else { none })

@@ -45,10 +45,20 @@ pub fn gaining_runs(street: Street, before: Errors, best: [Trial?]) -> Flipping 
     chosen.has(at) == any run in runs { run.has(at) }
   }
 
-  Flipping {
-    runs,
-    flips: List.filled_by(best.size, at => if chosen.has(at) { tried[at] } else { none }),
+  flips = List.filled_by(best.size, at => if chosen.has(at) { tried[at] } else { none })
+  prove every run in runs { is_run_of_flips(street, flips, run) } by {
+    run_outlasts_others(street, tried, flips, run)
   }
+
+  Flipping { runs, flips }
+}
+
+// Leaving out the flips of other blocks changes no run.
+proof fn run_outlasts_others(street: Street, tried: [Flip?], kept: [Flip?], run: [Int]) {
+  require kept.size == tried.size, is_run_of_flips(street, tried, run)
+  require every at, flip in kept { flip == tried[at] or (flip is none and not run.has(at)) }
+
+  claim is_run_of_flips(street, kept, run)
 }
 
 fn runs_of_kind(street: Street, flips: [Flip?], kind: Kind) -> List<List<Int>> {

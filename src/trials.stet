@@ -13,6 +13,8 @@ pub data Trial { flip: Flip, errors: List<HouseNumber> }
 // The trial whose flip a block takes, if any leaves it fewer errors, at fewer houses. Of two that
 // do equally well, it's the first, except that swapping sides may beat a reversal.
 fn choose(street: Street, block: Block, before: [HouseNumber], trials: [Trial]) -> Trial? {
+  claim result is not some(trial) or trials.has(trial)
+
   helpful = trials.filter(trial => gains.between(before, trial.errors) > 0)
   best = try helpful.min_by(trial => tally(trial.errors))
 
@@ -63,20 +65,37 @@ pub fn best_trials(
     }
   }
 
-  var by_block = List.filled(street.blocks.size, List<Trial>())
   indexes = List.filled_by(street.blocks.size, at => Int(at))
   faulty = indexes.filter(at => not before.on_block(at).is_empty())
-  for flip in flips {
-    suited = faulty.filter(at => flip.suits(street.blocks[at]))
-    if suited.is_empty() { continue }
+  tried = flips.filter(flip => faulty.any(at => flip.suits(street.blocks[at])))
+  outcomes = tried.map(flip => errors_after(flip, street, houses, as_drawn, radius))
+  indexes.map(at => {
+    errors = before.on_block(at)
+    if errors.is_empty() { return none }
+    choose(street, street.blocks[at], errors, trials_on(street, at, tried, outcomes))
+  })
+}
 
-    after = errors_after(flip, street, houses, as_drawn, radius)
-    for at in suited {
-      by_block[at].push(Trial { flip, errors: after.on_block(at) })
+// The trial of each flip that suits the block. `outcomes` has the street's errors after each flip.
+fn trials_on(street: Street, at: Int, flips: [Flip], outcomes: [Errors]) -> List<Trial> {
+  require outcomes.size == flips.size
+
+  claim every trial in result {
+    any n, flip in flips {
+      trial.flip == flip and trial.errors == outcomes[n].on_block(at)
     }
   }
 
-  indexes.map(at => choose(street, street.blocks[at], before.on_block(at), by_block[at]))
+  claim if flips.has(:swap_sides) { result.any(trial => trial.flip == :swap_sides) }
+
+  var trials = List<Trial>()
+  for n, flip in flips {
+    if flip.suits(street.blocks[at]) {
+      trials.push(Trial { flip, errors: outcomes[n].on_block(at) })
+    }
+  }
+
+  trials
 }
 
 // A flip only affects the houses that stand on its block, so one trial with every block flipped
@@ -88,6 +107,8 @@ fn errors_after(
   as_drawn: [Finding],
   radius: Radius?,
 ) -> Errors {
+  claim every at in 0..street.blocks.size { result.has_block(at) }
+
   trial = repaired(street, List.filled(street.blocks.size, Repair { flip }))
   Errors(street, houses, verdicts.recheck(trial, flip == :reverse_line, houses, as_drawn, radius))
 }
