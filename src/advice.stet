@@ -68,9 +68,13 @@ pub fn review(
   }
 
   as_drawn = verdicts.check(street, houses, radius)
-  before = Errors(street, houses, as_drawn)
-  if before.on_street.size < least_gain { return Review { as_drawn, plan: none } }
 
+  // Most streets have too few errors to be worth a trial.
+  if as_drawn.count(finding => finding.verdict.is_error()) < least_gain {
+    return Review { as_drawn, plan: none }
+  }
+
+  before = Errors(street, houses, as_drawn)
   best = best_trials(street, houses, as_drawn, before, scope.flips(), radius)
   Flipping { runs, flips } = gaining_runs(street, before, best)
   extended = if scope == :repairs {

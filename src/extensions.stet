@@ -104,6 +104,8 @@ fn stretches(street: Street, errors: Errors) -> Extensions {
 
   var widest = Extensions()
   for at, block in street.blocks {
+    if not errors.any_on_block(at) { continue }
+
     for side in Side.all {
       invariant every own, range in widest { is_stretch(street, own, range) }
 

@@ -62,6 +62,8 @@ pub fn Errors.new(street: Street, houses: [House], findings: [Finding]) -> Error
   Errors { on_street, by_block }
 }
 
+pub fn Errors.any_on_block(self, at: Int) -> Bool { not @by_block[at].is_empty() }
+
 pub fn Errors.on_block(self, at: Int) -> List<HouseNumber> {
   @by_block[at].map(error => error.number)
 }

@@ -66,13 +66,12 @@ pub fn best_trials(
   }
 
   indexes = List.filled_by(street.blocks.size, at => Int(at))
-  faulty = indexes.filter(at => not before.on_block(at).is_empty())
+  faulty = indexes.filter(at => before.any_on_block(at))
   tried = flips.filter(flip => faulty.any(at => flip.suits(street.blocks[at])))
   outcomes = tried.map(flip => errors_after(flip, street, houses, as_drawn, radius))
   indexes.map(at => {
-    errors = before.on_block(at)
-    if errors.is_empty() { return none }
-    choose(street, street.blocks[at], errors, trials_on(street, at, tried, outcomes))
+    if not before.any_on_block(at) { return none }
+    choose(street, street.blocks[at], before.on_block(at), trials_on(street, at, tried, outcomes))
   })
 }
 
