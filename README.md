@@ -217,7 +217,7 @@ Only tested:
 - That the order of the rows changes no repair or verdict, by shuffling both files.
 - Reading the files, which spellings of a name match, the options, the order of the list, printing
   and exit codes. test/whole_list.py follows generated files through to both outputs, and then takes
-  the advice and runs again. test/model.py compares the printed places with plain fractions, and
+  the advice and runs again. test/nearest_places.py compares the printed places with plain fractions, and
   test/too_far.py does the same for distances.
 
 The main claims are on `place`, `check`, `review`, `compile` and `with_repairs`.

@@ -2,7 +2,7 @@
 """Checks the places of ambiguous houses, on lines that loop, cross and go over themselves."""
 import collections, csv, io, os, random, subprocess
 from fractions import Fraction
-import plain
+from support import exact_geometry
 
 random.seed(6)
 expected = []
@@ -29,7 +29,7 @@ with open("streets.csv", "w") as streets, open("addresses.csv", "w") as addresse
         for number in range(8):
             house = random_point(4)
             print(len(expected), number, street, *house, sep=",", file=addresses)
-            expected.append(plain.passes(lines, house))
+            expected.append(exact_geometry.passes(lines, house))
 
 
 def run(*options):

@@ -4,19 +4,10 @@
 Houses stand on a grid of whole steps, where many are exactly D away, or one unit off it.
 """
 import collections, csv, io, os, random, subprocess
-from fractions import Fraction
+from support.exact_geometry import squared_distance
 
 random.seed(5)
 Address = collections.namedtuple("Address", "street number point")
-
-
-def squared_distance(lines, x, y):
-    def to_segment(ax, ay, bx, by):
-        dx, dy = bx - ax, by - ay
-        share = min(1, max(0, Fraction((x - ax) * dx + (y - ay) * dy, dx * dx + dy * dy)))
-        return (ax + share * dx - x) ** 2 + (ay + share * dy - y) ** 2
-
-    return min(to_segment(*a, *b) for line in lines for a, b in zip(line, line[1:]))
 
 
 def sheet(*options):
@@ -59,7 +50,7 @@ def check(step):
         for id, it in enumerate(addresses):
             print(id, it.street, it.number, *it.point, sep=",", file=file)
 
-    distances = [squared_distance(lines_of[it.street], *it.point) for it in addresses]
+    distances = [squared_distance(lines_of[it.street], it.point) for it in addresses]
     plain = sheet("--as-drawn", "streets.csv")[1]
     for radius in (2 * step, 5 * step):
         within = "--within", str(radius)

@@ -5,7 +5,7 @@ The streets are small and tangled, with ranges that rise, fall, overlap or are m
 """
 import collections, csv, io, os, random, re, subprocess
 from fractions import Fraction
-import plain
+from support import exact_geometry
 
 random.seed(2)
 ERRORS = {"wrong side", "wrong block", "out of range", "out of order", "unknown street"}
@@ -102,7 +102,7 @@ def homes(address):
 def passes(address):
     """Its nearest places once the advice is taken, each as often as a line passes there."""
     backward = to_reverse.get(address.street, [])
-    return plain.passes([it.line[::-1] if it.id in backward else it.line for it in blocks_of[address.street]], address.point)
+    return exact_geometry.passes([it.line[::-1] if it.id in backward else it.line for it in blocks_of[address.street]], address.point)
 
 
 def has_repeated_place(address):

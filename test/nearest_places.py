@@ -2,6 +2,7 @@
 """Compares the built program's nearest places with plain fractions, on small tangled streets."""
 import collections, csv, io, os, random, subprocess
 from fractions import Fraction
+from support.exact_geometry import nearest_feet, side_of_line
 
 random.seed(1)
 
@@ -22,18 +23,12 @@ def random_lines(scale):
     return lines
 
 
-def nearest(lines, x, y):
+def nearest(lines, house):
     """Each nearest (block, place, side). The side is None at a corner or an end."""
-    by_distance = collections.defaultdict(list)
-    for block, line in enumerate(lines):
-        for (ax, ay), (bx, by) in zip(line, line[1:]):
-            dx, dy = bx - ax, by - ay
-            share = min(1, max(0, Fraction((x - ax) * dx + (y - ay) * dy, dx * dx + dy * dy)))
-            place = ax + share * dx, ay + share * dy
-            area = dx * (y - ay) - dy * (x - ax)
-            side = None if share in (0, 1) else "left" if area > 0 else "right" if area < 0 else ""
-            by_distance[(place[0] - x) ** 2 + (place[1] - y) ** 2].append((block, place, side))
-    return by_distance[min(by_distance)]
+    return [
+        (foot.block, foot.place, None if foot.place in foot.segment else side_of_line(*foot.segment, house))
+        for foot in nearest_feet(lines, house)
+    ]
 
 
 expected = {}
@@ -49,7 +44,7 @@ with open("streets.csv", "w") as streets, open("addresses.csv", "w") as addresse
         for number in range(8):
             x, y = random_point(scale)
             print(f"{len(expected)},{number},{street},{x},{y}", file=addresses)
-            expected[len(expected)] = nearest(lines, x, y)
+            expected[len(expected)] = nearest(lines, (x, y))
 
 command = [os.environ["PROGRAM"], "--csv", "--all", "--as-drawn", "streets.csv", "addresses.csv"]
 run = subprocess.run(command, capture_output=True, text=True)
