@@ -3,14 +3,12 @@
 
 The streets are small and tangled, with ranges that rise, fall, overlap or are missing.
 """
-import collections, csv, io, os, random, re, subprocess
-from fractions import Fraction
-from support import exact_geometry
+import collections, random, re
+from support import exact_geometry, program
+from support.records import Address, Block, random_line
 
 random.seed(2)
 ERRORS = {"wrong side", "wrong block", "out of range", "out of order", "unknown street"}
-Block = collections.namedtuple("Block", "street id left right line")
-Address = collections.namedtuple("Address", "id street number label point")
 
 
 def random_point():
@@ -21,20 +19,19 @@ def random_range():
     return None if random.random() < 0.1 else tuple(random.sample(range(14), 2))
 
 
-blocks, addresses = [], []
+# An address has its number as it's written, such as 12A, and `numbers` has just the digits.
+blocks, addresses, numbers = [], [], {}
 for street in (f"road {n}" for n in range(600)):
     joint = random_point()
     for id in random.sample("abcde", random.randint(0, 4)):
-        line, size = [joint], random.randint(2, 4)
-        while len(line) < size:
-            if (point := random_point()) != line[-1]:
-                line.append(point)
+        line = random_line(joint, 4, random_point)
         joint = random.choice(line)
         blocks.append(Block(street, id, random_range(), random_range(), line[:: random.choice([1, -1])]))
     for _ in range(random.randint(0, 30)):
-        number = random.randrange(15)
-        label = f"{number}{random.choice(['', '', 'A', ' 1/2'])}"
-        addresses.append(Address(f"P{len(addresses)}", street, number, label, random_point()))
+        id = f"P{len(addresses)}"
+        numbers[id] = random.randrange(15)
+        label = f"{numbers[id]}{random.choice(['', '', 'A', ' 1/2'])}"
+        addresses.append(Address(street, label, random_point(), id))
 
 blocks_of = collections.defaultdict(list)
 for block in blocks:
@@ -45,42 +42,28 @@ def key(name):
     return " ".join(name.lower().split())
 
 
-def write_files(blocks):
+def write_shuffled(blocks):
     """Shuffles the rows and respells the names each time. Returns each address's line, by its id."""
     def respelled(name):
         return random.choice([name, name.upper(), name.replace(" ", "  ")])
 
-    with open("streets.csv", "w") as file:
-        print("street,block,left_from,left_to,right_from,right_to,line", file=file)
-        for block in random.sample(blocks, len(blocks)):
-            no_range = random.choice([("", ""), (0, 0)])
-            ends = ",".join(map(str, (block.left or no_range) + (block.right or no_range)))
-            points = ", ".join(f"{x} {y}" for x, y in block.line)
-            print(f'{respelled(block.street)},{block.id},{ends},"{points}"', file=file)
+    def as_written(block):
+        no_range = random.choice([("", ""), (0, 0)])
+        return block._replace(street=respelled(block.street), left=block.left or no_range, right=block.right or no_range)
 
-    shuffled = random.sample(addresses, len(addresses))
-    with open("addresses.csv", "w") as file:
-        print("id,number,street,x,y", file=file)
-        for it in shuffled:
-            print(it.id, it.label, respelled(it.street), *it.point, sep=",", file=file)
+    written = [as_written(block) for block in random.sample(blocks, len(blocks))]
+    shuffled = [it._replace(street=respelled(it.street)) for it in random.sample(addresses, len(addresses))]
+    program.write_files(written, shuffled)
     return {it.id: line for line, it in enumerate(shuffled, 2)}
-
-
-def run(*options):
-    command = [os.environ["PROGRAM"], *options, "streets.csv", "addresses.csv"]
-    ran = subprocess.run(command, capture_output=True, text=True)
-    assert (ran.returncode, ran.stderr) == (1, ""), (ran.returncode, ran.stderr)
-    return ran.stdout
 
 
 def sheet(*options):
     """Each address's rows by its id, and each street's blocks to reverse."""
-    rows, to_reverse = {}, {}
-    for row in csv.DictReader(io.StringIO(run("--csv", *options))):
-        if row["finding"] == "reverse line":
-            to_reverse.setdefault(key(row["street"]), []).append(row["block"])
-        else:
-            rows.setdefault(row["id"], []).append(row)
+    advice, rows = program.sheet(*options)
+    to_reverse = {}
+    for row in advice:
+        assert row["finding"] == "reverse line", row
+        to_reverse.setdefault(key(row["street"]), []).append(row["block"])
     return rows, to_reverse
 
 
@@ -96,7 +79,7 @@ def has(ends, number):
 
 def homes(address):
     sides = [(block, side) for block in blocks_of[address.street] for side in ("left", "right")]
-    return {f"{block.id} {side}" for block, side in sides if has(getattr(block, side), address.number)}
+    return {f"{block.id} {side}" for block, side in sides if has(getattr(block, side), numbers[address.id])}
 
 
 def passes(address):
@@ -109,7 +92,7 @@ def has_repeated_place(address):
     return len(set(passes(address))) < len(passes(address))
 
 
-lines = write_files(blocks)
+lines = write_shuffled(blocks)
 rows, to_reverse = sheet("--all")
 first = {id: own[0] for id, own in rows.items()}
 
@@ -118,7 +101,7 @@ assert rows.keys() == lines.keys()
 for address in addresses:
     own, belongs = rows[address.id], homes(address)
     for row in own:
-        assert (key(row["street"]), row["number"], int(row["line"])) == (address.street, address.label, lines[address.id]), row
+        assert (key(row["street"]), row["number"], int(row["line"])) == (address.street, address.number, lines[address.id]), row
         assert set(filter(None, row["belongs"].split(" or "))) == belongs, (row, belongs)
         if not blocks_of[address.street]:
             allowed = {"unknown street"}
@@ -138,7 +121,7 @@ assert any(len(ids) > 1 for ids in to_reverse.values())
 
 # The list is in order of street and then number, with unknown streets last.
 by_id = {address.id: address for address in addresses}
-listed = [(row["finding"] == "unknown street", by_id[id].street, by_id[id].number) for id, row in first.items()]
+listed = [(row["finding"] == "unknown street", by_id[id].street, numbers[id]) for id, row in first.items()]
 assert listed == sorted(listed)
 
 # Without --all, just the houses that were correct all along are left out.
@@ -151,9 +134,8 @@ def outcome(row):
 assert sheet() == ({id: own for id, own in rows.items() if outcome(own[0]) != "correct"}, to_reverse)
 
 
-def rounded(place):
-    exact = [Fraction(part) for part in place[1:-1].split()]
-    shown = [round(part, 2) for part in exact]
+def rounded(exact):
+    shown = tuple(round(part, 2) for part in exact)
     return f"{'' if shown == exact else 'about '}({float(shown[0]):g}, {float(shown[1]):g})"
 
 
@@ -163,7 +145,7 @@ def sentence(own):
     if row["finding"] == "unknown street":
         return text + f'there is no street "{row["street"]}".'
     relation = {"left": "left of", "right": "right of", "": "in line with"}
-    places = [f"{relation[it['side']]} block {it['block']} at {rounded(it['nearest'])}" for it in own]
+    places = [f"{relation[it['side']]} block {it['block']} at {rounded(program.place_in(it))}" for it in own]
     text += f"{row['finding']}. It stands {' or '.join(places)}."
     if row["finding"] == "ambiguous" and has_repeated_place(by_id[row["id"]]):
         text += " The line passes there more than once."
@@ -200,12 +182,12 @@ for options in ([], ["--all"]):
     totals = collections.Counter(map(outcome, first.values()))
     counts = (f"{totals[name]:,} {name}" for name in ("correct", "explained by a reversal", "to correct", "undecided"))
     expected.append(f"{len(addresses):,} addresses: {', '.join(counts)}.")
-    printed = run(*options).splitlines()
+    printed = program.run(*options).splitlines()
     assert printed == expected, next(pair for pair in zip(printed + [None], expected + [None]) if pair[0] != pair[1])
 
 # The order of the rows, in either file, changes no finding and no advice.
 for _ in range(3):
-    write_files(blocks)
+    write_shuffled(blocks)
     again, again_to_reverse = sheet("--all")
     assert findings(again) == findings(rows)
     assert {name: sorted(ids) for name, ids in again_to_reverse.items()} == {name: sorted(ids) for name, ids in to_reverse.items()}
@@ -215,6 +197,6 @@ as_drawn, nothing = sheet("--all", "--as-drawn")
 assert not nothing and all(as_drawn[id][0]["finding"] == row["as_drawn"] for id, row in first.items())
 
 # Following the advice gives just the findings that were promised, and no more advice.
-write_files([it._replace(line=it.line[::-1]) if it.id in to_reverse.get(it.street, []) else it for it in blocks])
+write_shuffled([it._replace(line=it.line[::-1]) if it.id in to_reverse.get(it.street, []) else it for it in blocks])
 mended, nothing = sheet("--all")
 assert not nothing and findings(mended) == findings(rows)
