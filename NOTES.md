@@ -45,9 +45,6 @@
 - If a house's nearest places tie without conflict, the first along the line is the one that's shown.
 - A block that ends where it starts has both of its ends at that point. So a house that's nearest
   there is ambiguous if another stands on its side of the block, and its numbers never follow on.
-- An address that's too far, and isn't ambiguous, is among the errors of the side, block and run of its
-  nearest place. So mending another address with its number doesn't clear that number. Any far address is
-  also a neighbor that can make another house's tie ambiguous.
 - Order is compared only among the houses whose numbers belong on the side where they stand.
 - The number that's named beside "out of order" is that of the first house along the line that should
   come after it but stands before it. If there's none, it's that of the last that should come before
