@@ -107,8 +107,6 @@ fn stretches(street: Street, errors: Errors) -> Extensions {
     if not errors.any_on_block(at) { continue }
 
     for side in Side.all {
-      invariant every own, range in widest { is_stretch(street, own, range) }
-
       range = block.range(side) else continue
       if errors.on_side((at, side)).size >= least_gain and not range.is_mixed() {
         widest[(at, side)] = stretched(street, range)

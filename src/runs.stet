@@ -46,6 +46,8 @@ pub fn gaining_runs(street: Street, before: Errors, best: [Trial?]) -> Flipping 
   }
 
   flips = List.filled_by(best.size, at => if chosen.has(at) { tried[at] } else { none })
+
+  // The runs were formed among all the flips, and are still runs among those that are kept.
   prove every run in runs { is_run_of_flips(street, flips, run) } by {
     run_outlasts_others(street, tried, flips, run)
   }

@@ -212,6 +212,8 @@ pub fn check(street: Street, houses: [House], radius: Radius? = none) -> List<Fi
 
   placements = placing.place(street, houses.map(house => house.point), radius)
   findings = check_placed(street, houses, placements)
+
+  // So what's claimed of the placements holds of the findings.
   prove findings.map(finding => finding.placement) == placements
   findings
 }
